@@ -1,0 +1,70 @@
+// Who is calling, and which rows they may reach. A statement takes each table from one of these
+// functions, so a handler can't forget whose rows it's working on.
+
+import error
+import json { Json }
+import keys
+import sql { Row }
+import server/auth
+import server/http { SignedIn }
+import server/tables
+import server/verbs { NoDatabase }
+
+// ## Callers
+
+// No role includes another. In particular the pay desk can't issue tokens, so it can't act as a
+// seafarer or a captain.
+pub type Role = seafarer | captain | pay_desk | admin
+pub Role is Json
+pub Role is Row
+
+// The first migration adds this account.
+const admin_id: Str = "1"
+
+data TokenOwner is Row { id: Int, role: Role }
+
+// The admin's token is a setting. Every other is stored, as its hash.
+pub fn sign_in(request: http.SignInRequest, admin_token: keys.Key) -> auth.SignIn<Text> {
+  proof = auth.verify_key("ADMIN_TOKEN", request.bearer(), admin_token) catch e {
+    return auth.key_unavailable(e)
+  }
+
+  if proof is not none {
+    return auth.by_proof_lookup(proof, _ => :found(copy admin_id, Int(Role.admin)))
+  }
+
+  auth.by_hash(request.bearer(), hash => {
+    owner = Accounts.whole().find_by_token<TokenOwner>("token_hash", hash) else return :unknown
+    :found("{owner.id}", Int(owner.role))
+  })
+}
+
+// Returns the caller's account id, or fails with 403 if their role isn't one of `allowed`.
+fn admit_as(caller: SignedIn<Text>, allowed: [Role]) -> Int {
+  if not allowed.any(role => Int(role) == caller.role) { fail error.forbidden() }
+  caller.id.to_int() else panic("sign_in gives an account's number")
+}
+
+fn refused_roles(allowed: [Role]) -> List<Str> {
+  Role.all.filter(role => not allowed.has(role)).map(role => role.name)
+}
+
+pub check Admin { pub id: Int }
+
+pub Admin is verbs.Caller<Text> {
+  checks = refused_roles([:admin])
+  fn admit(take by: SignedIn<Text>, _given: (), edit _tx: NoDatabase) -> Admin {
+    Admin { id: admit_as(by, [:admin]) }
+  }
+}
+
+// ## Accounts
+
+pub type Accounts {}
+
+Accounts is tables.Shared {
+  name = "account"
+  fixed = ["role"]
+}
+
+pub fn accounts_to_manage(_: Admin) -> sql.Writable<Accounts, sql.Everyone> { Accounts.rows() }

@@ -1,0 +1,45 @@
+// These tests run the real server beside an empty database, on a simulated network and clock. Each
+// begins on 2027-03-01, just after 09:00 UTC.
+import json
+import keys { FakeKeys }
+import server/db { Schema }
+import server/scenarios { Reply, TestClient, anonymous, as_user }
+import server/test_db
+
+with scenarios
+
+const admin_token: Str = "the admin's token for tests"
+
+// The test database accepts any client, so its password is empty.
+with Keys, KeyChecks =
+  FakeKeys.with_keys([("DATABASE_URL", "".bytes), ("ADMIN_TOKEN", admin_token.bytes)])
+
+fn with_server(scene: fn()) { test_db.run(main, database.Migrations.steps, scene) }
+
+// ## Accounts
+
+data Person { id: Int, client: TestClient }
+
+fn with_token(name: Str, token: Str) -> TestClient {
+  as_user(name).with_header("authorization", "Bearer {token}")
+}
+
+fn admin() -> TestClient { with_token("admin", admin_token) }
+
+fn add_person(name: Str, role: Str) -> Person {
+  body = json.object().text("name", name).text("role", role).finish()
+  id = admin().post("/accounts", body).int_at("id")
+  Person { id, client: with_token(name, admin().post("/accounts/{id}/token", "").text_at("token")) }
+}
+
+test "only the admin hands out tokens, and a new token ends the last one" {
+  with_server(() => {
+    desk = add_person("desk", "pay_desk")
+    path = "/accounts/{desk.id}/token"
+    expect anonymous().post(path, "").status() == 401
+    expect desk.client.post(path, "").status() == 403
+    expect admin().post(path, "").status() == 201
+    expect desk.client.post(path, "").status() == 401
+    expect admin().post("/accounts/99/token", "").status() == 404
+  })
+}
