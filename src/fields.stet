@@ -1,6 +1,7 @@
 // The shapes that several routes' requests and replies share.
 import json { Json }
 import sql { Row }
+import time { Date, YearMonth }
 
 pub type Name = Text
   where not it.is_blank() and it.char_count() <= 100, "must have 1 to 100 characters"
@@ -9,3 +10,6 @@ pub type Name = Text
 pub data Added { id: Int }
 pub Added is Json
 pub Added is Row
+
+pub type Day = Date where 2000 <= it.year <= 2999, "must be in the years 2000 to 2999"
+pub type Month = YearMonth where 2000 <= it.year <= 2999, "must be in the years 2000 to 2999"

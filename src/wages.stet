@@ -1,0 +1,104 @@
+// What a seafarer earns for the days that their captains have confirmed.
+import json { Json }
+import time { Date, YearMonth }
+import ./money { Amount, Dollars, Usd, is_nearest }
+
+pub data Terms { rank: Text, monthly_wage: Amount }
+
+// It has no effect until the captain confirms the day that it starts.
+pub data Promotion { id: Int, terms: Terms, starts_on: Date? = none }
+
+// One seafarer's service on one ship. The days of joining and of departure are both paid.
+pub data Contract {
+  id: Int,
+  terms: Terms,
+  joined_on: Date? = none,
+  left_on: Date? = none,
+  promotions: List<Promotion> = [],
+}
+
+pub fn Contract.is_aboard(self, day: Date) -> Bool {
+  @joined_on is some(joined) and joined <= day and not (@left_on is some(left) and left < day)
+}
+
+fn Promotion.has_started(self, day: Date) -> Bool { @starts_on is some(start) and start <= day }
+
+// Returns the terms of the latest promotion that has started, or else the contract's own.
+fn Contract.terms_on(self, day: Date) -> Terms {
+  claim if @promotions.all(promotion => not promotion.has_started(day)) {
+    result == @terms
+  } else {
+    any latest in @promotions {
+      result == latest.terms
+        and latest.starts_on is some(since)
+        and since <= day
+        and every other in @promotions {
+          not (other.starts_on is some(start) and since < start <= day)
+        }
+    }
+  }
+
+  latest = @promotions
+      .filter(promotion => promotion.has_started(day))
+      .max_by(promotion => promotion.starts_on else panic("it has started"))
+    else return @terms
+  latest.terms
+}
+
+data Posting { contract_id: Int, terms: Terms }
+
+// A day has one posting at most, so it can't be paid twice.
+fn posting_on(contracts: [Contract], day: Date) -> Posting? {
+  claim (result is not none) == contracts.any(contract => contract.is_aboard(day))
+  claim if result is some(posting) {
+    any contract in contracts {
+      contract.is_aboard(day) and posting.terms == contract.terms_on(day)
+    }
+  }
+
+  contract = try contracts.first_where(contract => contract.is_aboard(day))
+  Posting { contract_id: contract.id, terms: contract.terms_on(day) }
+}
+
+// In cents, and 0 for a day ashore.
+fn monthly_wage_on(contracts: [Contract], day: Date) -> Int {
+  posting = posting_on(contracts, day) else return 0
+  posting.terms.monthly_wage.units
+}
+
+fn days_of(month: YearMonth) -> List<Date> { month.first_day().through(month.last_day()) }
+
+// Each day earns its share of the calendar month, and only the total is rounded.
+pub fn earned(contracts: [Contract], month: YearMonth) -> Dollars {
+  spec days = days_of(month)
+  claim is_nearest(result.units, days.sum(day => monthly_wage_on(contracts, day)), days.size)
+
+  wages = days_of(month).map(day => monthly_wage_on(contracts, day))
+  Usd.units(wages.sum()).div(wages.size, :half_up)
+}
+
+// Returns the wages of each month up to and including `last`, added together.
+pub fn earned_through(contracts: [Contract], last: YearMonth) -> Usd {
+  first = contracts.filter_map(contract => contract.joined_on).min() else return 0
+  first.year_month().through(last).sum(month => Usd(earned(contracts, month)))
+}
+
+// Consecutive days of a month on the same terms, as a payslip shows them.
+pub data Stretch { contract_id: Int, rank: Text, monthly_wage: Amount, first_day: Date, days: Int }
+pub Stretch is Json
+
+pub fn stretches(contracts: [Contract], month: YearMonth) -> List<Stretch> {
+  var found = List<Stretch>()
+  for days in days_of(month).chunks_by(day => posting_on(contracts, day)) {
+    posting = posting_on(contracts, days[0]) else continue
+    found.push(Stretch {
+      contract_id: posting.contract_id,
+      rank: posting.terms.rank,
+      monthly_wage: posting.terms.monthly_wage,
+      first_day: days[0],
+      days: days.size,
+    })
+  }
+
+  found
+}
