@@ -58,6 +58,25 @@ pub Admin is verbs.Caller<Text> {
   }
 }
 
+pub check PayDesk { pub id: Int }
+
+pub PayDesk is verbs.Caller<Text> {
+  checks = refused_roles([:pay_desk])
+  fn admit(take by: SignedIn<Text>, _given: (), edit _tx: NoDatabase) -> PayDesk {
+    PayDesk { id: admit_as(by, [:pay_desk]) }
+  }
+}
+
+// Anyone who's signed in. Each `visible_` function says what their role may see of a table.
+pub check Viewer { pub id: Int, pub role: Role }
+
+pub Viewer is verbs.Caller<Text> {
+  checks = []
+  fn admit(take by: SignedIn<Text>, _given: (), edit _tx: NoDatabase) -> Viewer {
+    Viewer { id: admit_as(by, Role.all), role: Role.all[by.role] }
+  }
+}
+
 // ## Accounts
 
 pub type Accounts {}
@@ -68,3 +87,27 @@ Accounts is tables.Shared {
 }
 
 pub fn accounts_to_manage(_: Admin) -> sql.Writable<Accounts, sql.Everyone> { Accounts.rows() }
+
+pub fn all_accounts(_: PayDesk) -> sql.Rows<Accounts> { Accounts.rows().read_only() }
+
+pub fn visible_accounts(viewer: Viewer) -> sql.Rows<Accounts> {
+  match viewer.role {
+    :admin | :pay_desk => Accounts.rows().read_only()
+    :seafarer | :captain => Accounts.rows().where("id = {viewer.id}").read_only()
+  }
+}
+
+// ## Ships
+
+pub type Ships {}
+Ships is tables.Shared { name = "ship" }
+
+pub fn ships_to_manage(_: PayDesk) -> sql.Writable<Ships, sql.Everyone> { Ships.rows() }
+
+pub fn visible_ships(viewer: Viewer) -> sql.Rows<Ships> {
+  match viewer.role {
+    :pay_desk => Ships.rows().read_only()
+    :captain => Ships.rows().where("captain_id = {viewer.id}").read_only()
+    :seafarer | :admin => fail error.forbidden()
+  }
+}

@@ -22,5 +22,15 @@ pub Migrations is db.Schema {
         insert into account (name, role) values ('admin', 'admin')
         """,
     ),
+    db.step(
+      "create_ship",
+      """
+        create table ship (
+          id bigserial primary key,
+          name text not null,
+          captain_id bigint not null references account);
+        create index ship_by_captain on ship (captain_id)
+        """,
+    ),
   ]
 }

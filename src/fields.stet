@@ -2,6 +2,7 @@
 import json { Json }
 import sql { Row }
 import time { Date, YearMonth }
+import server/owned
 
 pub type Name = Text
   where not it.is_blank() and it.char_count() <= 100, "must have 1 to 100 characters"
@@ -13,3 +14,6 @@ pub Added is Row
 
 pub type Day = Date where 2000 <= it.year <= 2999, "must be in the years 2000 to 2999"
 pub type Month = YearMonth where 2000 <= it.year <= 2999, "must be in the years 2000 to 2999"
+
+// Reads a list's `after` and `limit` from the query string.
+pub type Paging = owned.Wanted<100>

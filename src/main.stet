@@ -11,9 +11,11 @@ import server/http
 import ./access
 import ./accounts
 import ./database
+import ./ships
 
 fn add_routes(edit router: http.Router<Text>) {
   accounts.add_routes(edit router)
+  ships.add_routes(edit router)
   router.health("/healthz", () => true)
 }
 

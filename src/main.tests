@@ -43,3 +43,43 @@ test "only the admin hands out tokens, and a new token ends the last one" {
     expect admin().post("/accounts/99/token", "").status() == 404
   })
 }
+
+// ## Ships
+
+// The least that a scene needs: a pay desk, a ship with its captain, and Ana, who's a seafarer.
+data Agency { desk: TestClient, captain: TestClient, ship_id: Int, ana: Person }
+
+fn add_ship(desk: TestClient, name: Str, captain: Person) -> Reply {
+  desk.post("/ships", json.object().text("name", name).int("captain_id", captain.id).finish())
+}
+
+fn open_agency() -> Agency {
+  (desk, captain) = (add_person("desk", "pay_desk").client, add_person("captain", "captain"))
+  ship_id = add_ship(desk, "Luzon Star", captain).int_at("id")
+  Agency { desk, captain: captain.client, ship_id, ana: add_person("ana", "seafarer") }
+}
+
+fn with_agency(scene: fn(Agency)) { with_server(() => scene(open_agency())) }
+
+test "the pay desk gives a ship to a captain, and to nobody else" {
+  with_agency(agency => {
+    expect add_ship(agency.desk, "Cebu", agency.ana).text_at("field") == "captain_id"
+    expect agency.captain.get("/ships").text_at("items.0.name") == "Luzon Star"
+
+    relief = add_person("relief", "captain")
+    (path, body) =
+      ("/ships/{agency.ship_id}/captain", json.object().int("captain_id", relief.id).finish())
+    expect relief.client.put(path, body).status() == 403
+    expect agency.desk.put(path, body).status() == 204
+    expect agency.captain.get("/ships").int_at("items.size") == 0
+    expect relief.client.get("/ships").int_at("items.size") == 1
+  })
+}
+
+test "the pay desk sees every account, and a seafarer only their own" {
+  with_agency(agency => {
+    expect agency.desk.get("/accounts").int_at("items.size") == 4
+    expect agency.ana.client.get("/accounts").json_at("items")
+      == `[{"id":4,"name":"ana","role":"seafarer"}]`
+  })
+}
