@@ -9,6 +9,7 @@ import server/auth
 import server/http { SignedIn }
 import server/tables
 import server/verbs { NoDatabase }
+import ./books { Books }
 
 // ## Callers
 
@@ -110,4 +111,54 @@ pub fn visible_ships(viewer: Viewer) -> sql.Rows<Ships> {
     :captain => Ships.rows().where("captain_id = {viewer.id}").read_only()
     :seafarer | :admin => fail error.forbidden()
   }
+}
+
+// ## The books
+
+pub type BooksRow {}
+BooksRow is tables.Shared { name = "books" }
+
+// package.stet lets only books.stet call this.
+pub fn books_row() -> sql.Writable<BooksRow, sql.Everyone> { BooksRow.rows() }
+
+// ## Contracts
+
+pub type Contracts {}
+
+Contracts is tables.Shared {
+  name = "contract"
+  fixed = ["seafarer_id", "ship_id", "monthly_wage"]
+}
+
+pub type Promotions {}
+
+Promotions is tables.Shared {
+  name = "promotion"
+  fixed = ["contract_id", "monthly_wage"]
+}
+
+pub fn contracts_to_manage(_desk: PayDesk, _: Books) -> sql.Writable<Contracts, sql.Everyone> {
+  Contracts.rows()
+}
+
+pub fn promotions_to_manage(_desk: PayDesk, _: Books) -> sql.Writable<Promotions, sql.Everyone> {
+  Promotions.rows()
+}
+
+fn contracts_under(captain_id: Int) -> sql.Writable<Contracts, sql.Everyone> {
+  Contracts.rows()
+    .where("ship_id in (select ship.id from {Ships.rows()} where ship.captain_id = {captain_id})")
+}
+
+pub fn visible_contracts(viewer: Viewer) -> sql.Rows<Contracts> {
+  match viewer.role {
+    :pay_desk => Contracts.rows().read_only()
+    :captain => contracts_under(viewer.id).read_only()
+    :seafarer => Contracts.rows().where("seafarer_id = {viewer.id}").read_only()
+    :admin => fail error.forbidden()
+  }
+}
+
+pub fn promotions_under(contracts: sql.Rows<Contracts>) -> sql.Rows<Promotions> {
+  Promotions.rows().where("contract_id in (select contract.id from {contracts})").read_only()
 }

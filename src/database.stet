@@ -32,5 +32,35 @@ pub Migrations is db.Schema {
         create index ship_by_captain on ship (captain_id)
         """,
     ),
+    db.step(
+      "create_books",
+      """
+        create table books (id integer primary key check (id = 1), closed_through text);
+        insert into books (id) values (1)
+        """,
+    ),
+    db.step(
+      "create_contract",
+      """
+        create table contract (
+          id bigserial primary key,
+          seafarer_id bigint not null references account,
+          ship_id bigint not null references ship,
+          rank text not null,
+          monthly_wage numeric(18, 2) not null check (monthly_wage > 0),
+          signed_on date not null,
+          joined_on date,
+          left_on date);
+        create index contract_by_seafarer on contract (seafarer_id, id);
+        create index contract_by_ship on contract (ship_id, id);
+        create table promotion (
+          id bigserial primary key,
+          contract_id bigint not null references contract on delete cascade,
+          rank text not null,
+          monthly_wage numeric(18, 2) not null check (monthly_wage > 0),
+          starts_on date,
+          unique (contract_id, starts_on))
+        """,
+    ),
   ]
 }

@@ -10,12 +10,14 @@ import server/db { Db }
 import server/http
 import ./access
 import ./accounts
+import ./contracts
 import ./database
 import ./ships
 
 fn add_routes(edit router: http.Router<Text>) {
   accounts.add_routes(edit router)
   ships.add_routes(edit router)
+  contracts.add_routes(edit router)
   router.health("/healthz", () => true)
 }
 
@@ -34,9 +36,9 @@ fn main() {
   // Check the settings first, since a migration can't be undone.
   http_config.validate(host)
 
-  // Transactions behave as if they ran one at a time, across all copies of the server. So what a
-  // handler has checked is still true when it commits.
-  var opened = db.open_from_settings(db.all_serializable())
+  // Writes take turns by `books.lock`. Under serializable isolation, small writes could keep
+  // restarting a month's close, which reads nearly everything.
+  var opened = db.open_from_settings(db.all_read_committed())
   opened.migrate<database.Migrations>()
 
   cores.each(config.core_count(port), _ => {

@@ -5,6 +5,7 @@ import keys { FakeKeys }
 import server/db { Schema }
 import server/scenarios { Reply, TestClient, anonymous, as_user }
 import server/test_db
+import ./money { Usd }
 
 with scenarios
 
@@ -81,5 +82,52 @@ test "the pay desk sees every account, and a seafarer only their own" {
     expect agency.desk.get("/accounts").int_at("items.size") == 4
     expect agency.ana.client.get("/accounts").json_at("items")
       == `[{"id":4,"name":"ana","role":"seafarer"}]`
+  })
+}
+
+// ## Contracts
+
+fn Agency.offer(self, seafarer: Person, wage: Usd) -> Reply {
+  @desk.post(
+    "/contracts",
+    json.object()
+      .int("seafarer_id", seafarer.id)
+      .int("ship_id", @ship_id)
+      .text("rank", "Oiler")
+      .put("monthly_wage", wage)
+      .text("signed_on", "2026-01-01")
+      .finish(),
+  )
+}
+
+fn Agency.offer_promotion(self, contract_id: Int, wage: Usd) -> Int {
+  body = json.object().text("rank", "Fitter").put("monthly_wage", wage).finish()
+  @desk.post("/contracts/{contract_id}/promotions", body).int_at("id")
+}
+
+test "a contract is seen by its seafarer, its ship's captain and the pay desk" {
+  with_agency(agency => {
+    id = agency.offer(agency.ana, 1500).int_at("id")
+    _ = agency.offer_promotion(id, 1800.50)
+    for client in [agency.ana.client, agency.captain, agency.desk] {
+      expect client.get("/contracts/{id}").json_at("promotions.0.monthly_wage") == "1800.50"
+      expect client.get("/contracts").int_at("items.0.promotions.size") == 1
+    }
+
+    for stranger in [add_person("ben", "seafarer"), add_person("other", "captain")] {
+      expect stranger.client.get("/contracts/{id}").status() == 404
+      expect stranger.client.get("/contracts?seafarer_id={agency.ana.id}").int_at("items.size") == 0
+    }
+
+    expect agency.desk.get("/contracts?ship_id=99").int_at("items.size") == 0
+  })
+}
+
+test "a contract needs a seafarer, a ship and a wage" {
+  with_agency(agency => {
+    expect agency.offer(add_person("other", "captain"), 1500).text_at("field") == "seafarer_id"
+    expect Agency { ..agency, ship_id: 99 }.offer(agency.ana, 1500).text_at("field") == "ship_id"
+    expect agency.offer(agency.ana, 0).text_at("field") == "monthly_wage"
+    expect agency.offer(agency.ana, 1_000_000.01).text_at("field") == "monthly_wage"
   })
 }
