@@ -8,4 +8,5 @@ limits src/main.stet
   // One file says which rows a statement can reach. Plain SQL can reach any (stet doc POSTGRES).
   only src/access may use server/tables
   only src/books may use src/access.books_row
+  only src/service may use src/access.whole_service
   nobody may use db.unchecked

@@ -68,6 +68,18 @@ pub PayDesk is verbs.Caller<Text> {
   }
 }
 
+// A captain, or someone at the pay desk.
+pub check Officer { pub id: Int, pub is_captain: Bool }
+
+pub Officer is verbs.Caller<Text> {
+  checks = refused_roles([:captain, :pay_desk])
+  fn admit(take by: SignedIn<Text>, _given: (), edit _tx: NoDatabase) -> Officer {
+    Officer { id: admit_as(by, [:captain, :pay_desk]), is_captain: by.role == Int(Role.captain) }
+  }
+}
+
+pub fn PayDesk.as_officer(self) -> Officer { Officer { id: @id, is_captain: false } }
+
 // Anyone who's signed in. Each `visible_` function says what their role may see of a table.
 pub check Viewer { pub id: Int, pub role: Role }
 
@@ -148,6 +160,24 @@ pub fn promotions_to_manage(_desk: PayDesk, _: Books) -> sql.Writable<Promotions
 fn contracts_under(captain_id: Int) -> sql.Writable<Contracts, sql.Everyone> {
   Contracts.rows()
     .where("ship_id in (select ship.id from {Ships.rows()} where ship.captain_id = {captain_id})")
+}
+
+pub fn contracts_to_confirm(officer: Officer, _: Books) -> sql.Writable<Contracts, sql.Everyone> {
+  if officer.is_captain { contracts_under(officer.id) } else { Contracts.rows() }
+}
+
+pub fn promotions_to_confirm(
+  officer: Officer,
+  locked: Books,
+) -> sql.Writable<Promotions, sql.Everyone> {
+  contracts = contracts_to_confirm(officer, locked)
+  Promotions.rows().where("contract_id in (select contract.id from {contracts})")
+}
+
+// A seafarer's contracts on every ship, to check a change against. They aren't for showing, so
+// package.stet lets only service.stet call this.
+pub fn whole_service(_: Books, seafarer_id: Int) -> sql.Rows<Contracts> {
+  Contracts.rows().where("seafarer_id = {seafarer_id}").read_only()
 }
 
 pub fn visible_contracts(viewer: Viewer) -> sql.Rows<Contracts> {

@@ -13,6 +13,7 @@ import ./accounts
 import ./books
 import ./fields { Added, Day, Name, Paging }
 import ./money { Amount }
+import ./wages { Terms }
 
 pub fn add_routes(edit router: http.Router<Text>) {
   router.query("GET /contracts", list_contracts)
@@ -39,6 +40,20 @@ pub data Contract {
 
 pub Contract is Json { writes_null = true }
 pub Contract is Row { skip promotions }
+
+// The part of it that wages depend on.
+pub fn Contract.service(self) -> wages.Contract {
+  wages.Contract {
+    id: @id,
+    terms: Terms { rank: @rank, monthly_wage: @monthly_wage },
+    joined_on: @joined_on,
+    left_on: @left_on,
+    promotions: @promotions.map(promotion => wages.Promotion {
+      terms: Terms { rank: promotion.rank, monthly_wage: promotion.monthly_wage },
+      starts_on: promotion.starts_on,
+    }),
+  }
+}
 
 fn fill_in_promotions(edit tx: Tx, rows: sql.Rows<Contracts>, edit contracts: List<Contract>) {
   ids = contracts.map(contract => contract.id)

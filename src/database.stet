@@ -62,5 +62,17 @@ pub Migrations is db.Schema {
           unique (contract_id, starts_on))
         """,
     ),
+    db.step(
+      "check_service_dates",
+      """
+        alter table contract
+          add constraint dates_in_order check (
+            signed_on <= joined_on and joined_on <= left_on
+            and (left_on is null or joined_on is not null)),
+          add constraint on_one_ship_at_a_time exclude using gist (
+            int8range(seafarer_id, seafarer_id, '[]') with &&,
+            daterange(joined_on, left_on, '[]') with &&) where (joined_on is not null)
+        """,
+    ),
   ]
 }

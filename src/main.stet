@@ -12,12 +12,14 @@ import ./access
 import ./accounts
 import ./contracts
 import ./database
+import ./service
 import ./ships
 
 fn add_routes(edit router: http.Router<Text>) {
   accounts.add_routes(edit router)
   ships.add_routes(edit router)
   contracts.add_routes(edit router)
+  service.add_routes(edit router)
   router.health("/healthz", () => true)
 }
 

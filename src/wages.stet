@@ -6,7 +6,7 @@ import ./money { Amount, Dollars, Usd, is_nearest }
 pub data Terms { rank: Text, monthly_wage: Amount }
 
 // It has no effect until the captain confirms the day that it starts.
-pub data Promotion { id: Int, terms: Terms, starts_on: Date? = none }
+pub data Promotion { terms: Terms, starts_on: Date? = none }
 
 // One seafarer's service on one ship. The days of joining and of departure are both paid.
 pub data Contract {

@@ -12,7 +12,7 @@ fn aboard(wage: Amount, joined: Str, left: Str? = none) -> Contract {
 }
 
 fn promotion(rank: Str, wage: Amount, starts_on: Date?) -> Promotion {
-  Promotion { id: 1, terms: Terms { rank, monthly_wage: wage }, starts_on }
+  Promotion { terms: Terms { rank, monthly_wage: wage }, starts_on }
 }
 
 test "a whole month pays the monthly wage, however long it is" (wage: Amount) {
