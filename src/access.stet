@@ -68,6 +68,15 @@ pub PayDesk is verbs.Caller<Text> {
   }
 }
 
+pub check Seafarer { pub id: Int }
+
+pub Seafarer is verbs.Caller<Text> {
+  checks = refused_roles([:seafarer])
+  fn admit(take by: SignedIn<Text>, _given: (), edit _tx: NoDatabase) -> Seafarer {
+    Seafarer { id: admit_as(by, [:seafarer]) }
+  }
+}
+
 // A captain, or someone at the pay desk.
 pub check Officer { pub id: Int, pub is_captain: Bool }
 
@@ -191,4 +200,45 @@ pub fn visible_contracts(viewer: Viewer) -> sql.Rows<Contracts> {
 
 pub fn promotions_under(contracts: sql.Rows<Contracts>) -> sql.Rows<Promotions> {
   Promotions.rows().where("contract_id in (select contract.id from {contracts})").read_only()
+}
+
+// ## A seafarer's money
+
+// The pay desk sees everyone's, and a seafarer their own. A captain sees none of it.
+fn private_to<T: sql.Named>(viewer: Viewer, rows: sql.Rows<T>) -> sql.Rows<T> {
+  match viewer.role {
+    :pay_desk => rows
+    :seafarer => rows.where("seafarer_id = {viewer.id}")
+    :captain | :admin => fail error.forbidden()
+  }
+}
+
+pub type Recipients {}
+
+Recipients is tables.Shared {
+  name = "recipient"
+  fixed = ["seafarer_id", "name", "bank_account"]
+}
+
+pub fn own_recipients(seafarer: Seafarer, _: Books) -> sql.Writable<Recipients, sql.Everyone> {
+  Recipients.rows().restrict_to("seafarer_id = {seafarer.id}")
+}
+
+pub fn visible_recipients(viewer: Viewer) -> sql.Rows<Recipients> {
+  private_to(viewer, Recipients.rows().read_only())
+}
+
+pub type Allotments {}
+
+Allotments is tables.Shared {
+  name = "allotment"
+  fixed = ["seafarer_id", "recipient_id", "amount", "percent", "priority", "first_month"]
+}
+
+pub fn own_allotments(seafarer: Seafarer, _: Books) -> sql.Writable<Allotments, sql.Everyone> {
+  Allotments.rows().restrict_to("seafarer_id = {seafarer.id}")
+}
+
+pub fn visible_allotments(viewer: Viewer) -> sql.Rows<Allotments> {
+  private_to(viewer, Allotments.rows().read_only())
 }

@@ -1,4 +1,5 @@
-// The tables, and the rules that the database keeps by itself.
+// The tables, and the rules that the database keeps by itself. A month is stored as text such
+// as 2027-03, which sorts in the order of time.
 import server/db
 import server/idempotency_sql
 
@@ -72,6 +73,29 @@ pub Migrations is db.Schema {
           add constraint on_one_ship_at_a_time exclude using gist (
             int8range(seafarer_id, seafarer_id, '[]') with &&,
             daterange(joined_on, left_on, '[]') with &&) where (joined_on is not null)
+        """,
+    ),
+    db.step(
+      "create_allotment",
+      """
+        create table recipient (
+          id bigserial primary key,
+          seafarer_id bigint not null references account,
+          name text not null,
+          bank_account text not null,
+          unique (seafarer_id, id));
+        create table allotment (
+          id bigserial primary key,
+          seafarer_id bigint not null,
+          recipient_id bigint not null,
+          amount numeric(18, 2) check (amount > 0),
+          percent numeric(5, 2) check (percent > 0 and percent <= 100),
+          priority integer not null check (priority between 1 and 99),
+          first_month text not null,
+          last_month text check (last_month >= first_month),
+          check ((amount is null) <> (percent is null)),
+          foreign key (seafarer_id, recipient_id) references recipient (seafarer_id, id));
+        create index allotment_by_seafarer on allotment (seafarer_id, id)
         """,
     ),
   ]

@@ -2,6 +2,7 @@
 import json { Json }
 import sql { Row }
 import time { Date, YearMonth }
+import server/http
 import server/owned
 
 pub type Name = Text
@@ -17,3 +18,7 @@ pub type Month = YearMonth where 2000 <= it.year <= 2999, "must be in the years 
 
 // Reads a list's `after` and `limit` from the query string.
 pub type Paging = owned.Wanted<100>
+
+// Narrows a list to one seafarer.
+pub data OfSeafarer { seafarer_id: Int? = none }
+pub OfSeafarer is http.Query

@@ -10,8 +10,10 @@ import server/db { Db }
 import server/http
 import ./access
 import ./accounts
+import ./allotments
 import ./contracts
 import ./database
+import ./recipients
 import ./service
 import ./ships
 
@@ -20,6 +22,8 @@ fn add_routes(edit router: http.Router<Text>) {
   ships.add_routes(edit router)
   contracts.add_routes(edit router)
   service.add_routes(edit router)
+  recipients.add_routes(edit router)
+  allotments.add_routes(edit router)
   router.health("/healthz", () => true)
 }
 

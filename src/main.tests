@@ -225,3 +225,71 @@ test "the pay desk removes a mistaken departure, promotion or contract" {
     expect agency.desk.get("/contracts/{id}").status() == 404
   })
 }
+
+// ## Allotments
+
+fn Person.add_recipient(self, name: Str) -> Int {
+  body = json.object().text("name", name).text("bank_account", "BDO account of {name}").finish()
+  @client.post("/recipients", body).int_at("id")
+}
+
+// `share` is one or more members of a JSON object, such as `"percent":50`.
+fn Person.allot(self, recipient_id: Int, share: Str, priority: Int, first_month: Str) -> Reply {
+  rest = json.object()
+    .int("recipient_id", recipient_id)
+    .int("priority", priority)
+    .text("first_month", first_month)
+    .finish()
+  @client.post("/allotments", "\{{share},{rest[1..]}")
+}
+
+fn Person.end(self, id: Int, last_month: Str) -> Reply {
+  @client.put("/allotments/{id}/end", json.object().text("last_month", last_month).finish())
+}
+
+test "only a seafarer gives, ends and removes their allotments" {
+  with_agency(agency => {
+    (ana, ben) = (agency.ana, add_person("ben", "seafarer"))
+    mother = ana.add_recipient("Luz")
+    id = ana.allot(mother, `"percent":50`, 1, "2027-01").int_at("id")
+
+    desk = Person { ..ana, client: agency.desk }
+    expect desk.allot(mother, `"percent":50`, 1, "2027-01").status() == 403
+    expect desk.end(id, "2027-06").status() == 403
+    expect ben.allot(mother, `"percent":50`, 1, "2027-01").text_at("field") == "recipient_id"
+    expect ben.end(id, "2027-06").status() == 404
+    expect ben.client.delete("/allotments/{id}").status() == 404
+    for list in ["/allotments", "/recipients"] {
+      expect ben.client.get("{list}?seafarer_id={ana.id}").int_at("items.size") == 0
+      expect agency.desk.get("{list}?seafarer_id={ana.id}").int_at("items.size") == 1
+      expect agency.desk.get("{list}?seafarer_id={ben.id}").int_at("items.size") == 0
+      expect agency.captain.get(list).status() == 403
+    }
+
+    expect ana.end(id, "2026-12").text_at("field") == "last_month"
+    expect ana.end(id, "2027-06").status() == 204
+    expect ana.client.get("/allotments").text_at("items.0.last_month") == "2027-06"
+    expect ana.client.delete("/allotments/{id}").status() == 204
+    expect ana.client.get("/allotments").int_at("items.size") == 0
+  })
+}
+
+test "an allotment that makes no sense is refused" {
+  with_agency(agency => {
+    (ana, mother) = (agency.ana, agency.ana.add_recipient("Luz"))
+    for share in [
+      `"amount":null`,
+      `"amount":10,"percent":10`,
+      `"amount":-10`,
+      `"amount":10.005`,
+      `"percent":0`,
+      `"percent":100.01`,
+      `"amount":10,"last_month":"2026-12"`,
+    ] {
+      expect ana.allot(mother, share, 1, "2027-01").status() == 400
+    }
+
+    expect ana.allot(mother, `"amount":10`, 0, "2027-01").text_at("field") == "priority"
+    expect ana.allot(mother, `"amount":10`, 1, "9999-12").text_at("field") == "first_month"
+  })
+}
