@@ -1,0 +1,53 @@
+import time { Date }
+import ./wages { Terms }
+
+const april = YearMonth { year: 2027, month: 4 }
+
+fn allot(recipient_id: Int, priority: Priority, share: Share) -> Allotment {
+  recipient = Recipient { id: recipient_id, name: "Luz", bank_account: "1" }
+  Allotment { id: 1, recipient, priority, share }
+}
+
+fn deduct(amount: Usd) -> Adjustment {
+  Adjustment { id: 1, kind: :deduction, amount: -amount, note: "Cash advance" }
+}
+
+// April's payslip for someone who earns $1,500 a month.
+fn pay(joined: Int, adjustments: [Adjustment], allotments: [Allotment]) -> Payslip {
+  contract = Contract {
+    id: 1,
+    terms: Terms { rank: "Oiler", monthly_wage: 1500 },
+    joined_on: Date.of(2027, 4, joined),
+  }
+
+  work_out(Facts { seafarer_id: 1, contracts: [contract], adjustments, allotments }, april, 56.5)
+}
+
+test "a percent is of the whole net wages, and the seafarer keeps the rest" {
+  slip = pay(1, [deduct(100)], [allot(1, 1, :fixed(500)), allot(2, 2, :percent(50))])
+  expect slip.earned == 1500 and slip.net == 1400 and slip.remainder == 200
+  expect slip.transfers.map(transfer => transfer.php) == [28_250, 39_550]
+  expect slip.family_php == 67_800
+}
+
+test "a fixed amount asks for its whole sum in a partial month" {
+  slip = pay(21, [], [allot(1, 1, :fixed(600)), allot(2, 2, :percent(10))])
+  expect slip.allotments.map(line => (line.asked, line.paid)) == [(600, 500), (50, 0)]
+  expect slip.transfers.size == 1 and slip.remainder == 0
+}
+
+test "two allotments to one recipient are converted together" {
+  slip = pay(1, [], [allot(1, 1, :fixed(0.01)), allot(1, 2, :fixed(0.01))])
+  expect slip.transfers.map(transfer => (transfer.usd, transfer.php)) == [(0.02, 1.13)]
+}
+
+test "deductions beyond the wages are owed, and nobody is paid" {
+  slip = pay(30, [deduct(80)], [allot(1, 1, :percent(100))])
+  expect slip.net == 0 and slip.owed == 30 and slip.transfers.is_empty()
+}
+
+test "a stored payslip that doesn't add up can't be read" {
+  text = json.encode(pay(1, [], [allot(1, 1, :fixed(500))]))
+  expect json.try_decode<Payslip>(text) is not none
+  expect json.try_decode<Payslip>(text.replace(`"remainder":1000.00`, `"remainder":999.99`)) is none
+}
