@@ -242,3 +242,25 @@ pub fn own_allotments(seafarer: Seafarer, _: Books) -> sql.Writable<Allotments, 
 pub fn visible_allotments(viewer: Viewer) -> sql.Rows<Allotments> {
   private_to(viewer, Allotments.rows().read_only())
 }
+
+pub type Adjustments {}
+Adjustments is tables.Shared { name = "adjustment" }
+
+pub fn adjustments_to_manage(_desk: PayDesk, _: Books) -> sql.Writable<Adjustments, sql.Everyone> {
+  Adjustments.rows()
+}
+
+pub fn visible_adjustments(viewer: Viewer) -> sql.Rows<Adjustments> {
+  private_to(viewer, Adjustments.rows().read_only())
+}
+
+// ## Exchange rates
+
+pub type Rates {}
+Rates is tables.Shared { name = "rate" }
+
+pub fn rates() -> sql.Rows<Rates> { Rates.rows().read_only() }
+
+pub fn rates_to_manage(_desk: PayDesk, _: Books) -> sql.Writable<Rates, sql.Everyone> {
+  Rates.rows()
+}

@@ -1,6 +1,6 @@
 // The books say how far the payroll is closed. Months close in order, so that's one month.
 import sql { Row }
-import time { YearMonth }
+import time { Date, YearMonth }
 import server/db { Tx }
 import server/row
 import ./access
@@ -17,3 +17,6 @@ pub fn lock(edit tx: Tx) -> Books {
     row.required(tx.one<Stored>("select closed_through from {access.books_row()} for update"))
   Books { closed_through: stored.closed_through }
 }
+
+// Manila is eight hours ahead of UTC all year.
+pub fn today_in_manila() -> Date { time.date(Clock.now() + 8h) }

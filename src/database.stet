@@ -98,5 +98,27 @@ pub Migrations is db.Schema {
         create index allotment_by_seafarer on allotment (seafarer_id, id)
         """,
     ),
+    db.step(
+      "create_rate",
+      """
+        create table rate (
+          day date primary key,
+          php_per_usd numeric(9, 4) not null check (php_per_usd > 0))
+        """,
+    ),
+    db.step(
+      "create_adjustment",
+      """
+        create table adjustment (
+          id bigserial primary key,
+          seafarer_id bigint not null references account,
+          month text not null,
+          kind text not null,
+          amount numeric(18, 2) not null,
+          note text not null);
+        create index adjustment_by_seafarer on adjustment (seafarer_id, month);
+        create index adjustment_by_month on adjustment (month)
+        """,
+    ),
   ]
 }

@@ -10,9 +10,11 @@ import server/db { Db }
 import server/http
 import ./access
 import ./accounts
+import ./adjustments
 import ./allotments
 import ./contracts
 import ./database
+import ./rates
 import ./recipients
 import ./service
 import ./ships
@@ -24,6 +26,8 @@ fn add_routes(edit router: http.Router<Text>) {
   service.add_routes(edit router)
   recipients.add_routes(edit router)
   allotments.add_routes(edit router)
+  rates.add_routes(edit router)
+  adjustments.add_routes(edit router)
   router.health("/healthz", () => true)
 }
 

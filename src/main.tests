@@ -293,3 +293,51 @@ test "an allotment that makes no sense is refused" {
     expect ana.allot(mother, `"amount":10`, 1, "9999-12").text_at("field") == "first_month"
   })
 }
+
+// ## Rates and adjustments
+
+type PesosPerDollar = Decimal(4)
+
+fn Agency.set_rate(self, day: Str, rate: PesosPerDollar) -> Reply {
+  @desk.put("/rates/{day}", json.object().put("php_per_usd", rate).finish())
+}
+
+fn Agency.adjust(self, seafarer: Person, month: Str, kind: Str, amount: Usd) -> Reply {
+  body = json.object()
+    .int("seafarer_id", seafarer.id)
+    .text("month", month)
+    .text("kind", kind)
+    .put("amount", amount)
+    .text("note", "As on the ship's account")
+  @desk.post("/adjustments", body.finish())
+}
+
+test "the pay desk enters, replaces and removes a day's rate" {
+  with_agency(agency => {
+    expect Agency { ..agency, desk: agency.captain }.set_rate("2027-02-26", 56).status() == 403
+    expect agency.set_rate("2027-02-26", 0).status() == 400
+    expect agency.set_rate("2027-03-02", 56).text_at("code") == "in_the_future"
+    for day in ["2027-02-25", "2027-02-26", "2027-03-01"] { _ = agency.set_rate(day, 56) }
+    expect agency.set_rate("2027-02-26", 57.1234).status() == 204
+    expect agency.desk.delete("/rates/2027-02-25").status() == 204
+    expect agency.ana.client.get("/rates").json_at("items")
+      == `[{"day":"2027-03-01","php_per_usd":56.0000},{"day":"2027-02-26","php_per_usd":57.1234}]`
+  })
+}
+
+test "the pay desk enters and removes deductions and extra pay" {
+  with_agency(agency => {
+    id = agency.adjust(agency.ana, "2027-02", "deduction", 40).int_at("id")
+    _ = agency.adjust(agency.ana, "2027-02", "extra_pay", 75.25)
+    expect agency.adjust(agency.ana, "2027-02", "correction", 1).text_at("field") == "kind"
+    expect agency.adjust(agency.ana, "2027-02", "deduction", -1).text_at("field") == "amount"
+
+    listed = agency.ana.client.get("/adjustments")
+    expect listed.json_at("items.0.amount") == "-40.00"
+      and listed.json_at("items.1.amount") == "75.25"
+    expect add_person("ben", "seafarer").client.get("/adjustments").int_at("items.size") == 0
+    expect agency.ana.client.delete("/adjustments/{id}").status() == 403
+    expect agency.desk.delete("/adjustments/{id}").status() == 204
+    expect agency.desk.get("/adjustments").int_at("items.size") == 1
+  })
+}

@@ -1,0 +1,67 @@
+// What's added to a month's wages or taken from them, such as overtime or a cash advance.
+import error
+import json { Json }
+import sql { Row }
+import time { YearMonth }
+import server/db { Page, Tx }
+import server/http { Created }
+import server/row
+import server/verbs { Verbs }
+import ./access { PayDesk, Viewer }
+import ./accounts
+import ./books { Books }
+import ./fields { Added, Month, Name, OfSeafarer, Paging }
+import ./money { Amount, Usd }
+import ./payslip { AdjustmentKind }
+
+pub fn add_routes(edit router: http.Router<Text>) {
+  router.read("GET /adjustments", list_adjustments)
+  router.change("POST /adjustments", add_adjustment)
+  router.change("DELETE /adjustments/:id", remove_adjustment)
+}
+
+data Adjustment is Json, Row {
+  id: Int,
+  seafarer_id: Int,
+  month: YearMonth,
+  kind: AdjustmentKind,
+  amount: Usd,
+  note: Text,
+}
+
+fn list_adjustments(viewer: Viewer, filter: OfSeafarer, paging: Paging) -> Page<Adjustment> {
+  var rows = access.visible_adjustments(viewer)
+  if filter.seafarer_id is some(id) { rows = rows.where("seafarer_id = {id}") }
+  db.page<Adjustment>(rows, "id", paging.page())
+}
+
+type EnteredKind = extra_pay | deduction
+
+data NewAdjustment is Json {
+  seafarer_id: Int,
+  month: Month,
+  kind: EnteredKind,
+  amount: Amount,
+  note: Name,
+}
+
+fn add_adjustment(desk: PayDesk, edit tx: Tx, new: NewAdjustment) -> Created<Added> {
+  locked = books.lock(edit tx)
+  accounts.check_role(desk, edit tx, "seafarer_id", new.seafarer_id, :seafarer)
+  (kind, amount) = match new.kind {
+    :extra_pay => (AdjustmentKind.extra_pay, Usd(new.amount))
+    :deduction => (AdjustmentKind.deduction, -new.amount)
+  }
+
+  Created(row.required(tx.execute_one<Added>("""
+    insert into {access.adjustments_to_manage(desk, locked)} (seafarer_id, month, kind, amount, note)
+    values ({new.seafarer_id}, {new.month}, {kind}, {amount}, {new.note}) returning id
+    """)))
+}
+
+fn remove_adjustment(desk: PayDesk, edit tx: Tx, id: Int) {
+  locked = books.lock(edit tx)
+  rows = access.adjustments_to_manage(desk, locked)
+  adjustment = error.found(tx.find<Adjustment>(rows, id))
+  tx.delete(rows, adjustment)
+}
