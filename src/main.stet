@@ -14,6 +14,7 @@ import ./adjustments
 import ./allotments
 import ./contracts
 import ./database
+import ./months
 import ./rates
 import ./recipients
 import ./service
@@ -28,6 +29,7 @@ fn add_routes(edit router: http.Router<Text>) {
   allotments.add_routes(edit router)
   rates.add_routes(edit router)
   adjustments.add_routes(edit router)
+  months.add_routes(edit router)
   router.health("/healthz", () => true)
 }
 

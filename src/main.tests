@@ -341,3 +341,72 @@ test "the pay desk enters and removes deductions and extra pay" {
     expect agency.desk.get("/adjustments").int_at("items.size") == 1
   })
 }
+
+// ## Payslips
+
+fn payslips(client: TestClient, month: Str) -> Reply { client.get("/months/{month}/payslips") }
+
+// Some fields of a person's own payslip, with a space between them.
+fn Person.pay(self, month: Str, fields: [Str]) -> Text {
+  reply = payslips(@client, month)
+  fields.map(field => reply.json_at("items.0.{field}")).join(" ")
+}
+
+test "a payslip follows a partial month, a promotion and a shortfall" {
+  with_agency(agency => {
+    ana = agency.ana
+    id = agency.board(ana, 1550, "2027-01-12")
+    _ = confirm(
+      agency.captain,
+      id,
+      "promotions/{agency.offer_promotion(id, 3100)}/start",
+      "2027-01-27",
+    )
+    _ = agency.adjust(ana, "2027-01", "deduction", 50)
+    _ = ana.allot(ana.add_recipient("Luz"), `"amount":700`, 1, "2027-01")
+    _ = ana.allot(ana.add_recipient("Jun"), `"percent":50`, 2, "2027-01")
+    _ = ana.allot(ana.add_recipient("Mia"), `"amount":400`, 2, "2027-01")
+    _ = agency.set_rate("2027-01-29", 56.25)
+
+    expect ana.pay("2027-01", ["service.0.days", "service.1.days"]) == "15 5"
+    expect ana.pay("2027-01", ["earned", "net", "remainder"]) == "1250.00 1200.00 0.00"
+    expect ana.pay("2027-01", ["allotments.0.paid", "allotments.1.paid", "allotments.2.paid"])
+      == "700.00 300.00 200.00"
+    expect ana.pay("2027-01", ["transfers.1.recipient.name", "transfers.1.php", "family_php"])
+      == `"Jun" 16875.00 67500.00`
+  })
+}
+
+test "each month has its own latest rate, and the allotments in force" {
+  with_agency(agency => {
+    (ana, mother) = (agency.ana, agency.ana.add_recipient("Luz"))
+    _ = agency.board(ana, 1000, "2027-01-01")
+    _ = ana.allot(mother, `"amount":100,"last_month":"2027-01"`, 1, "2027-01")
+    _ = ana.allot(mother, `"amount":200`, 1, "2027-02")
+    _ = agency.set_rate("2027-01-31", 57)
+    _ = agency.set_rate("2027-01-01", 56)
+    expect payslips(ana.client, "2027-02").text_at("code") == "no_rate"
+
+    _ = agency.set_rate("2027-02-01", 58)
+    expect ana.pay("2027-01", ["family_php", "remainder"]) == "5700.00 900.00"
+    expect ana.pay("2027-02", ["family_php", "remainder"]) == "11600.00 800.00"
+  })
+}
+
+test "the pay desk pages through every payslip, and a seafarer sees only their own" {
+  with_agency(agency => {
+    ben = add_person("ben", "seafarer")
+    _ = agency.board(agency.ana, 1000, "2027-01-31")
+    _ = agency.adjust(ben, "2027-01", "extra_pay", 25)
+    _ = agency.offer(add_person("ashore", "seafarer"), 1000)
+    _ = agency.set_rate("2027-01-31", 57)
+
+    path = "/months/2027-01/payslips"
+    next = agency.desk.get("{path}?limit=1").text_at("next")
+    expect agency.desk.get("{path}?after={next}").int_at("items.0.seafarer_id") == ben.id
+    expect agency.desk.get(path).int_at("items.size") == 2
+    expect ben.pay("2027-01", ["net"]) == "25.00"
+    expect ben.client.get("{path}?seafarer_id={agency.ana.id}").int_at("items.size") == 0
+    for client in [agency.captain, admin()] { expect client.get(path).status() == 403 }
+  })
+}

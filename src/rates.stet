@@ -42,3 +42,13 @@ fn remove_rate(desk: PayDesk, edit tx: Tx, day: Day) {
   locked = books.lock(edit tx)
   tx.must_change("delete from {access.rates_to_manage(desk, locked)} where day = {day}")
 }
+
+// Returns the month's latest rate. An earlier month's could be badly out of date, so it's never
+// used.
+pub fn for_month(edit tx: Tx, month: YearMonth) -> Rate {
+  tx.one<Rate>("""
+    select php_per_usd from {access.rates()}
+    where day between {month.first_day()} and {month.last_day()} order by day desc limit 1
+    """)
+    else fail error.conflict("That month has no exchange rate yet.", code: "no_rate")
+}
