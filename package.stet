@@ -9,4 +9,5 @@ limits src/main.stet
   only src/access may use server/tables
   only src/books may use src/access.books_row
   only src/service may use src/access.whole_service
+  only src/months may use src/access.payslips_to_store, src/books.Books.close_through
   nobody may use db.unchecked

@@ -99,6 +99,8 @@ pub Viewer is verbs.Caller<Text> {
   }
 }
 
+pub fn PayDesk.as_viewer(self) -> Viewer { Viewer { id: @id, role: :pay_desk } }
+
 // ## Accounts
 
 pub type Accounts {}
@@ -263,4 +265,26 @@ pub fn rates() -> sql.Rows<Rates> { Rates.rows().read_only() }
 
 pub fn rates_to_manage(_desk: PayDesk, _: Books) -> sql.Writable<Rates, sql.Everyone> {
   Rates.rows()
+}
+
+// ## Closed months
+
+pub type ClosedMonths {}
+ClosedMonths is tables.Shared { name = "closed_month" }
+
+pub fn closed_months(_: PayDesk) -> sql.Rows<ClosedMonths> { ClosedMonths.rows().read_only() }
+
+pub fn months_to_close(_desk: PayDesk, _: Books) -> sql.Writable<ClosedMonths, sql.Everyone> {
+  ClosedMonths.rows()
+}
+
+pub type Payslips {}
+Payslips is tables.Shared { name = "payslip" }
+
+pub fn payslips_to_store(_desk: PayDesk, _: Books) -> sql.Writable<Payslips, sql.Everyone> {
+  Payslips.rows()
+}
+
+pub fn visible_payslips(viewer: Viewer) -> sql.Rows<Payslips> {
+  private_to(viewer, Payslips.rows().read_only())
 }

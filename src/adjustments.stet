@@ -12,7 +12,7 @@ import ./accounts
 import ./books { Books }
 import ./fields { Added, Month, Name, OfSeafarer, Paging }
 import ./money { Amount, Usd }
-import ./payslip { AdjustmentKind }
+import ./payslip { AdjustmentKind, Payslip }
 
 pub fn add_routes(edit router: http.Router<Text>) {
   router.read("GET /adjustments", list_adjustments)
@@ -63,5 +63,31 @@ fn remove_adjustment(desk: PayDesk, edit tx: Tx, id: Int) {
   locked = books.lock(edit tx)
   rows = access.adjustments_to_manage(desk, locked)
   adjustment = error.found(tx.find<Adjustment>(rows, id))
+  if adjustment.kind is :correction | :carried_over {
+    fail error.conflict("The service added that one. Offset it with another.", code: "automatic")
+  }
+
   tx.delete(rows, adjustment)
+}
+
+// An adjustment that the service makes by itself.
+data Automatic is Row {
+  seafarer_id: Int,
+  month: YearMonth,
+  kind: AdjustmentKind,
+  amount: Usd,
+  note: Text,
+}
+
+// Takes what each payslip leaves owing from the next month's wages.
+pub fn carry_over(desk: PayDesk, edit tx: Tx, locked: Books, slips: [Payslip]) {
+  debts = slips.filter(slip => slip.owed > 0).map(slip => Automatic {
+    seafarer_id: slip.seafarer_id,
+    month: books.month_after(slip.month),
+    kind: :carried_over,
+    amount: -slip.owed,
+    note: "Owed from {slip.month}",
+  })
+
+  _ = tx.insert_all(access.adjustments_to_manage(desk, locked), debts)
 }

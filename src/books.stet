@@ -1,9 +1,11 @@
 // The books say how far the payroll is closed. Months close in order, so that's one month.
+import error
 import sql { Row }
 import time { Date, YearMonth }
 import server/db { Tx }
 import server/row
 import ./access
+import ./fields
 
 // Only `lock` makes one, and access.stet asks for it before it lets anything be written that pay
 // depends on. So those writes take turns, and what one has checked is still true when it commits.
@@ -16,6 +18,37 @@ pub fn lock(edit tx: Tx) -> Books {
   stored =
     row.required(tx.one<Stored>("select closed_through from {access.books_row()} for update"))
   Books { closed_through: stored.closed_through }
+}
+
+// For a request that only reads.
+pub fn closed_through(edit tx: Tx) -> YearMonth? {
+  row.required(tx.one<Stored>("select closed_through from {access.books_row()}")).closed_through
+}
+
+pub fn is_closed(last_closed: YearMonth?, month: YearMonth) -> Bool {
+  last_closed is some(last) and month <= last
+}
+
+pub fn Books.check_open(self, month: YearMonth) {
+  if is_closed(@closed_through, month) {
+    fail error.conflict("That month is closed.", code: "month_closed")
+  }
+}
+
+pub fn Books.first_open(self) -> YearMonth {
+  month_after(@closed_through else return fields.earliest_month)
+}
+
+pub fn Books.close_through(self, edit tx: Tx, month: YearMonth) {
+  tx.must_change("update {access.books_row()} set closed_through = {month} where id = 1")
+}
+
+pub fn month_after(month: YearMonth) -> YearMonth {
+  month.plus_months(1) else panic("months end in 2999")
+}
+
+pub fn month_before(month: YearMonth) -> YearMonth {
+  month.plus_months(-1) else panic("months begin in 2000")
 }
 
 // Manila is eight hours ahead of UTC all year.

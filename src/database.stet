@@ -1,6 +1,7 @@
 // The tables, and the rules that the database keeps by itself. A month is stored as text such
 // as 2027-03, which sorts in the order of time.
 import server/db
+import server/db_rules
 import server/idempotency_sql
 
 pub type Migrations {}
@@ -119,6 +120,35 @@ pub Migrations is db.Schema {
         create index adjustment_by_seafarer on adjustment (seafarer_id, month);
         create index adjustment_by_month on adjustment (month)
         """,
+    ),
+    db.step(
+      "create_payslip",
+      """
+        create table closed_month (
+          month text primary key,
+          php_per_usd numeric(9, 4) not null,
+          closed_by bigint not null references account,
+          closed_at timestamptz not null,
+          payslips bigint not null,
+          net numeric(18, 2) not null,
+          remainder numeric(18, 2) not null,
+          family_usd numeric(18, 2) not null,
+          family_php numeric(18, 2) not null,
+          check (family_usd + remainder = net));
+        create table payslip (
+          month text not null references closed_month deferrable initially deferred,
+          seafarer_id bigint not null references account,
+          document jsonb not null,
+          primary key (month, seafarer_id))
+        """,
+    ),
+    db_rules.on_update("payslip_is_final", "payslip", "false"),
+    db_rules.on_delete("payslip_is_kept", "payslip", "false"),
+    db_rules.on_update("closed_month_is_final", "closed_month", "false"),
+    db_rules.on_update(
+      "months_never_reopen",
+      "books",
+      "new.closed_through > coalesce(old.closed_through, '')",
     ),
   ]
 }

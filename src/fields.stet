@@ -16,6 +16,8 @@ pub Added is Row
 pub type Day = Date where 2000 <= it.year <= 2999, "must be in the years 2000 to 2999"
 pub type Month = YearMonth where 2000 <= it.year <= 2999, "must be in the years 2000 to 2999"
 
+pub const earliest_month = YearMonth { year: 2000, month: 1 }
+
 // Reads a list's `after` and `limit` from the query string.
 pub type Paging = owned.Wanted<100>
 

@@ -4,7 +4,7 @@ import json
 import keys { FakeKeys }
 import tasks
 import server/db { Schema }
-import server/scenarios { Reply, TestClient, anonymous, as_user }
+import server/scenarios { Reply, TestClient, anonymous, as_user, kill, start, wait }
 import server/test_db
 import ./money { Usd }
 
@@ -408,5 +408,85 @@ test "the pay desk pages through every payslip, and a seafarer sees only their o
     expect ben.pay("2027-01", ["net"]) == "25.00"
     expect ben.client.get("{path}?seafarer_id={agency.ana.id}").int_at("items.size") == 0
     for client in [agency.captain, admin()] { expect client.get(path).status() == 403 }
+  })
+}
+
+// ## Closing
+
+// Enters a rate of 50, and closes the month.
+fn Agency.close(self, month: Str) -> Reply {
+  _ = @set_rate("{month}-01", 50)
+  @desk.post("/months/{month}/close", "")
+}
+
+test "closing stores the payslips that were shown, and their totals" {
+  with_agency(agency => {
+    (ana, ben) = (agency.ana, add_person("ben", "seafarer"))
+    _ = agency.board(ana, 1000, "2027-01-01")
+    _ = agency.board(ben, 3100, "2027-01-31")
+    _ = ana.allot(ana.add_recipient("Luz"), `"percent":80`, 1, "2027-01")
+    _ = agency.set_rate("2027-01-29", 56.5)
+    estimate = payslips(agency.desk, "2027-01")
+    expect estimate.json_at("is_final") == "false"
+
+    expect agency.captain.post("/months/2027-01/close", "").status() == 403
+    totals = agency.close("2027-01")
+    expect ["payslips", "net", "remainder", "family_usd", "family_php"].map(
+      field => totals.json_at(field)
+    ) == ["2", "1100.00", "300.00", "800.00", "45200.00"]
+    expect agency.desk.get("/months").json_at("items.0.family_php") == "45200.00"
+
+    kill()
+    start([])
+    final = payslips(agency.desk, "2027-01")
+    expect final.json_at("is_final") == "true"
+      and final.json_at("items") == estimate.json_at("items")
+    expect payslips(ben.client, "2027-01").int_at("items.size") == 1
+    expect payslips(agency.captain, "2027-01").status() == 403
+  })
+}
+
+test "months close once and in order, though an empty one can be skipped" {
+  with_agency(agency => {
+    id = agency.board(agency.ana, 1000, "2026-10-31")
+    _ = confirm(agency.captain, id, "departure", "2026-11-01")
+    expect agency.desk.post("/months/2026-10/close", "").text_at("code") == "no_rate"
+    expect agency.close("2026-11").text_at("code") == "earlier_month_open"
+    expect agency.close("2026-10").status() == 201
+    expect agency.close("2026-10").text_at("code") == "month_closed"
+    expect agency.close("2027-01").text_at("code") == "earlier_month_open"
+    expect agency.close("2026-11").status() == 201
+    expect agency.close("2027-01").status() == 201
+    expect agency.close("2026-12").text_at("code") == "month_closed"
+  })
+}
+
+// Time passes quickest while the server is off.
+fn skip(duration: Duration) {
+  kill()
+  wait(duration)
+  start([])
+}
+
+test "a month can't close until it has ended in Manila" {
+  with_agency(agency => {
+    skip(24h * 30 + 6h + 50m)  // to 23:50 on March 31
+    expect agency.close("2027-03").text_at("code") == "not_ended"
+    skip(10m)
+    expect agency.close("2027-03").status() == 201
+  })
+}
+
+test "what the wages can't cover is taken from the next month's" {
+  with_agency(agency => {
+    _ = agency.board(agency.ana, 3100, "2027-01-31")
+    _ = agency.adjust(agency.ana, "2027-01", "deduction", 250)
+    expect agency.close("2027-01").status() == 201
+    expect agency.ana.pay("2027-01", ["net", "owed"]) == "0.00 150.00"
+
+    carried = agency.desk.get("/adjustments").int_at("items.1.id")
+    expect agency.desk.delete("/adjustments/{carried}").text_at("code") == "automatic"
+    expect agency.close("2027-02").status() == 201
+    expect agency.ana.pay("2027-02", ["net", "owed"]) == "2950.00 0.00"
   })
 }

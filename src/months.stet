@@ -1,19 +1,61 @@
-// Shows a month's payslips.
-import json { Json }
-import server/db { Tx }
-import server/http
+// The pay desk closes each month, which stores its payslips for good. Until then they're estimates,
+// which are worked out for each request.
+import error
+import json { AsText, Json }
+import sql { Row }
+import time { YearMonth }
+import server/db { Page, Tx }
+import server/http { Created }
 import server/verbs { Verbs }
-import ./access { Viewer }
+import ./access { PayDesk, Viewer }
+import ./adjustments
+import ./books { Books }
 import ./fields { Month, OfSeafarer, Paging }
+import ./money { Php, Rate, Usd }
 import ./payroll { Payee }
 import ./payslip { Payslip }
 import ./rates
 
 pub fn add_routes(edit router: http.Router<Text>) {
+  router.read("GET /months", list_closed_months)
   router.query("GET /months/:month/payslips", list_payslips)
+  router.with(http.Options { cpu: 60s, time_limit: 5m }, slow => {
+    slow.change("POST /months/:month/close", close_month)
+  })
 }
 
-data Payslips is Json { items: List<Payslip>, next: Text? }
+// How many payslips are in memory at once while a month closes.
+const batch_size = 200
+
+data ClosedMonth is Json, Row {
+  month: YearMonth,
+  php_per_usd: Rate,
+  closed_by: Int,
+  closed_at: Moment,
+  payslips: Int = 0,
+  net: Usd = 0,
+  remainder: Usd = 0,
+  family_usd: Usd = 0,
+  family_php: Php = 0,
+}
+
+fn ClosedMonth.add(edit self, slip: Payslip) {
+  @payslips += 1
+  @net += slip.net
+  @remainder += slip.remainder
+  @family_usd += slip.transfers.sum(transfer => transfer.usd)
+  @family_php += slip.family_php
+}
+
+data StoredPayslip is Row { month: YearMonth, seafarer_id: Int, document: AsText<Payslip> }
+
+// ## Reading
+
+fn list_closed_months(desk: PayDesk, paging: Paging) -> Page<ClosedMonth> {
+  db.page<ClosedMonth>(access.closed_months(desk), "month desc", paging.page())
+}
+
+data Payslips is Json { is_final: Bool, items: List<Payslip>, next: Text? }
 
 fn list_payslips(
   viewer: Viewer,
@@ -22,9 +64,72 @@ fn list_payslips(
   filter: OfSeafarer,
   paging: Paging,
 ) -> Payslips {
-  var rows = payroll.payees(viewer, month, month)
+  is_final = books.is_closed(books.closed_through(edit tx), month)
+  var rows = if is_final { paid_in(viewer, month) } else { payroll.payees(viewer, month, month) }
   if filter.seafarer_id is some(id) { rows = rows.where("seafarer_id = {id}") }
   page = tx.page<Payee>(rows, "seafarer_id", paging.page())
+
+  items = if is_final {
+    stored_payslips(viewer, edit tx, page.items, month)
+  } else {
+    payroll.work_out(viewer, edit tx, page.items, month, rates.for_month(edit tx, month))
+  }
+
+  Payslips { is_final, items, next: page.next }
+}
+
+fn paid_in(viewer: Viewer, month: YearMonth) -> sql.Rows<Payee> {
+  "select seafarer_id from {access.visible_payslips(viewer)} where month = {month}"
+}
+
+fn stored_payslips(viewer: Viewer, edit tx: Tx, batch: [Payee], month: YearMonth) -> List<Payslip> {
+  tx.all<StoredPayslip>("""
+    select * from {access.visible_payslips(viewer)}
+    where month = {month} and seafarer_id = any({batch.map(payee => payee.seafarer_id)})
+    order by seafarer_id
+    """)
+    .map(stored => stored.document.value)
+}
+
+// ## Closing
+
+fn close_month(desk: PayDesk, edit tx: Tx, month: Month) -> Created<ClosedMonth> {
+  locked = books.lock(edit tx)
+  check_can_close(desk, edit tx, locked, month)
+
   rate = rates.for_month(edit tx, month)
-  Payslips { items: payroll.work_out(viewer, edit tx, page.items, month, rate), next: page.next }
+  var totals = ClosedMonth { month, php_per_usd: rate, closed_by: desk.id, closed_at: Clock.now() }
+  payees = tx.all<Payee>(
+    "select * from {payroll.payees(desk.as_viewer(), month, month)} order by seafarer_id"
+  )
+  for batch in payees.chunks(batch_size) {
+    slips = payroll.work_out(desk.as_viewer(), edit tx, batch, month, rate)
+    for slip in slips { totals.add(slip) }
+    adjustments.carry_over(desk, edit tx, locked, slips)
+    _ = tx.insert_all(
+      access.payslips_to_store(desk, locked),
+      slips.map(slip => StoredPayslip {
+        month,
+        seafarer_id: slip.seafarer_id,
+        document: AsText(slip),
+      }),
+    )
+  }
+
+  tx.insert(access.months_to_close(desk, locked), totals)
+  locked.close_through(edit tx, month)
+  Created(totals)
+}
+
+// Earlier months in which there's nothing to pay are closed along with this one.
+fn check_can_close(desk: PayDesk, edit tx: Tx, locked: Books, month: YearMonth) {
+  locked.check_open(month)
+  if month.last_day() >= books.today_in_manila() {
+    fail error.conflict("That month hasn't ended in Manila.", code: "not_ended")
+  }
+
+  unpaid = payroll.payees(desk.as_viewer(), locked.first_open(), books.month_before(month))
+  if locked.first_open() < month and tx.one<Payee>("select * from {unpaid} limit 1") is not none {
+    fail error.conflict("An earlier month has to be closed first.", code: "earlier_month_open")
+  }
 }
