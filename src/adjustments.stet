@@ -47,6 +47,7 @@ data NewAdjustment is Json {
 
 fn add_adjustment(desk: PayDesk, edit tx: Tx, new: NewAdjustment) -> Created<Added> {
   locked = books.lock(edit tx)
+  locked.check_open(new.month)
   accounts.check_role(desk, edit tx, "seafarer_id", new.seafarer_id, :seafarer)
   (kind, amount) = match new.kind {
     :extra_pay => (AdjustmentKind.extra_pay, Usd(new.amount))
@@ -63,6 +64,7 @@ fn remove_adjustment(desk: PayDesk, edit tx: Tx, id: Int) {
   locked = books.lock(edit tx)
   rows = access.adjustments_to_manage(desk, locked)
   adjustment = error.found(tx.find<Adjustment>(rows, id))
+  locked.check_open(adjustment.month)
   if adjustment.kind is :correction | :carried_over {
     fail error.conflict("The service added that one. Offset it with another.", code: "automatic")
   }

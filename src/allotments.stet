@@ -56,6 +56,7 @@ fn add_allotment(seafarer: Seafarer, edit tx: Tx, new: NewAllotment) -> Created<
   if new.last_month is some(last) { check_order(new.first_month, last) }
 
   locked = books.lock(edit tx)
+  locked.check_open(new.first_month)
   recipients = access.own_recipients(seafarer, locked)
   recipient = tx.one<Int>("select id from {recipients} where id = {new.recipient_id}")
   recipient_id = error.check_field("recipient_id", recipient, "must be one of your recipients")
@@ -91,13 +92,22 @@ fn check_room(seafarer: Seafarer, edit tx: Tx, locked: Books) {
 data End is Json { last_month: Month }
 
 fn end_allotment(seafarer: Seafarer, edit tx: Tx, id: Int, end: End) {
-  rows = access.own_allotments(seafarer, books.lock(edit tx))
+  locked = books.lock(edit tx)
+  rows = access.own_allotments(seafarer, locked)
   allotment = error.found(tx.find<Allotment>(rows, id))
+  if allotment.last_month == end.last_month { return }
   check_order(allotment.first_month, end.last_month)
+
+  // One that ended in a closed month is history. Any other can lose only months that are open.
+  if allotment.last_month is some(last) { locked.check_open(last) }
+  locked.check_open(books.month_after(end.last_month))
   tx.save(rows, allotment, Allotment { ..allotment, last_month: end.last_month })
 }
 
 fn remove_allotment(seafarer: Seafarer, edit tx: Tx, id: Int) {
-  rows = access.own_allotments(seafarer, books.lock(edit tx))
-  tx.delete(rows, error.found(tx.find<Allotment>(rows, id)))
+  locked = books.lock(edit tx)
+  rows = access.own_allotments(seafarer, locked)
+  allotment = error.found(tx.find<Allotment>(rows, id))
+  locked.check_open(allotment.first_month)
+  tx.delete(rows, allotment)
 }

@@ -150,5 +150,20 @@ pub Migrations is db.Schema {
       "books",
       "new.closed_through > coalesce(old.closed_through, '')",
     ),
+    db_rules.on_insert(
+      "allotment_starts_in_open_month",
+      "allotment",
+      "not exists (select 1 from books where closed_through >= new.first_month)",
+    ),
+    db_rules.on_delete(
+      "used_allotment_is_kept",
+      "allotment",
+      "not exists (select 1 from books where closed_through >= old.first_month)",
+    ),
+    db_rules.on_update(
+      "allotment_keeps_closed_months",
+      "allotment",
+      "not exists (select 1 from books where closed_through > least(old.last_month, new.last_month))",
+    ),
   ]
 }

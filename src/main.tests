@@ -3,7 +3,7 @@
 import json
 import keys { FakeKeys }
 import tasks
-import server/db { Schema }
+import server/db { Db, Schema }
 import server/scenarios { Reply, TestClient, anonymous, as_user, kill, start, wait }
 import server/test_db
 import ./money { Usd }
@@ -488,5 +488,103 @@ test "what the wages can't cover is taken from the next month's" {
     expect agency.desk.delete("/adjustments/{carried}").text_at("code") == "automatic"
     expect agency.close("2027-02").status() == 201
     expect agency.ana.pay("2027-02", ["net", "owed"]) == "2950.00 0.00"
+  })
+}
+
+// ## A closed month is final
+
+// Ana earns $1,000 a month from January and sends half to Luz. Returns her recipient and allotment.
+fn Agency.start_sending(self) -> (Int, Int) {
+  _ = @board(@ana, 1000, "2027-01-01")
+  mother = @ana.add_recipient("Luz")
+  (mother, @ana.allot(mother, `"percent":50`, 2, "2027-01").int_at("id"))
+}
+
+test "no instruction, rate or adjustment reaches into a closed month" {
+  with_agency(agency => {
+    ana = agency.ana
+    (mother, id) = agency.start_sending()
+    ended = ana.allot(mother, `"amount":5,"last_month":"2027-01"`, 1, "2027-01").int_at("id")
+    deduction = agency.adjust(ana, "2027-02", "deduction", 10).int_at("id")
+    for month in ["2027-01", "2027-02"] { expect agency.close(month).status() == 201 }
+    before = ["2027-01", "2027-02"].map(month => payslips(agency.desk, month).body)
+
+    for reply in [
+      ana.allot(mother, `"percent":100`, 1, "2027-02"),
+      ana.allot(mother, `"percent":100`, 1, "2026-06"),
+      ana.end(id, "2027-01"),
+      ana.end(ended, "2027-06"),
+      ana.client.delete("/allotments/{id}"),
+      agency.set_rate("2027-02-28", 60),
+      agency.desk.delete("/rates/2027-02-01"),
+      agency.adjust(ana, "2027-02", "extra_pay", 10),
+      agency.desk.delete("/adjustments/{deduction}"),
+    ] {
+      expect reply.text_at("code") == "month_closed"
+    }
+
+    for _ in 0..2 { expect ana.end(id, "2027-02").status() == 204 }
+    expect ana.allot(mother, `"percent":100`, 1, "2027-03").status() == 201
+    expect ["2027-01", "2027-02"].map(month => payslips(agency.desk, month).body) == before
+  })
+}
+
+test "the database itself refuses to rewrite a closed month, or to pay a day twice" {
+  with_agency(agency => {
+    _ = agency.start_sending()
+    _ = agency.offer(agency.ana, 1000)
+    for month in ["2027-01", "2027-02"] { expect agency.close(month).status() == 201 }
+
+    with db.Pool = db.new_pool(), Db = test_db.of_scene() {
+      expect db.execute("update rate set php_per_usd = php_per_usd") == 2
+      expect db.execute("update payslip set document = '1'") fails _
+      expect db.execute("delete from payslip") fails _
+      expect db.execute("update closed_month set php_per_usd = 1") fails _
+      expect db.execute("update books set closed_through = '2027-01'") fails _
+      expect db.execute("update books set closed_through = null") fails _
+      expect db.execute("update allotment set last_month = '2027-01'") fails _
+      expect db.execute("delete from allotment") fails _
+      expect db.execute("update contract set joined_on = '2027-02-01'") fails _
+      expect db.execute("""
+        insert into allotment (seafarer_id, recipient_id, amount, priority, first_month)
+        select seafarer_id, id, 1, 1, '2027-02' from recipient
+        """) fails _
+    }
+  })
+}
+
+test "an instruction that races a close is either paid or refused, and the month closes once" {
+  with_agency(agency => {
+    (mother, _) = agency.start_sending()
+    _ = agency.set_rate("2027-01-31", 50)
+    (instruction, delay) = (each(0..3), each(0ms, 1ms, 3ms))
+    statuses = tasks.map_index(3, i => {
+      if i != instruction {
+        return agency.desk.post("/months/2027-01/close", "").status()
+      }
+
+      wait(delay)
+      agency.ana.allot(mother, `"amount":100`, 1, "2027-01").status()
+    })
+
+    expect [statuses[(instruction + 1) % 3], statuses[(instruction + 2) % 3]].sorted() == [201, 409]
+    expect (statuses[instruction], agency.ana.pay("2027-01", ["remainder"])[..]) is (201, "400.00")
+      | (409, "500.00")
+  })
+}
+
+test "whatever fails during a close, trying again pays the month exactly once" {
+  set_time_limit(5m)
+  with_agency(agency => {
+    _ = agency.start_sending()
+    ben = add_person("ben", "seafarer")
+    _ = agency.adjust(ben, "2027-01", "deduction", 30)
+    _ = agency.set_rate("2027-01-31", 50)
+
+    desk = agency.desk.with_header("idempotency-key", "close January")
+    _ = simulate(() => desk.post("/months/2027-01/close", ""))
+    expect desk.post("/months/2027-01/close", "").json_at("family_php") == "25000.00"
+    expect payslips(agency.desk, "2027-01").int_at("items.size") == 2
+    expect ben.client.get("/adjustments").int_at("items.size") == 2
   })
 }

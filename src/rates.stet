@@ -31,6 +31,7 @@ fn set_rate(desk: PayDesk, edit tx: Tx, day: Day, new: NewRate) {
   }
 
   locked = books.lock(edit tx)
+  locked.check_open(day.year_month())
   tx.execute("""
     insert into {access.rates_to_manage(desk, locked)} (day, php_per_usd)
     values ({day}, {new.php_per_usd})
@@ -40,6 +41,7 @@ fn set_rate(desk: PayDesk, edit tx: Tx, day: Day, new: NewRate) {
 
 fn remove_rate(desk: PayDesk, edit tx: Tx, day: Day) {
   locked = books.lock(edit tx)
+  locked.check_open(day.year_month())
   tx.must_change("delete from {access.rates_to_manage(desk, locked)} where day = {day}")
 }
 
