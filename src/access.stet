@@ -252,6 +252,11 @@ pub fn adjustments_to_manage(_desk: PayDesk, _: Books) -> sql.Writable<Adjustmen
   Adjustments.rows()
 }
 
+// A captain's late confirmation adds one of these, so it takes no PayDesk.
+pub fn corrections_for(_: Books, seafarer_id: Int) -> sql.Writable<Adjustments, sql.Everyone> {
+  Adjustments.rows().restrict_to("seafarer_id = {seafarer_id} and kind = 'correction'")
+}
+
 pub fn visible_adjustments(viewer: Viewer) -> sql.Rows<Adjustments> {
   private_to(viewer, Adjustments.rows().read_only())
 }

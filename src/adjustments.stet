@@ -10,6 +10,7 @@ import server/verbs { Verbs }
 import ./access { PayDesk, Viewer }
 import ./accounts
 import ./books { Books }
+import ./contracts { Contract }
 import ./fields { Added, Month, Name, OfSeafarer, Paging }
 import ./money { Amount, Usd }
 import ./payslip { AdjustmentKind, Payslip }
@@ -92,4 +93,14 @@ pub fn carry_over(desk: PayDesk, edit tx: Tx, locked: Books, slips: [Payslip]) {
   })
 
   _ = tx.insert_all(access.adjustments_to_manage(desk, locked), debts)
+}
+
+pub fn add_correction(edit tx: Tx, locked: Books, changed: Contract, amount: Usd) {
+  tx.insert(access.corrections_for(locked, changed.seafarer_id), Automatic {
+    seafarer_id: changed.seafarer_id,
+    month: locked.first_open(),
+    kind: :correction,
+    amount,
+    note: "Wages of closed months, after a change to contract {changed.id}",
+  })
 }

@@ -588,3 +588,60 @@ test "whatever fails during a close, trying again pays the month exactly once" {
     expect ben.client.get("/adjustments").int_at("items.size") == 2
   })
 }
+
+// ## Late confirmations
+
+test "a joining and a promotion that are confirmed after the close bring back pay, once" {
+  with_agency(agency => {
+    ana = agency.ana
+    id = agency.offer(ana, 3100).int_at("id")
+    promotion = "promotions/{agency.offer_promotion(id, 6200)}/start"
+    expect agency.close("2027-01").status() == 201
+
+    _ = tasks.map_index(2, _ => confirm(agency.captain, id, "joining", "2026-12-31"))
+    _ = confirm(agency.captain, id, promotion, "2027-01-30")
+    expect payslips(ana.client, "2027-01").int_at("items.size") == 0
+    expect agency.close("2027-02").status() == 201
+    expect ana.pay("2027-02", ["adjustments.0.amount", "adjustments.1.amount", "earned", "net"])
+      == "3200.00 200.00 6200.00 9600.00"
+  })
+}
+
+test "a late departure or a removed contract takes back what was overpaid" {
+  with_agency(agency => {
+    ana = agency.ana
+    id = agency.board(ana, 3100, "2027-01-01")
+    expect agency.close("2027-01").status() == 201
+    _ = agency.set_rate("2027-02-01", 50)
+
+    _ = confirm(agency.captain, id, "departure", "2027-01-28")
+    expect ana.pay("2027-02", ["net", "owed"]) == "0.00 300.00"
+
+    // The wage was wrong too, so the contract is entered again.
+    expect agency.desk.delete("/contracts/{id}").status() == 204
+    expect ana.pay("2027-02", ["net", "owed"]) == "0.00 3100.00"
+    _ = confirm(agency.captain, agency.board(ana, 6200, "2027-01-01"), "departure", "2027-01-28")
+    expect ana.pay("2027-02", ["net", "owed"]) == "2500.00 0.00"
+    expect ana.pay("2027-01", ["net"]) == "3100.00"
+  })
+}
+
+test "a joining that races a close is paid in that month or the next, and not in both" {
+  with_agency(agency => {
+    id = agency.offer(agency.ana, 3100).int_at("id")
+    _ = agency.adjust(agency.ana, "2027-01", "extra_pay", 1)
+    for day in ["2027-01-31", "2027-02-28"] { _ = agency.set_rate(day, 50) }
+
+    first = each(0..2)
+    _ = tasks.map_index(2, i => {
+      if i == first {
+        agency.desk.post("/months/2027-01/close", "")
+      } else {
+        confirm(agency.captain, id, "joining", "2027-01-31")
+      }
+    })
+
+    nets = ["2027-01", "2027-02"].map(month => agency.ana.pay(month, ["net"]))
+    expect nets == ["101.00", "3100.00"] or nets == ["1.00", "3200.00"]
+  })
+}

@@ -7,9 +7,11 @@ import server/db { Tx }
 import server/http
 import server/verbs { Verbs }
 import ./access { Officer, PayDesk }
+import ./adjustments
 import ./books { Books }
 import ./contracts { Contract }
 import ./fields { Day }
+import ./wages
 
 pub fn add_routes(edit router: http.Router<Text>) {
   router.change("PUT /contracts/:id/joining", confirm_joining)
@@ -88,7 +90,11 @@ fn remove_promotion(desk: PayDesk, edit tx: Tx, id: Int, promotion_id: Int) {
 
 fn remove_contract(desk: PayDesk, edit tx: Tx, id: Int) {
   locked = books.lock(edit tx)
-  tx.must_change("delete from {access.contracts_to_manage(desk, locked)} where id = {id}")
+  rows = access.contracts_to_manage(desk, locked)
+  contract = contracts.find(edit tx, rows.read_only(), id)
+  others = other_contracts(edit tx, locked, contract)
+  tx.delete(rows, contract)
+  settle(edit tx, locked, contract, others + [contract], others)
 }
 
 // ## Saving
@@ -101,11 +107,24 @@ fn revise(officer: Officer, edit tx: Tx, id: Int, change: fn(edit Contract) fail
   change(edit after)
 
   check_dates(after)
-  if other_contracts(edit tx, locked, before).any(other => overlap(other, after)) {
+  others = other_contracts(edit tx, locked, before)
+  if others.any(other => overlap(other, after)) {
     fail error.conflict("Another contract has them aboard on one of those days.", code: "overlap")
   }
 
   save(officer, edit tx, locked, before, after)
+  settle(edit tx, locked, before, others + [before], others + [after])
+}
+
+// A closed month's payslips can't change. So if a seafarer's whole service would have earned more
+// or less in those months than it did, the difference goes into the first open month.
+fn settle(edit tx: Tx, locked: Books, changed: Contract, before: [Contract], after: [Contract]) {
+  closed = locked.closed_through else return
+  paid = wages.earned_through(before.map(contract => contract.service()), closed)
+  due = wages.earned_through(after.map(contract => contract.service()), closed)
+  if due != paid {
+    adjustments.add_correction(edit tx, locked, changed, due - paid)
+  }
 }
 
 fn other_contracts(edit tx: Tx, locked: Books, contract: Contract) -> List<Contract> {
