@@ -3,6 +3,7 @@
 import json
 import keys { FakeKeys }
 import tasks
+import server/access_test { Customer }
 import server/db { Db, Schema }
 import server/scenarios { Reply, TestClient, anonymous, as_user, kill, start, wait }
 import server/test_db
@@ -429,7 +430,11 @@ test "closing stores the payslips that were shown, and their totals" {
     estimate = payslips(agency.desk, "2027-01")
     expect estimate.json_at("is_final") == "false"
 
-    expect agency.captain.post("/months/2027-01/close", "").status() == 403
+    for client in [ana.client, agency.captain, admin()] {
+      expect client.post("/months/2027-01/close", "").status() == 403
+      expect client.get("/months").status() == 403
+    }
+
     totals = agency.close("2027-01")
     expect ["payslips", "net", "remainder", "family_usd", "family_php"].map(
       field => totals.json_at(field)
@@ -644,4 +649,64 @@ test "a joining that races a close is paid in that month or the next, and not in
     nets = ["2027-01", "2027-02"].map(month => agency.ana.pay(month, ["net"]))
     expect nets == ["101.00", "3100.00"] or nets == ["1.00", "3200.00"]
   })
+}
+
+// ## Keeping seafarers apart
+
+// A seafarer with some of everything. The pay desk and the captain count as staff.
+fn set_up_seafarer(name: Str) -> Customer {
+  desk = add_person("desk", "pay_desk").client
+  captain = add_person("captain", "captain")
+  ship_id = add_ship(desk, "Luzon Star", captain).int_at("id")
+  seafarer = add_person(name, "seafarer")
+  agency = Agency { desk, captain: captain.client, ship_id, ana: seafarer }
+
+  _ = agency.offer_promotion(agency.board(seafarer, 1000, "2027-01-01"), 1200)
+  _ = agency.set_rate("2027-01-31", 50)
+  for (relative, share) in [("{name}'s mother", `"amount":100`), ("{name}'s son", `"percent":10`)] {
+    id = seafarer.allot(seafarer.add_recipient(relative), share, 1, "2027-01").int_at("id")
+    _ = seafarer.end(id, "2027-06")
+    _ = agency.adjust(seafarer, "2027-01", "deduction", 10)
+  }
+
+  _ = payslips(seafarer.client, "2027-01")
+  Customer {
+    people: [seafarer.client],
+    staff: [desk, captain.client, admin()],
+    staff_only: [
+      "/ships/*",
+      "POST /accounts/*",
+      "POST PUT DELETE /contracts/*",
+      "POST DELETE /adjustments/*",
+      "PUT DELETE /rates/*",
+    ],
+  }
+}
+
+// The access test would take one seafarer's allotment 4 for another's account 4, so here each table
+// has its own range of ids.
+fn with_distinct_ids(scene: fn()) {
+  test_db.run(
+    main,
+    database.Migrations.steps,
+    inserts: [
+      """
+        select setval('recipient_id_seq', 1000), setval('allotment_id_seq', 2000),
+          setval('contract_id_seq', 3000), setval('promotion_id_seq', 4000),
+          setval('adjustment_id_seq', 5000), setval('ship_id_seq', 6000)
+        """,
+    ],
+    scene,
+  )
+}
+
+// This finds each route by itself, and fails if one seafarer can see or change another's data.
+test "each route keeps seafarers apart" {
+  set_time_limit(5m)
+  access_test.run(with_distinct_ids, set_up_seafarer, [
+    :shared("GET /rates"),
+    // A month closes only once, so the scene that closes one tests who may call these.
+    :untested("POST /months/:month/close"),
+    :untested("GET /months"),
+  ])
 }
