@@ -18,7 +18,12 @@ import ./rates
 
 pub fn add_routes(edit router: http.Router<Text>) {
   router.read("GET /months", list_closed_months)
-  router.query("GET /months/:month/payslips", list_payslips)
+
+  // The largest page of estimates takes half of the usual CPU limit, which is too close.
+  router.with(http.Options { cpu: 2s }, large => {
+    large.query("GET /months/:month/payslips", list_payslips)
+  })
+
   router.with(http.Options { cpu: 60s, time_limit: 5m }, slow => {
     slow.change("POST /months/:month/close", close_month)
   })

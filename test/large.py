@@ -1,0 +1,86 @@
+#!/usr/bin/env python3
+"""Closes a month for 20,000 seafarers on two copies of the server at once, while instructions come
+in. The first 200 have the most allotments that are allowed, to recipients with the longest names."""
+import os
+import subprocess
+import time
+from concurrent.futures import ThreadPoolExecutor
+from decimal import Decimal
+
+import harness
+
+CREW = 20_000
+
+
+def timed(what, call):
+    start = time.monotonic()
+    result = call()
+    print(f"{what}: {time.monotonic() - start:.2f} s")
+    return result
+
+
+def fill_tables(ship):
+    subprocess.run(["psql", "-q", "-v", "ON_ERROR_STOP=1", os.environ["DATABASE_URL"]], check=True, text=True, input=f"""
+        insert into account (id, name, role) select 1000 + n, 'Crew', 'seafarer' from generate_series(1, {CREW}) n;
+        insert into contract (seafarer_id, ship_id, rank, monthly_wage, signed_on, joined_on)
+          select id, {ship}, 'Oiler', 1000000, '2024-01-01', '2024-01-01' from account where id > 1000;
+        insert into recipient (seafarer_id, name, bank_account)
+          select id, repeat(letter, 100), repeat(letter, 100) from account,
+            lateral (select case when id <= 1200 then chr(128674) else 'x' end as letter) text,
+            generate_series(1, case when id <= 1200 then 100 else 3 end)
+          where id > 1000;
+        insert into allotment (seafarer_id, recipient_id, amount, priority, first_month)
+          select seafarer_id, id, 1000000, 99, '2024-01' from recipient;
+        analyze account, contract, recipient, allotment""")
+
+
+def keep_instructing(seafarer):
+    """Adds $1 allotments until the month closes or there's no room, and returns how many it added."""
+    recipient = seafarer.add("/recipients", name="Luz", bank_account="1")
+    body = {"recipient_id": recipient, "amount": 1, "priority": 1, "first_month": "2024-01"}
+    for added in range(101):
+        status, reply = seafarer.send("POST", "/allotments", body)
+        if status != 201:
+            assert reply.get("code") == "month_closed" or (added, reply.get("code")) == (100, "too_many"), reply
+            return added
+    raise AssertionError("the 101st allotment was accepted")
+
+
+with harness.server() as admin, harness.server(1) as second:
+    desk, captain = admin.add_account("pay_desk"), admin.add_account("captain")
+    ship = desk.add("/ships", name="Luzon Star", captain_id=captain.id)
+    racers = [copy.add_account("seafarer") for copy in (admin, second) for _ in range(4)]
+    for racer in racers:
+        desk.add("/adjustments", seafarer_id=racer.id, month="2024-01", kind="extra_pay", amount=500, note="Bonus")
+    fill_tables(ship)
+    desk.call("PUT", "/rates/2024-01-31", php_per_usd=10_000)
+    assert keep_instructing(racers[0]) == 100
+
+    page = timed("the largest estimate", lambda: desk.call("GET", "/months/2024-01/payslips"))
+    assert len(page["items"][-1]["transfers"]) == 100
+
+    def close(port):
+        time.sleep(0.1)
+        return timed("a close", lambda: harness.Client(port, desk.token, desk.id).send("POST", "/months/2024-01/close"))
+
+    with ThreadPoolExecutor(16) as pool:
+        counts = pool.map(keep_instructing, racers[1:])
+        closes = sorted(pool.map(close, [admin.port, second.port]), key=lambda reply: reply[0])
+        counts = [100, *counts]
+
+    assert [status for status, _ in closes] == [201, 409], closes
+    slips = timed("every payslip", lambda: list(desk.items("/months/2024-01/payslips")))
+    assert len(slips) == CREW + len(racers)
+    assert [slip["remainder"] for slip in slips[: len(racers)]] == [500 - count for count in counts]
+    assert closes[0][1]["family_php"] == (Decimal(CREW) * 1_000_000 + sum(counts)) * 10_000
+
+    # A whole career is confirmed late: one voyage a year, since the earliest day that's allowed.
+    veteran = admin.add_account("seafarer")
+    for year in range(2000, 2024):
+        contract = desk.add("/contracts", seafarer_id=veteran.id, ship_id=ship, rank="Bosun", monthly_wage=1000, signed_on="2000-01-01")
+        captain.call("PUT", f"/contracts/{contract}/joining", on=f"{year}-01-01", left_on=f"{year}-09-30")
+    assert sum(each["amount"] for each in veteran.items("/adjustments")) == 24 * 9 * 1000
+
+    for _ in range(1000):
+        veteran.add("/recipients", name="Luz", bank_account="1")
+    assert veteran.send("POST", "/recipients", {"name": "Luz", "bank_account": "1"})[1]["code"] == "too_many"
