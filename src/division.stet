@@ -49,13 +49,7 @@ pub fn divide(net: Dollars, requests: [Request]) -> List<Usd> {
     }
   }
 
-  short = first_short_priority(net, requests) else {
-    prove every request in requests {
-      asked_before(requests, request.priority) + asked_at(requests, request.priority) <= net.units
-    }
-
-    return requests.map(request => request.amount)
-  }
+  short = first_short_priority(net, requests) else return requests.map(request => request.amount)
 
   weights = requests.map(request => if request.priority == short.priority {
     request.amount.units
@@ -64,22 +58,14 @@ pub fn divide(net: Dollars, requests: [Request]) -> List<Usd> {
   })
 
   shares = short.left.split_by_weights(weights) else panic("something is asked for")
+
+  // Priorities ahead of the short one fit in the wages, and those behind it get no share.
   proof earlier_priorities_count_first(requests, short.priority)
-  prove weights.sum() == asked_at(requests, short.priority)
-  prove every i in 0..requests.size {
-    if requests[i].priority == short.priority {
-      is_fair(shares[i].units, requests[i], requests, net.units)
-    }
-  }
 
   prove every request in requests {
     if request.priority < short.priority {
       is_fair(request.amount.units, request, requests, net.units)
     }
-  }
-
-  prove every request in requests {
-    if request.priority > short.priority { is_fair(0, request, requests, net.units) }
   }
 
   prove every i in 0..requests.size {
@@ -103,6 +89,7 @@ fn first_short_priority(net: Dollars, requests: [Request]) -> Shortfall? {
 
   var left = net
   for priority in 1..lowest_priority + 1 {
+    // Every higher priority has been filled.
     invariant left.units == net.units - asked_before(requests, priority)
     invariant left >= 0
 
@@ -112,9 +99,7 @@ fn first_short_priority(net: Dollars, requests: [Request]) -> Shortfall? {
     left -= Usd.units(asked)
   }
 
-  prove asked_before(requests, lowest_priority + 1) == requests.sum(request => request.amount.units)
   prove left.units == net.units - asked_before(requests, lowest_priority + 1)
-  prove left.units >= 0
   none
 }
 

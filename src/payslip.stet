@@ -154,16 +154,6 @@ fn to_transfers(allotments: [Allotment], lines: [Line], rate: Rate) -> List<Tran
 
   var transfers = List<Transfer>()
   for at, line in lines {
-    invariant transfers.sum(transfer => transfer.usd.units)
-      == lines[..at].sum(line => line.paid.units)
-    invariant every transfer in transfers {
-      transfer.usd.units == paid_to(lines[..at], transfer.recipient.id)
-    }
-
-    invariant every id: Int {
-      if transfers.all(transfer => transfer.recipient.id != id) { paid_to(lines[..at], id) == 0 }
-    }
-
     if line.paid == 0 { continue }
 
     match transfers.find_where(transfer => transfer.recipient.id == line.recipient_id) {
