@@ -27,3 +27,28 @@ SPEC.md is silent on each of these. The program does what follows the question.
 5. My family's pesos are their dollars at the month's rate, to the nearest centavo.
 6. Only I say where my wages go, only my ship's captain confirms my service, and only the pay desk
    and I see my payslips.
+
+## Other rules that a user would notice
+
+- The admin issues every token, so has to be trusted not to act as someone else. An account has one
+  role, so a captain whom the agency also pays needs a second account.
+- A captain can confirm a day once it has begun anywhere on earth, and can't change it afterward.
+  The pay desk can correct a confirmed day, but can't be the first to confirm one.
+- A contract's dates run from signing to joining, promotions and departure. Two promotions can't
+  start on one day, and nobody can leave one ship and join another on the same day.
+- A wrong wage or rank is mended by removing the contract or promotion and entering it again. Closed
+  months are settled as in question 1, so do both before the next close.
+- A seafarer is paid until their departure is confirmed.
+- A percent is of the whole net wages, to the nearest cent. Percents may add up to more than 100.
+- Halves round up. When equal priorities shrink, a spare cent goes to the allotment that lost most by
+  rounding, and then to the oldest. What an allotment goes short is not made up later.
+- An allotment can start in any month that isn't closed, even one that has ended. Only its last month
+  can be changed, and not once that month is closed. A recipient can't be edited or removed.
+- A month can close once it has ended in Manila and has a rate. An earlier month with anything to pay
+  has to close first, and earlier empty months close along with it. Other writes wait during a close.
+- A rate can't be dated after today in Manila. A closed month's rates and adjustments can't change.
+- An open month's payslip is an estimate, and needs a rate. It assumes that whoever is aboard stays
+  aboard, and leaves out any debt that an earlier open month will carry over.
+- A correction or a carried debt can't be removed. The pay desk offsets it with another adjustment.
+- An amount is $0.01 to $1,000,000, a rate is at most 10,000 with four places, and years are 2000 to
+  2999. A seafarer can have 1,000 recipients, and 100 allotments that haven't ended in a closed month.
