@@ -62,6 +62,14 @@ fn posting_on(contracts: [Contract], day: Date) -> Posting? {
 
 // In cents, and 0 for a day ashore.
 fn monthly_wage_on(contracts: [Contract], day: Date) -> Int {
+  claim if contracts.all(contract => not contract.is_aboard(day)) {
+    result == 0
+  } else {
+    any contract in contracts {
+      contract.is_aboard(day) and result == contract.terms_on(day).monthly_wage.units
+    }
+  }
+
   posting = posting_on(contracts, day) else return 0
   posting.terms.monthly_wage.units
 }
