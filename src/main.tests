@@ -8,6 +8,7 @@ import server/db { Db, Schema }
 import server/scenarios { Reply, TestClient, anonymous, as_user, kill, start, wait }
 import server/test_db
 import ./money { Usd }
+import ./payslip { Transfer }
 
 with scenarios
 
@@ -648,6 +649,61 @@ test "a joining that races a close is paid in that month or the next, and not in
 
     nets = ["2027-01", "2027-02"].map(month => agency.ana.pay(month, ["net"]))
     expect nets == ["101.00", "3100.00"] or nets == ["1.00", "3200.00"]
+  })
+}
+
+// ## Back pay
+
+// A dollar is 56 pesos in September 2026, 58 in October and 60 in November.
+fn with_autumn_rates(scene: fn(Agency)) {
+  with_agency(agency => {
+    _ = agency.set_rate("2026-09-30", 56)
+    _ = agency.set_rate("2026-10-31", 58)
+    _ = agency.set_rate("2026-11-30", 60)
+    scene(agency)
+  })
+}
+
+// A payslip's lines in order, such as "Luz 80.00 for 2026-09, Ben 1280.00".
+fn Person.lines(self, month: Str) -> Text {
+  recipients = json.parse(@client.get("/recipients").json_at("items"))
+  var names = Map<Int, Text>(), lines = List<Text>()
+  for recipient in recipients.root().items() {
+    names[recipient.at("id").int()] = recipient.at("name").text()
+  }
+
+  slip = json.parse(payslips(@client, month).json_at("items.0"))
+  for line in slip.at("allotments").items() {
+    paid = "{names[line.at("recipient_id").int()]} {line.at("paid").decode<Usd>()}"
+    lines.push(line.at("for_month").opt_text().map(closed => "{paid} for {closed}") else paid)
+  }
+
+  lines.join(", ")
+}
+
+// A payslip's transfers in dollars and pesos, such as "Luz 80.00 4640.00".
+fn Person.transfers(self, month: Str) -> Text {
+  json.decode<List<Transfer>>(@pay(month, ["transfers"]))
+    .map(transfer => "{transfer.recipient.name} {transfer.usd} {transfer.php}")
+    .join(", ")
+}
+
+test "a new instruction gets none of a closed month's back pay" {
+  with_autumn_rates(agency => {
+    ana = agency.ana
+    to_luz = ana.allot(ana.add_recipient("Luz"), `"percent":80`, 1, "2026-09").int_at("id")
+    expect agency.close("2026-09").status() == 201
+    _ = agency.board(ana, 1500, "2026-09-01")
+    _ = ana.end(to_luz, "2026-09")
+    _ = ana.allot(ana.add_recipient("Ben"), `"percent":80`, 1, "2026-10")
+
+    estimate = payslips(ana.client, "2026-10").json_at("items")
+    expect agency.close("2026-10").status() == 201
+    expect ana.lines("2026-10") == "Luz 1200.00 for 2026-09, Ben 1200.00"
+    expect ana.transfers("2026-10") == "Luz 1200.00 69600.00, Ben 1200.00 69600.00"
+    expect ana.pay("2026-10", ["net", "remainder"]) == "3000.00 600.00"
+    expect payslips(ana.client, "2026-10").json_at("items") == estimate
+    expect payslips(ana.client, "2026-09").int_at("items.size") == 0
   })
 }
 
