@@ -1,7 +1,8 @@
 #!/usr/bin/env python3
 """Runs two years of random payroll, and compares each payslip with a model in exact fractions.
 
-The model is written from SPEC.md and NOTES.md. Captains often confirm a month or two late.
+The model is written from SPEC.md and NOTES.md. Captains often confirm a month or two late,
+and the pay desk mends the wages of old voyages, so a month can get back pay or a debt many times.
 """
 import calendar
 import math
@@ -53,26 +54,47 @@ class Seafarer:
         self.wage_from = {}  # The monthly wage from each confirmed day on, which is 0 ashore.
         self.adjusted = 0  # All extra pay so far, less all deductions.
         self.paid = 0
-        self.contract = None
+        self.settled = Counter()  # Each month's wages, as they were known at the last close.
+        self.divided = Counter()  # All that each month's allotments have divided.
+        self.sent = Counter()  # What each (allotment, month) has been paid.
+        self.voyages = []
         self.next_event = date(2023, 1, 1) + timedelta(rng.randrange(60))
+
+    def confirm(self, voyage, what, day, wage):
+        terms = {"rank": "Oiler", "monthly_wage": hundredths(wage)}
+        if what == "joining":
+            voyage["id"] = desk.add("/contracts", seafarer_id=self.client.id, ship_id=ship, signed_on="2022-12-01", **terms)
+        contract = f"/contracts/{voyage['id']}"
+        if what == "promotion":
+            what = f"promotions/{desk.add(f'{contract}/promotions', **terms)}/start"
+        last = voyage["events"][-1]
+        end = {"left_on": str(last["day"])} if (what, last["what"]) == ("joining", "departure") else {}
+        captain.call("PUT", f"{contract}/{what}", on=str(day), **end)
+        if what == "departure":
+            # A voyage that's entered again may be followed by another on the very next day.
+            self.wage_from.setdefault(day + timedelta(1), 0)
+        else:
+            self.wage_from[day] = wage
 
     def confirm_events(self, until):
         while self.next_event <= until:
-            day, wage = self.next_event, rng.randrange(1, 500_000)
-            terms = {"rank": "Oiler", "monthly_wage": hundredths(wage)}
-            if self.contract is None:
-                self.contract = desk.add("/contracts", seafarer_id=self.client.id, ship_id=ship, signed_on="2022-12-01", **terms)
+            if not self.voyages or self.voyages[-1]["events"][-1]["what"] == "departure":
+                self.voyages.append({"events": []})
                 what = "joining"
-            elif rng.random() < 0.5:
-                what = f"promotions/{desk.add(f'/contracts/{self.contract}/promotions', **terms)}/start"
             else:
-                what = "departure"
-            captain.call("PUT", f"/contracts/{self.contract}/{what}", on=str(day))
-            if what == "departure":
-                self.wage_from[day + timedelta(1)], self.contract = 0, None
-            else:
-                self.wage_from[day] = wage
+                what = rng.choice(["promotion", "departure"])
+            event = {"what": what, "day": self.next_event, "wage": rng.randrange(1, 500_000)}
+            self.voyages[-1]["events"].append(event)
+            self.confirm(self.voyages[-1], **event)
             self.next_event += timedelta(rng.choice([1, 2, 10, 31, 75]))
+
+    def mend_wage(self):
+        """Removes a contract, and enters it again with other wages."""
+        voyage = rng.choice(self.voyages[-3:])
+        desk.call("DELETE", f"/contracts/{voyage['id']}")
+        for event in voyage["events"]:
+            event["wage"] = rng.randrange(1, 500_000)
+            self.confirm(voyage, **event)
 
     def instruct(self, month):
         share = rng.choice([{"amount": rng.randrange(1, 150_000)}, {"percent": rng.randrange(1, 6_000)}])
@@ -90,7 +112,7 @@ class Seafarer:
 
     def adjust(self, month):
         kind, sign = rng.choice([("extra_pay", 1), ("deduction", -1)])
-        cents = rng.randrange(1, 100_000)
+        cents = rng.randrange(1, rng.choice([100_000, 400_000]))
         desk.add("/adjustments", seafarer_id=self.client.id, month=month, kind=kind, amount=hundredths(cents), note="x")
         self.adjusted += sign * cents
 
@@ -103,34 +125,86 @@ class Seafarer:
 
         return nearest(Fraction(sum(map(wage_on, days_of(month))), len(days_of(month))))
 
+    def allot(self, month, cents):
+        """Divides more of a month's money, and returns (allotment, recipient, asked, paid) for each line."""
+        self.divided[month] += cents
+        allotments = self.in_force(month)
+        asks = [
+            (each.get("amount") or nearest(Fraction(self.divided[month] * each["percent"], 10_000))) - self.sent[each["id"], month]
+            for each in allotments
+        ]
+        shares = divide(cents, [(each["priority"], asked) for each, asked in zip(allotments, asks)])
+        for each, paid in zip(allotments, shares):
+            self.sent[each["id"], month] += paid
+        return [(each["id"], each["recipient_id"], asked, paid) for each, asked, paid in zip(allotments, asks, shares)]
+
     def check(self, month, rate, slip):
+        earnings = Counter({each: self.earned(each) for each in MONTHS if each <= month})
+        corrections = {each: earnings[each] - self.settled[each] for each in MONTHS if each < month}
+        self.settled = earnings
+
         # Whatever was confirmed when, they're due all that they've ever earned and not been paid.
-        due = sum(self.earned(each) for each in MONTHS if each <= month) + self.adjusted - self.paid
+        due = sum(earnings.values()) + self.adjusted - self.paid
         if slip is None:
             assert due == 0, (month, due)
             return
 
+        self.check_nothing_is_redirected(month, corrections, slip)
         net = max(due, 0)
         self.paid += net
-        allotments = self.in_force(month)
-        asks = [(each["priority"], each.get("amount") or nearest(Fraction(net * each["percent"], 10_000))) for each in allotments]
-        paid = divide(net, asks)
+        rest, lines = net, []
+        for earlier, correction in corrections.items():
+            set_aside = min(correction, rest)
+            if set_aside > 0:
+                seen["back pay"] += 1
+                seen["back pay cut short"] += set_aside < correction
+                lines += [(earlier, *line) for line in self.allot(earlier, set_aside)]
+                rest -= set_aside
+        lines += [(None, *line) for line in self.allot(month, rest)]
+        seen["back pay beside a debt"] += rest < net and min(corrections.values()) < 0
+
         dollars = Counter()
-        for allotment, cents in zip(allotments, paid):
-            dollars[allotment["recipient_id"]] += cents
+        for _, _, recipient, _, cents in lines:
+            dollars[recipient] += cents
         pesos = {who: nearest(cents * Fraction(rate)) for who, cents in dollars.items() if cents}
 
-        expected = [self.earned(month), net, net - due, net - sum(paid), sum(pesos.values())]
+        expected = [self.earned(month), net, net - due, net - sum(dollars.values()), sum(pesos.values())]
         assert [slip[field] * 100 for field in ("earned", "net", "owed", "remainder", "family_php")] == expected, slip
-        assert [line["paid"] * 100 for line in slip["allotments"]] == paid, slip
+        assert lines == [
+            (line.get("for_month"), line["allotment_id"], line["recipient_id"], line["asked"] * 100, line["paid"] * 100)
+            for line in slip["allotments"]
+        ], (lines, slip)
         assert {each["recipient"]["id"]: each["php"] * 100 for each in slip["transfers"]} == pesos, slip
         seen.update(each["kind"] for each in slip["adjustments"])
+
+    # These two say what must never happen, whatever the rules for dividing are.
+
+    def check_nothing_is_redirected(self, month, corrections, slip):
+        """No allotment gets more than the payslip holds for the months in which it was in force."""
+        money = {each: cents for each, cents in corrections.items() if cents > 0}
+        money[month] = max(slip["net"] * 100 - sum(money.values()), 0)
+        for allotment in self.allotments:
+            paid = sum(line["paid"] * 100 for line in slip["allotments"] if line["allotment_id"] == allotment["id"])
+            most = sum(cents for each, cents in money.items() if allotment in self.in_force(each))
+            assert paid <= most, f"{month} paid allotment {allotment['id']} {paid:.0f} cents, and its own months brought {most:.0f}"
+
+    def check_fixed_amounts(self, slips):
+        """Over all payslips, a fixed allotment gets no more than its amount for one month."""
+        amounts = {each["id"]: each["amount"] for each in self.allotments if "amount" in each}
+        paid = Counter()
+        for slip in slips:
+            for line in slip["allotments"]:
+                if line["allotment_id"] in amounts and line["paid"]:
+                    key = line["allotment_id"], line.get("for_month", slip["month"])
+                    seen["fixed amount topped up"] += key in paid
+                    paid[key] += line["paid"] * 100
+                    assert paid[key] <= amounts[line["allotment_id"]], (key, slip)
 
 
 with harness.server() as admin:
     desk, captain = admin.add_account("pay_desk"), admin.add_account("captain")
     ship = desk.add("/ships", name="Luzon Star", captain_id=captain.id)
-    crew = [Seafarer(admin.add_account("seafarer")) for _ in range(20)]
+    crew = [Seafarer(admin.add_account("seafarer")) for _ in range(40)]
     closed = {}
     for month in MONTHS:
         for seafarer in crew:
@@ -140,6 +214,8 @@ with harness.server() as admin:
                 seafarer.instruct(month)
             if rng.random() < 0.3:
                 seafarer.adjust(month)
+            if seafarer.voyages and rng.random() < 0.3:
+                seafarer.mend_wage()
 
         rates = {day: Decimal(rng.randrange(500_000, 600_000)) / 10_000 for day in rng.sample(days_of(month), 3)}
         for day, rate in rates.items():
@@ -155,4 +231,7 @@ with harness.server() as admin:
 
     for month in MONTHS:
         assert list(desk.items(f"/months/{month}/payslips")) == closed[month]
+    for seafarer in crew:
+        seafarer.check_fixed_amounts([slip for month in MONTHS for slip in closed[month]])
     assert all(seen[case] >= 10 for case in ("correction", "carried_over", "shrunk together")), seen
+    assert all(seen[case] >= 10 for case in ("back pay", "back pay cut short", "back pay beside a debt", "fixed amount topped up")), seen
