@@ -14,6 +14,7 @@ import ./contracts { Contract }
 import ./fields { Added, Month, Name, OfSeafarer, Paging }
 import ./money { Amount, Usd }
 import ./payslip { AdjustmentKind, Payslip }
+import ./wages { Difference }
 
 pub fn add_routes(edit router: http.Router<Text>) {
   router.read("GET /adjustments", list_adjustments)
@@ -28,6 +29,7 @@ data Adjustment is Json, Row {
   kind: AdjustmentKind,
   amount: Usd,
   note: Text,
+  for_month: YearMonth? = none,
 }
 
 fn list_adjustments(viewer: Viewer, filter: OfSeafarer, paging: Paging) -> Page<Adjustment> {
@@ -80,6 +82,7 @@ data Automatic is Row {
   kind: AdjustmentKind,
   amount: Usd,
   note: Text,
+  for_month: YearMonth? = none,
 }
 
 // Takes what each payslip leaves owing from the next month's wages.
@@ -95,12 +98,15 @@ pub fn carry_over(desk: PayDesk, edit tx: Tx, locked: Books, slips: [Payslip]) {
   _ = tx.insert_all(access.adjustments_to_manage(desk, locked), debts)
 }
 
-pub fn add_correction(edit tx: Tx, locked: Books, changed: Contract, amount: Usd) {
-  tx.insert(access.corrections_for(locked, changed.seafarer_id), Automatic {
+pub fn add_corrections(edit tx: Tx, locked: Books, changed: Contract, differences: [Difference]) {
+  corrections = differences.map(difference => Automatic {
     seafarer_id: changed.seafarer_id,
     month: locked.first_open(),
     kind: :correction,
-    amount,
+    amount: difference.amount,
     note: "Wages of closed months, after a change to contract {changed.id}",
+    for_month: difference.month,
   })
+
+  _ = tx.insert_all(access.corrections_for(locked, changed.seafarer_id), corrections)
 }

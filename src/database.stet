@@ -165,5 +165,14 @@ pub Migrations is db.Schema {
       "allotment",
       "not exists (select 1 from books where closed_through > least(old.last_month, new.last_month))",
     ),
+    db.step(
+      "add_adjustment_for_month",
+      """
+        alter table adjustment
+          add column for_month text,
+          add constraint corrects_an_earlier_month check (
+            for_month is null or (kind = 'correction' and for_month < month))
+        """,
+    ),
   ]
 }

@@ -608,8 +608,14 @@ test "a joining and a promotion that are confirmed after the close bring back pa
     _ = confirm(agency.captain, id, promotion, "2027-01-30")
     expect payslips(ana.client, "2027-01").int_at("items.size") == 0
     expect agency.close("2027-02").status() == 201
-    expect ana.pay("2027-02", ["adjustments.0.amount", "adjustments.1.amount", "earned", "net"])
-      == "3200.00 200.00 6200.00 9600.00"
+    expect ana.pay("2027-02", ["earned", "net"]) == "6200.00 9600.00"
+    for i, correction in [`"2026-12" 100.00`, `"2027-01" 3100.00`, `"2027-01" 200.00`] {
+      expect ana.pay("2027-02", ["adjustments.{i}.for_month", "adjustments.{i}.amount"])
+        == correction
+    }
+
+    listed = ana.client.get("/adjustments")
+    expect listed.int_at("items.size") == 3 and listed.text_at("items.0.for_month") == "2026-12"
   })
 }
 

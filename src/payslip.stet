@@ -14,8 +14,16 @@ pub type AdjustmentKind = extra_pay | deduction | correction | carried_over
 pub AdjustmentKind is Json
 pub AdjustmentKind is Row
 
-// A negative amount is taken from the wages.
-pub data Adjustment { id: Int, kind: AdjustmentKind, amount: Usd, note: Text }
+// A negative amount is taken from the wages. A correction names the closed month that it's for,
+// unless it was stored before corrections did.
+pub data Adjustment {
+  id: Int,
+  kind: AdjustmentKind,
+  amount: Usd,
+  note: Text,
+  for_month: YearMonth? = none,
+}
+
 pub Adjustment is Json
 pub Adjustment is Row
 

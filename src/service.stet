@@ -117,14 +117,15 @@ fn revise(officer: Officer, edit tx: Tx, id: Int, change: fn(edit Contract) fail
 }
 
 // A closed month's payslips can't change. So if a seafarer's whole service would have earned more
-// or less in those months than it did, the difference goes into the first open month.
+// or less in one of those months than it did, the first open month gets a correction for it.
 fn settle(edit tx: Tx, locked: Books, changed: Contract, before: [Contract], after: [Contract]) {
   closed = locked.closed_through else return
-  paid = wages.earned_through(before.map(contract => contract.service()), closed)
-  due = wages.earned_through(after.map(contract => contract.service()), closed)
-  if due != paid {
-    adjustments.add_correction(edit tx, locked, changed, due - paid)
-  }
+  differences = wages.differences(
+    before.map(contract => contract.service()),
+    after.map(contract => contract.service()),
+    closed,
+  )
+  adjustments.add_corrections(edit tx, locked, changed, differences)
 }
 
 fn other_contracts(edit tx: Tx, locked: Books, contract: Contract) -> List<Contract> {

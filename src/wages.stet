@@ -85,10 +85,16 @@ pub fn earned(contracts: [Contract], month: YearMonth) -> Dollars {
   Usd.units(wages.sum()).div(wages.size, :half_up)
 }
 
-// Returns the wages of each month up to and including `last`, added together.
-pub fn earned_through(contracts: [Contract], last: YearMonth) -> Usd {
-  first = contracts.filter_map(contract => contract.joined_on).min() else return 0
-  first.year_month().through(last).sum(month => Usd(earned(contracts, month)))
+// It's negative if the month earns less than it did.
+pub data Difference { month: YearMonth, amount: Usd }
+
+// Returns each month, up to and including `last`, whose wages a change of service alters.
+pub fn differences(before: [Contract], after: [Contract], last: YearMonth) -> List<Difference> {
+  first = (before + after).filter_map(contract => contract.joined_on).min() else return []
+  first.year_month()
+    .through(last)
+    .map(month => Difference { month, amount: earned(after, month) - earned(before, month) })
+    .filter(difference => difference.amount != 0)
 }
 
 // Consecutive days of a month on the same terms, as a payslip shows them.

@@ -27,8 +27,20 @@ test "the days of joining and departure are both paid, and no others" {
   expect earned(contracts, month("2027-02")) == 775
   expect earned(contracts, month("2027-03")) == 0
   expect earned([aboard(2900, "2028-02-29", "2028-02-29")], month("2028-02")) == 100
-  expect earned_through(contracts, month("2027-01")) == 4100
-  expect earned_through(contracts, month("2026-11")) == 0
+}
+
+fn changed(before: [Contract], after: [Contract], last: Str) -> List<Text> {
+  differences(before, after, month(last)).map(found => "{found.month} {found.amount}")
+}
+
+test "a change of service has a difference for each month that it alters, even if they cancel" {
+  voyage = [aboard(3100, "2026-12-22", "2027-02-07")]
+  expect changed([], voyage, "2027-01") == ["2026-12 1000.00", "2027-01 3100.00"]
+  expect changed([], voyage, "2026-11").is_empty()
+  expect changed(voyage, [], "2026-12") == ["2026-12 -1000.00"]
+  expect changed(voyage, [aboard(3100, "2026-12-23")], "2027-01") == ["2026-12 -100.00"]
+  expect changed(voyage, [aboard(3100, "2026-12-21", "2027-01-30")], "2027-01")
+    == ["2026-12 100.00", "2027-01 -100.00"]
 }
 
 test "nothing is earned until the joining is confirmed" {
