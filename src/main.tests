@@ -2,6 +2,7 @@
 // begins on 2027-03-01, just after 09:00 UTC.
 import json
 import keys { FakeKeys }
+import sql
 import tasks
 import server/access_test { Customer }
 import server/db { Db, Schema }
@@ -710,6 +711,179 @@ test "a new instruction gets none of a closed month's back pay" {
     expect ana.pay("2026-10", ["net", "remainder"]) == "3000.00 600.00"
     expect payslips(ana.client, "2026-10").json_at("items") == estimate
     expect payslips(ana.client, "2026-09").int_at("items.size") == 0
+  })
+}
+
+test "a fixed allotment is paid for the late month too, in one transfer" {
+  with_autumn_rates(agency => {
+    ana = agency.ana
+    _ = ana.allot(ana.add_recipient("Luz"), `"amount":1000`, 1, "2026-09")
+    expect agency.close("2026-09").status() == 201
+    _ = agency.board(ana, 1500, "2026-09-01")
+
+    expect agency.close("2026-10").json_at("remainder") == "1000.00"
+    expect ana.lines("2026-10") == "Luz 1000.00 for 2026-09, Luz 1000.00"
+    expect ana.transfers("2026-10") == "Luz 2000.00 116000.00"
+  })
+}
+
+// Names a new recipient, for one month only.
+fn Person.allot_once(self, name: Str, share: Str, priority: Int, month: Str) {
+  id = @allot(@add_recipient(name), share, priority, month).int_at("id")
+  expect @end(id, month).status() == 204
+}
+
+test "back pay goes on filling its month's priorities from where earlier payslips stopped" {
+  with_autumn_rates(agency => {
+    ana = agency.ana
+    ana.allot_once("Luz", `"amount":600`, 1, "2026-09")
+    ana.allot_once("Ben", `"amount":300`, 2, "2026-09")
+    ana.allot_once("Cora", `"amount":100`, 2, "2026-09")
+    id = agency.board(ana, 1500, "2026-09-21")
+    expect agency.close("2026-09").status() == 201
+    expect ana.transfers("2026-09") == "Luz 500.00 28000.00"
+
+    _ = confirm(agency.desk, id, "joining", "2026-09-15")
+    expect agency.close("2026-10").status() == 201
+    expect ana.pay("2026-10", ["net", "remainder"]) == "1800.00 1500.00"
+    expect ana.lines("2026-10")
+      == "Luz 100.00 for 2026-09, Ben 150.00 for 2026-09, Cora 50.00 for 2026-09"
+    before = ["2026-09", "2026-10"].map(month => payslips(ana.client, month).body)
+
+    _ = confirm(agency.desk, id, "joining", "2026-09-01")
+    estimate = payslips(ana.client, "2026-11").json_at("items")
+    expect agency.close("2026-11").status() == 201
+    expect ana.pay("2026-11", ["net", "remainder"]) == "2200.00 2000.00"
+    expect ana.transfers("2026-11") == "Ben 150.00 9000.00, Cora 50.00 3000.00"
+    expect payslips(ana.client, "2026-11").json_at("items") == estimate
+    expect ["2026-09", "2026-10"].map(month => payslips(ana.client, month).body) == before
+  })
+}
+
+// Luz has 80% for September, and Ben 80% from October.
+fn Person.allot_to_luz_then_ben(self) {
+  @allot_once("Luz", `"percent":80`, 1, "2026-09")
+  expect @allot(@add_recipient("Ben"), `"percent":80`, 1, "2026-10").status() == 201
+}
+
+test "a deduction takes the paying month's own wages before any back pay" {
+  with_autumn_rates(agency => {
+    ana = agency.ana
+    ana.allot_to_luz_then_ben()
+    expect agency.close("2026-09").status() == 201
+    _ = agency.board(ana, 1500, "2026-09-01")
+    _ = agency.adjust(ana, "2026-10", "deduction", 1800)
+
+    expect agency.close("2026-10").status() == 201
+    expect ana.pay("2026-10", ["net", "remainder"]) == "1200.00 240.00"
+    expect ana.lines("2026-10") == "Luz 960.00 for 2026-09, Ben 0.00"
+  })
+}
+
+test "one month's corrections are added together" {
+  with_autumn_rates(agency => {
+    ana = agency.ana
+    ana.allot_to_luz_then_ben()
+    id = agency.board(ana, 1500, "2026-09-01")
+    expect agency.close("2026-09").status() == 201
+    expect ana.lines("2026-09") == "Luz 1200.00"
+    _ = agency.desk.delete("/contracts/{id}")
+    _ = agency.board(ana, 1600, "2026-09-01")
+
+    expect agency.close("2026-10").status() == 201
+    expect ana.pay("2026-10", ["net", "remainder"]) == "1700.00 340.00"
+    expect ana.lines("2026-10") == "Luz 80.00 for 2026-09, Ben 1280.00"
+  })
+}
+
+test "back pay is set aside oldest month first, as far as the net wages go" {
+  with_autumn_rates(agency => {
+    ana = agency.ana
+    ana.allot_once("Luz", `"percent":80`, 1, "2026-09")
+    ana.allot_once("Ben", `"percent":50`, 1, "2026-10")
+    _ = ana.allot(ana.add_recipient("Cora"), `"percent":100`, 1, "2026-11")
+    for month in ["2026-09", "2026-10"] { expect agency.close(month).status() == 201 }
+    id = agency.offer(ana, 1500).int_at("id")
+    _ = agency.captain.put("/contracts/{id}/joining", `{"on":"2026-09-01","left_on":"2026-10-31"}`)
+    _ = agency.adjust(ana, "2026-11", "deduction", 500)
+
+    expect agency.close("2026-11").status() == 201
+    expect ana.pay("2026-11", ["net", "remainder"]) == "2500.00 800.00"
+    expect ana.lines("2026-11") == "Luz 1200.00 for 2026-09, Ben 500.00 for 2026-10, Cora 0.00"
+    expect ana.transfers("2026-11") == "Luz 1200.00 72000.00, Ben 500.00 30000.00"
+  })
+}
+
+test "a month that was overpaid leaves a debt, and no relative pays anything back" {
+  with_autumn_rates(agency => {
+    ana = agency.ana
+    ana.allot_to_luz_then_ben()
+    id = agency.board(ana, 1500, "2026-09-01")
+    expect agency.close("2026-09").status() == 201
+    _ = confirm(agency.desk, id, "joining", "2026-09-11")
+
+    expect agency.close("2026-10").status() == 201
+    expect ana.pay("2026-10", ["net", "remainder"]) == "1000.00 200.00"
+    expect ana.lines("2026-10") == "Ben 800.00"
+  })
+}
+
+test "a month's total leaves out what its payslip set aside for another month" {
+  with_autumn_rates(agency => {
+    ana = agency.ana
+    ana.allot_to_luz_then_ben()
+    expect agency.close("2026-09").status() == 201
+    id = agency.board(ana, 1500, "2026-09-01")
+    expect agency.close("2026-10").status() == 201
+    promotion = "promotions/{agency.offer_promotion(id, 1600)}/start"
+    _ = confirm(agency.captain, id, promotion, "2026-10-01")
+
+    expect ana.lines("2026-11") == "Ben 80.00 for 2026-10, Ben 1280.00"
+  })
+}
+
+// September's payslip, as it was stored before corrections named a month.
+const old_payslip: Sql = """
+  '\{"seafarer_id":100,"month":"2026-09","service":[\{"contract_id":1,"rank":"Oiler",
+  "monthly_wage":1500.00,"first_day":"2026-09-01","days":30}],"earned":1500.00,
+  "adjustments":[\{"id":1,"kind":"correction","amount":1500.00,"note":"Late"}],
+  "net":3000.00,"owed":0.00,
+  "allotments":[\{"allotment_id":1,"recipient_id":1,"priority":1,"asked":2400.00,"paid":2400.00}],
+  "remainder":600.00,"php_per_usd":56.0000,"transfers":[\{"recipient":\{"id":1,"name":"Luz",
+  "bank_account":"1"},"usd":2400.00,"php":134400.00}],"family_php":134400.00}'
+  """
+
+const old_rows: Sql = """
+  insert into account (id, name, role) values (100, 'ana', 'seafarer'), (101, 'reyes', 'captain');
+  insert into ship (name, captain_id) values ('Cebu', 101);
+  insert into contract (seafarer_id, ship_id, rank, monthly_wage, signed_on, joined_on)
+    values (100, 1, 'Oiler', 1500, '2026-01-01', '2026-07-01');
+  insert into promotion (contract_id, rank, monthly_wage, starts_on)
+    values (1, 'Fitter', 1600, '2026-10-01');
+  insert into recipient (seafarer_id, name, bank_account) values (100, 'Luz', '1'), (100, 'Ben', '2');
+  insert into allotment (seafarer_id, recipient_id, percent, priority, first_month, last_month)
+    values (100, 1, 80, 1, '2026-07', '2026-09'), (100, 2, 80, 1, '2026-10', null);
+  insert into adjustment (seafarer_id, month, kind, amount, note)
+    values (100, '2026-09', 'correction', 1500, 'Late'), (100, '2026-10', 'correction', 1500, 'Late');
+  insert into closed_month values ('2026-09', 56, 1, now(), 1, 3000, 600, 2400, 134400);
+  insert into payslip values ('2026-09', 100, {old_payslip});
+  update books set closed_through = '2026-09'
+  """
+
+test "an old payslip reads as it did, and a correction that names no month is the paying month's" {
+  test_db.run(main, database.Migrations.steps[..18], inserts: [old_rows], () => {
+    token = admin().post("/accounts/100/token", "").text_at("token")
+    ana = Person { id: 100, client: with_token("ana", token) }
+    desk = add_person("desk", "pay_desk").client
+    _ = desk.put("/rates/2026-10-31", `{"php_per_usd":58}`)
+    expect ana.lines("2026-10") == "Ben 2480.00"
+
+    _ = confirm(desk, 1, "promotions/1/start", "2026-09-01")
+    expect desk.post("/months/2026-10/close", "").json_at("net") == "3200.00"
+    expect ana.lines("2026-10") == "Luz 80.00 for 2026-09, Ben 2480.00"
+
+    shown = payslips(ana.client, "2026-09").json_at("items.0")
+    expect test_db.rows("select 1 from payslip where document = {shown}::text::jsonb").size == 1
   })
 }
 

@@ -1,4 +1,5 @@
 // Finds who has pay in a month that isn't closed, and works out their payslips from the tables.
+import json { AsText }
 import sql { Row }
 import time { YearMonth }
 import server/db { Tx }
@@ -7,6 +8,7 @@ import ./contracts
 import ./division { Priority }
 import ./money { Amount, Percent, Rate }
 import ./payslip { Adjustment, Allotment, Facts, Payslip, Recipient, Share }
+import ./portions
 
 pub data Payee { seafarer_id: Int }
 pub Payee is Row
@@ -41,6 +43,8 @@ data AllotmentRow is Row {
   amount: Amount?,
   percent: Percent?,
   priority: Priority,
+  first_month: YearMonth,
+  last_month: YearMonth?,
 }
 
 fn AllotmentRow.allotment(self) -> Allotment {
@@ -50,7 +54,14 @@ fn AllotmentRow.allotment(self) -> Allotment {
   }
 
   recipient = Recipient { id: @recipient_id, name: @name, bank_account: @bank_account }
-  Allotment { id: @id, recipient, priority: @priority, share }
+  Allotment {
+    id: @id,
+    recipient,
+    priority: @priority,
+    share,
+    first_month: @first_month,
+    last_month: @last_month,
+  }
 }
 
 // Returns a payslip for each of `batch`, in the same order.
@@ -75,15 +86,46 @@ pub fn work_out(
     """)
   for found in adjustments { facts[found.seafarer_id].adjustments.push(found.adjustment) }
 
+  due = ids.flat_map(id => portions.back_pay(facts[id].adjustments)
+    .map(portion => SeafarerMonth { seafarer_id: id, month: portion.month }))
+  for slip in take payslips_that_divided(viewer, edit tx, due) {
+    facts[slip.seafarer_id].earlier.push(slip)
+  }
+
+  to_divide = due + ids.map(id => SeafarerMonth { seafarer_id: id, month })
   allotments = tx.all<AllotmentRow>("""
     select allotment.*, recipient.name, recipient.bank_account
     from {access.visible_allotments(viewer)}
     join {access.visible_recipients(viewer)} on recipient.id = allotment.recipient_id
     where allotment.seafarer_id = any({ids})
-      and first_month <= {month} and (last_month is null or last_month >= {month})
+      and exists (
+        select 1 from {as_rows(to_divide)} wanted where wanted.seafarer_id = allotment.seafarer_id
+          and wanted.month between allotment.first_month and coalesce(allotment.last_month, wanted.month))
     order by allotment.id
     """)
   for found in allotments { facts[found.seafarer_id].allotments.push(found.allotment()) }
 
   ids.map(id => payslip.work_out(facts[id], month, rate))
+}
+
+data SeafarerMonth is Row { seafarer_id: Int, month: YearMonth }
+
+fn as_rows(pairs: [SeafarerMonth]) -> sql.Rows<SeafarerMonth> {
+  (ids, months) = (pairs.map(pair => pair.seafarer_id), pairs.map(pair => pair.month))
+  "select * from unnest({ids}::bigint[], {months}::text[]) pair (seafarer_id, month)"
+}
+
+// Returns the payslips of those closed months, and any since then that had a correction for one.
+fn payslips_that_divided(viewer: Viewer, edit tx: Tx, closed: [SeafarerMonth]) -> List<Payslip> {
+  if closed.is_empty() { return [] }
+
+  tx.all<AsText<Payslip>>("""
+    select document from {access.visible_payslips(viewer)}
+    where (seafarer_id, month) in (
+      select seafarer_id, month from {as_rows(closed)}
+      union
+      select seafarer_id, month from {access.visible_adjustments(viewer)}
+      where (seafarer_id, for_month) in (select seafarer_id, month from {as_rows(closed)}))
+    """)
+    .map(document => document.value)
 }

@@ -4,6 +4,7 @@ import sql { Row }
 import time { YearMonth }
 import ./division { Priority, Request }
 import ./money { Amount, Dollars, Percent, Php, Rate, Usd, is_nearest }
+import ./portions { Portion }
 import ./wages { Contract, Stretch }
 
 // ## What goes in
@@ -32,19 +33,42 @@ pub Recipient is Json
 
 pub type Share = fixed(Amount) | percent(Percent)
 
-pub data Allotment { id: Int, recipient: Recipient, priority: Priority, share: Share }
+pub data Allotment {
+  id: Int,
+  recipient: Recipient,
+  priority: Priority,
+  share: Share,
+  first_month: YearMonth,
+  last_month: YearMonth?,
+}
 
-// All that one seafarer's month depends on. The allotments are those in force, oldest first.
+fn Allotment.is_in_force(self, month: YearMonth) -> Bool {
+  @first_month <= month and not (@last_month is some(last) and last < month)
+}
+
+// All that one seafarer's month depends on. The allotments are those in force in it or in a month
+// that it has back pay for, oldest first. `earlier` has each stored payslip that divided some of
+// such a month's money.
 pub data Facts {
   seafarer_id: Int,
   contracts: List<Contract> = [],
   adjustments: List<Adjustment> = [],
   allotments: List<Allotment> = [],
+  earlier: List<Payslip> = [],
 }
 
 // ## What comes out
 
-pub data Line { allotment_id: Int, recipient_id: Int, priority: Priority, asked: Usd, paid: Usd }
+// Only a line of back pay has `for_month`.
+pub data Line {
+  allotment_id: Int,
+  recipient_id: Int,
+  priority: Priority,
+  asked: Usd,
+  paid: Usd,
+  for_month: YearMonth? = none,
+}
+
 pub Line is Json
 
 pub data Transfer { recipient: Recipient, usd: Usd, php: Php }
@@ -77,14 +101,14 @@ pub fn work_out(facts: Facts, month: YearMonth, rate: Rate) -> Payslip {
   claim result.net.units - result.owed.units
     == result.earned.units + facts.adjustments.sum(adjustment => adjustment.amount.units)
   claim result.net >= 0 and result.owed >= 0 and (result.net == 0 or result.owed == 0)
-  claim result.allotments == fill(result.net, facts.allotments)
+  claim result.allotments == fill_all(facts, month, result.net)
   claim result.transfers == to_transfers(facts.allotments, result.allotments, rate)
   claim result.php_per_usd == rate
 
   earned = wages.earned(facts.contracts, month)
   balance = earned + facts.adjustments.sum(adjustment => adjustment.amount)
   net: Dollars = max(balance, 0)
-  lines = fill(net, facts.allotments)
+  lines = fill_all(facts, month, net)
   transfers = to_transfers(facts.allotments, lines, rate)
   Payslip {
     seafarer_id: facts.seafarer_id,
@@ -102,42 +126,77 @@ pub fn work_out(facts: Facts, month: YearMonth, rate: Rate) -> Payslip {
   }
 }
 
-// A percent is of the whole net wages, and not of what higher priorities leave.
-fn Allotment.request(self, net: Dollars) -> Request {
-  claim result.priority == @priority
-  claim match @share {
-    :fixed(amount) => result.amount == amount
-    :percent(percent) => is_nearest(result.amount.units, net.units * percent.units, 10_000)
+// Divides each month's portion of `net` under the allotments that were in force in that month.
+fn fill_all(facts: Facts, month: YearMonth, net: Dollars) -> List<Line> {
+  divided = facts.earlier.flat_map(slip => portions.split(slip.net, slip.month, slip.adjustments))
+
+  var lines = List<Line>()
+  for portion in portions.split(net, month, facts.adjustments) {
+    past = Past {
+      divided: divided.sum(part => if part.month == portion.month { Usd(part.amount) } else { 0 }),
+      lines: facts.earlier.flat_map(slip => slip.lines_for(portion.month)),
+    }
+
+    in_force = facts.allotments.filter(allotment => allotment.is_in_force(portion.month))
+    for_month = if portion.month == month { none } else { some(portion.month) }
+    lines.append(fill(portion.amount, in_force, past, for_month))
   }
 
-  amount: Dollars = match @share {
-    :fixed(amount) => amount
-    :percent(percent) => money.percent_of(net, percent)
-  }
-
-  Request { priority: @priority, amount }
+  lines
 }
 
-fn fill(net: Dollars, allotments: [Allotment]) -> List<Line> {
-  spec asked = allotments.map(allotment => allotment.request(net))
+// How much of one month's money earlier payslips have divided, and the lines that did it.
+data Past { divided: Dollars, lines: List<Line> }
+
+fn Payslip.lines_for(self, month: YearMonth) -> List<Line> {
+  @allotments.filter(line => (line.for_month else @month) == month)
+}
+
+// It asks for its share of the month's total, less what it has had of that. A percent is of the
+// whole total, and not of what higher priorities leave.
+fn Allotment.request(self, amount: Dollars, past: Past) -> Request {
+  spec had = past.lines.sum(line => if line.allotment_id == @id { line.paid.units } else { 0 })
+  claim result.priority == @priority
+  claim match @share {
+    :fixed(fixed) => result.amount.units + had == fixed.units
+    :percent(percent) => is_nearest(
+      result.amount.units + had,
+      (past.divided.units + amount.units) * percent.units,
+      10_000,
+    )
+  }
+
+  share: Dollars = match @share {
+    :fixed(fixed) => fixed
+    :percent(percent) => money.percent_of(past.divided + amount, percent)
+  }
+
+  // A month's total only grows, so its share is never less than this.
+  paid = past.lines.sum(line => if line.allotment_id == @id { line.paid } else { 0 })
+  Request { priority: @priority, amount: share - paid }
+}
+
+fn fill(amount: Dollars, allotments: [Allotment], past: Past, for_month: YearMonth?) -> List<Line> {
+  spec asked = allotments.map(allotment => allotment.request(amount, past))
   claim result.size == allotments.size
   claim every i in 0..result.size {
     result[i].recipient_id == allotments[i].recipient.id
       and result[i].asked == asked[i].amount
-      and result[i].paid == division.divide(net, asked)[i]
+      and result[i].paid == division.divide(amount, asked)[i]
   }
 
   claim every line in result { line.paid >= 0 }
-  claim result.sum(line => line.paid.units) <= net.units
+  claim result.sum(line => line.paid.units) <= amount.units
 
-  requests = allotments.map(allotment => allotment.request(net))
-  paid = division.divide(net, requests)
+  requests = allotments.map(allotment => allotment.request(amount, past))
+  paid = division.divide(amount, requests)
   List.filled_by(allotments.size, i => Line {
     allotment_id: allotments[i].id,
     recipient_id: allotments[i].recipient.id,
     priority: requests[i].priority,
     asked: requests[i].amount,
     paid: paid[i],
+    for_month,
   })
 }
 
@@ -147,8 +206,6 @@ spec fn paid_to(lines: [Line], recipient_id: Int) -> Int {
 
 // A recipient's dollars are added up before they're converted, so their pesos are rounded once.
 fn to_transfers(allotments: [Allotment], lines: [Line], rate: Rate) -> List<Transfer> {
-  require lines.size == allotments.size
-  require every i in 0..lines.size { lines[i].recipient_id == allotments[i].recipient.id }
   require every line in lines { line.paid >= 0 }
   claim result.sum(transfer => transfer.usd.units) == lines.sum(line => line.paid.units)
   claim every transfer in result { transfer.usd.units == paid_to(lines, transfer.recipient.id) }
@@ -161,13 +218,17 @@ fn to_transfers(allotments: [Allotment], lines: [Line], rate: Rate) -> List<Tran
   }
 
   var transfers = List<Transfer>()
-  for at, line in lines {
+  for line in lines {
     if line.paid == 0 { continue }
 
     match transfers.find_where(transfer => transfer.recipient.id == line.recipient_id) {
       some(i) =>
         transfers[i] = transfer_of(transfers[i].recipient, transfers[i].usd + line.paid, rate)
-      none => transfers.push(transfer_of(allotments[at].recipient, line.paid, rate))
+      none => {
+        named = allotments.first_where(allotment => allotment.recipient.id == line.recipient_id)
+          else panic("each line comes from an allotment")
+        transfers.push(transfer_of(named.recipient, line.paid, rate))
+      }
     }
   }
 

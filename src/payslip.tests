@@ -5,7 +5,7 @@ const april = YearMonth { year: 2027, month: 4 }
 
 fn allot(recipient_id: Int, priority: Priority, share: Share) -> Allotment {
   recipient = Recipient { id: recipient_id, name: "Luz", bank_account: "1" }
-  Allotment { id: 1, recipient, priority, share }
+  Allotment { id: 1, recipient, priority, share, first_month: april, last_month: none }
 }
 
 fn deduct(amount: Usd) -> Adjustment {
