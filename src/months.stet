@@ -29,9 +29,6 @@ pub fn add_routes(edit router: http.Router<Text>) {
   })
 }
 
-// How many payslips are in memory at once while a month closes.
-const batch_size = 200
-
 data ClosedMonth is Json, Row {
   month: YearMonth,
   php_per_usd: Rate,
@@ -72,7 +69,13 @@ fn list_payslips(
   is_final = books.is_closed(books.closed_through(edit tx), month)
   var rows = if is_final { paid_in(viewer, month) } else { payroll.payees(viewer, month, month) }
   if filter.seafarer_id is some(id) { rows = rows.where("seafarer_id = {id}") }
-  page = tx.page<Payee>(rows, "seafarer_id", paging.page())
+  var page = tx.page<Payee>(rows, "seafarer_id", paging.page())
+
+  // A page with more back pay than fits in one batch ends early.
+  if payroll.batches(viewer, edit tx, page.items, month) is [first, _, ..] {
+    page =
+      tx.page<Payee>(rows, "seafarer_id", db.PageRequest { ..paging.page(), limit: first.size })
+  }
 
   items = if is_final {
     stored_payslips(viewer, edit tx, page.items, month)
@@ -107,7 +110,7 @@ fn close_month(desk: PayDesk, edit tx: Tx, month: Month) -> Created<ClosedMonth>
   payees = tx.all<Payee>(
     "select * from {payroll.payees(desk.as_viewer(), month, month)} order by seafarer_id"
   )
-  for batch in payees.chunks(batch_size) {
+  for batch in payroll.batches(desk.as_viewer(), edit tx, payees, month) {
     slips = payroll.work_out(desk.as_viewer(), edit tx, batch, month, rate)
     for slip in slips { totals.add(slip) }
     adjustments.carry_over(desk, edit tx, locked, slips)

@@ -32,6 +32,47 @@ fn contracts_aboard(
     .where("joined_on <= {last.last_day()} and (left_on is null or left_on >= {first.first_day()})")
 }
 
+// How many payslips are in memory at once, and about how many lines of back pay.
+const batch_size = 200
+const batch_lines = 30_000
+
+data Weight is Row { seafarer_id: Int, lines: Int }
+
+// Splits `everyone` into runs that fit in memory. Back pay adds a line for each of its months and
+// allotments, and needs earlier payslips that may have had back pay too. So whoever has a
+// correction in `month` is weighed by all of their corrected months so far.
+pub fn batches(
+  viewer: Viewer,
+  edit tx: Tx,
+  everyone: [Payee],
+  month: YearMonth,
+) -> List<List<Payee>> {
+  weights = tx.all<Weight>("""
+    select seafarer_id, count(distinct (month, for_month)) * (
+      select count(*) + 1 from {access.visible_allotments(viewer)}
+      where allotment.seafarer_id = adjustment.seafarer_id and first_month <= {month}) as lines
+    from {access.visible_adjustments(viewer)}
+    where seafarer_id = any({everyone.map(payee => payee.seafarer_id)})
+      and month <= {month} and for_month is not null
+    group by seafarer_id having max(month) = {month}
+    """)
+  lines_of = Map.of(weights, weight => (weight.seafarer_id, weight.lines))
+
+  var runs = List<List<Payee>>(), room = 0
+  for payee in everyone {
+    lines = lines_of.get(payee.seafarer_id) else 0
+    if edit runs.last() is some(run) and run.size < batch_size and lines <= room {
+      run.push(payee)
+      room -= lines
+    } else {
+      runs.push([payee])
+      room = batch_lines - lines
+    }
+  }
+
+  runs
+}
+
 data AdjustmentRow is Row { seafarer_id: Int, adjustment: Adjustment }
 
 data AllotmentRow is Row {
