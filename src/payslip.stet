@@ -126,20 +126,162 @@ pub fn work_out(facts: Facts, month: YearMonth, rate: Rate) -> Payslip {
   }
 }
 
+// The cents that these lines of `paying`'s payslip pay out of `month`'s money.
+spec fn paid_for(lines: [Line], paying: YearMonth, month: YearMonth) -> Int {
+  lines.sum(line => if (line.for_month else paying) == month { line.paid.units } else { 0 })
+}
+
+// The same, for one allotment.
+spec fn sent(lines: [Line], paying: YearMonth, allotment_id: Int, month: YearMonth) -> Int {
+  lines.sum(line => if line.allotment_id == allotment_id and (line.for_month else paying) == month {
+    line.paid.units
+  } else {
+    0
+  })
+}
+
+spec fn sent_by(slips: [Payslip], allotment_id: Int, month: YearMonth) -> Int {
+  slips.sum(slip => sent(slip.allotments, slip.month, allotment_id, month))
+}
+
+// Whether a fixed allotment has room for `cents` more of `month`'s money.
+spec fn is_within_amount(
+  allotment: Allotment,
+  month: YearMonth,
+  earlier: [Payslip],
+  cents: Int,
+) -> Bool {
+  :fixed(amount) = allotment.share else return true
+  cents == 0 or sent_by(earlier, allotment.id, month) + cents <= amount.units
+}
+
+spec fn has_distinct_ids(allotments: [Allotment]) -> Bool {
+  every i in 0..allotments.size {
+    every j in 0..i { allotments[j].id != allotments[i].id }
+  }
+}
+
 // Divides each month's portion of `net` under the allotments that were in force in that month.
 fn fill_all(facts: Facts, month: YearMonth, net: Dollars) -> List<Line> {
-  divided = facts.earlier.flat_map(slip => portions.split(slip.net, slip.month, slip.adjustments))
+  claim result == portions.split(net, month, facts.adjustments)
+    .flat_map(portion => fill_portion(facts, month, portion, portions_of(facts.earlier)))
+  claim every line in result { line.paid >= 0 }
+  claim result.sum(line => line.paid.units) <= net.units
+
+  // An instruction has lines only for its own months, and those pay out no other month's money.
+  claim every line in result {
+    any allotment in facts.allotments {
+      allotment.id == line.allotment_id
+        and allotment.recipient.id == line.recipient_id
+        and allotment.first_month <= (line.for_month else month)
+        and if allotment.last_month is some(last) { (line.for_month else month) <= last }
+    }
+  }
+
+  claim every own: YearMonth {
+    paid_for(result, month, own)
+      <= portions.cents_for(portions.split(net, month, facts.adjustments), own)
+  }
+
+  // With what earlier payslips paid, a fixed allotment gets no more than its amount for one month.
+  claim if has_distinct_ids(facts.allotments)
+      and portions.correct_earlier_months(facts.adjustments, month) {
+    every allotment in facts.allotments {
+      every own: YearMonth {
+        is_within_amount(allotment, own, facts.earlier, sent(result, month, allotment.id, own))
+      }
+    }
+  }
+
+  divided = portions_of(facts.earlier)
+  parts = portions.split(net, month, facts.adjustments)
 
   var lines = List<Line>()
-  for portion in portions.split(net, month, facts.adjustments) {
-    past = Past {
-      divided: divided.sum(part => if part.month == portion.month { Usd(part.amount) } else { 0 }),
-      lines: facts.earlier.flat_map(slip => slip.lines_for(portion.month)),
+  for at, portion in parts {
+    invariant lines == parts[..at].flat_map(part => fill_portion(facts, month, part, divided))
+    invariant lines.sum(line => line.paid.units) <= parts[..at].sum(part => part.amount.units)
+    invariant every own: YearMonth {
+      paid_for(lines, month, own) <= portions.cents_for(parts[..at], own)
     }
 
-    in_force = facts.allotments.filter(allotment => allotment.is_in_force(portion.month))
-    for_month = if portion.month == month { none } else { some(portion.month) }
-    lines.append(fill(portion.amount, in_force, past, for_month))
+    invariant if has_distinct_ids(facts.allotments) and portions.is_oldest_first(parts) {
+      every allotment in facts.allotments {
+        every own: YearMonth {
+          is_within_amount(allotment, own, facts.earlier, sent(lines, month, allotment.id, own))
+            and if at == 0 or parts[at - 1].month < own {
+              sent(lines, month, allotment.id, own) == 0
+            }
+        }
+      }
+    }
+
+    lines.append(fill_portion(facts, month, portion, divided))
+  }
+
+  lines
+}
+
+// `divided` has the portions of the earlier payslips.
+fn fill_portion(
+  facts: Facts,
+  paying: YearMonth,
+  portion: Portion,
+  divided: [Portion],
+) -> List<Line> {
+  claim result == fill(
+    portion.amount,
+    facts.allotments.filter(allotment => allotment.is_in_force(portion.month)),
+    past_of(facts.earlier, divided, portion.month),
+    if portion.month == paying { none } else { some(portion.month) },
+  )
+
+  claim every line in result {
+    line.paid >= 0 and (line.for_month else paying) == portion.month
+  }
+
+  claim result.sum(line => line.paid.units) <= portion.amount.units
+  claim every line in result {
+    any allotment in facts.allotments {
+      allotment.id == line.allotment_id
+        and allotment.recipient.id == line.recipient_id
+        and allotment.is_in_force(portion.month)
+    }
+  }
+
+  claim every own: YearMonth {
+    paid_for(result, paying, own) <= if own == portion.month { portion.amount.units } else { 0 }
+  }
+
+  claim every own: YearMonth {
+    every id: Int {
+      if own != portion.month { sent(result, paying, id, own) == 0 }
+    }
+  }
+
+  claim if has_distinct_ids(facts.allotments) {
+    every allotment in facts.allotments {
+      is_within_amount(
+        allotment,
+        portion.month,
+        facts.earlier,
+        sent(result, paying, allotment.id, portion.month),
+      )
+    }
+  }
+
+  past = past_of(facts.earlier, divided, portion.month)
+  in_force = facts.allotments.filter(allotment => allotment.is_in_force(portion.month))
+  for_month = if portion.month == paying { none } else { some(portion.month) }
+  prove if has_distinct_ids(facts.allotments) { has_distinct_ids(in_force) }
+  lines = fill(portion.amount, in_force, past, for_month)
+  prove every id: Int {
+    sent(lines, paying, id, portion.month) == paid_under(lines, id)
+  }
+
+  prove if has_distinct_ids(facts.allotments) {
+    every allotment in facts.allotments {
+      if not allotment.is_in_force(portion.month) { paid_under(lines, allotment.id) == 0 }
+    }
   }
 
   lines
@@ -148,14 +290,30 @@ fn fill_all(facts: Facts, month: YearMonth, net: Dollars) -> List<Line> {
 // How much of one month's money earlier payslips have divided, and the lines that did it.
 data Past { divided: Dollars, lines: List<Line> }
 
-fn Payslip.lines_for(self, month: YearMonth) -> List<Line> {
-  @allotments.filter(line => (line.for_month else @month) == month)
+fn portions_of(slips: [Payslip]) -> List<Portion> {
+  slips.flat_map(slip => portions.split(slip.net, slip.month, slip.adjustments))
+}
+
+fn past_of(slips: [Payslip], divided: [Portion], month: YearMonth) -> Past {
+  claim result.divided.units == portions.cents_for(divided, month)
+  claim every id: Int { paid_under(result.lines, id) == sent_by(slips, id, month) }
+
+  Past {
+    divided: divided.sum(part => if part.month == month { Usd(part.amount) } else { 0 }),
+    lines: slips.flat_map(
+      slip => slip.allotments.filter(line => (line.for_month else slip.month) == month)
+    ),
+  }
+}
+
+spec fn paid_under(lines: [Line], allotment_id: Int) -> Int {
+  lines.sum(line => if line.allotment_id == allotment_id { line.paid.units } else { 0 })
 }
 
 // It asks for its share of the month's total, less what it has had of that. A percent is of the
 // whole total, and not of what higher priorities leave.
 fn Allotment.request(self, amount: Dollars, past: Past) -> Request {
-  spec had = past.lines.sum(line => if line.allotment_id == @id { line.paid.units } else { 0 })
+  spec had = paid_under(past.lines, @id)
   claim result.priority == @priority
   claim match @share {
     :fixed(fixed) => result.amount.units + had == fixed.units
@@ -180,13 +338,22 @@ fn fill(amount: Dollars, allotments: [Allotment], past: Past, for_month: YearMon
   spec asked = allotments.map(allotment => allotment.request(amount, past))
   claim result.size == allotments.size
   claim every i in 0..result.size {
-    result[i].recipient_id == allotments[i].recipient.id
+    result[i].allotment_id == allotments[i].id
+      and result[i].recipient_id == allotments[i].recipient.id
+      and result[i].for_month == for_month
       and result[i].asked == asked[i].amount
       and result[i].paid == division.divide(amount, asked)[i]
   }
 
   claim every line in result { line.paid >= 0 }
   claim result.sum(line => line.paid.units) <= amount.units
+  claim if has_distinct_ids(allotments) {
+    every allotment in allotments {
+      if allotment.share is :fixed(fixed) {
+        paid_under(result, allotment.id) + paid_under(past.lines, allotment.id) <= fixed.units
+      }
+    }
+  }
 
   requests = allotments.map(allotment => allotment.request(amount, past))
   paid = division.divide(amount, requests)

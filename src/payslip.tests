@@ -46,6 +46,51 @@ test "deductions beyond the wages are owed, and nobody is paid" {
   expect slip.net == 0 and slip.owed == 30 and slip.transfers.is_empty()
 }
 
+// A later payslip that has only corrections, each of them given as its month of 2027 and its
+// amount.
+fn pay_late(
+  month: Int,
+  corrections: [(Int, Usd)],
+  allotments: [Allotment],
+  earlier: [Payslip] = [],
+) -> Payslip {
+  adjustments = corrections.map(((closed, amount)) => Adjustment {
+    id: 1,
+    kind: :correction,
+    amount,
+    note: "Late",
+    for_month: YearMonth { year: 2027, month: closed },
+  })
+
+  work_out(
+    Facts { seafarer_id: 1, adjustments, allotments, earlier },
+    YearMonth { year: 2027, month },
+    56.5,
+  )
+}
+
+test "a debt takes the newest back pay first, and a month that's left nothing has no lines" {
+  slip = pay_late(9, [(7, 100), (6, 100), (4, -130), (5, 100)], [allot(1, 1, :percent(100))])
+  expect slip.allotments.map(line => (line.for_month?.month else 9, line.paid))
+    == [(5, 100), (6, 70), (9, 0)]
+}
+
+test "a percent of a month is rounded once, however many payslips pay it" {
+  var slips = List<Payslip>()
+  for month in 5..9 {
+    slips.push(pay_late(month, [(4, 0.01)], [allot(1, 1, :percent(50))], slips))
+  }
+
+  expect slips.map(slip => slip.allotments[0].paid) == [0.01, 0, 0.01, 0]
+}
+
+test "back pay that a debt took isn't part of its month's total" {
+  allotments = [allot(1, 1, :percent(50))]
+  june = pay_late(6, [(4, 100), (5, -60)], allotments)
+  expect june.allotments[0].paid == 20
+  expect pay_late(7, [(4, 100)], allotments, [june]).allotments[0].asked == 50
+}
+
 test "a stored payslip that doesn't add up can't be read" {
   text = json.encode(pay(1, [], [allot(1, 1, :fixed(500))]))
   expect json.try_decode<Payslip>(text) is not none
