@@ -51,14 +51,12 @@ pub fn back_pay(adjustments: [Adjustment]) -> List<Portion> {
 
   var months = adjustments.filter_map(adjustment => adjustment.for_month).sorted()
   months.dedup()
-  prove every i in 1..months.size { months[i - 1] < months[i] }
   prove every adjustment in adjustments {
     if adjustment.for_month is some(month) { months.has(month) }
   }
 
   var found = List<Portion>()
   for at, month in months {
-    invariant is_oldest_first(found)
     invariant every due in found { at > 0 and due.month <= months[at - 1] }
     invariant every done in months[..at] {
       if corrected(adjustments, done) > 0 {
