@@ -553,6 +553,10 @@ test "the database itself refuses to rewrite a closed month, or to pay a day twi
       expect db.execute("delete from allotment") fails _
       expect db.execute("update contract set joined_on = '2027-02-01'") fails _
       expect db.execute("""
+        insert into adjustment (seafarer_id, month, kind, amount, note, for_month)
+        select seafarer_id, '2027-03', 'correction', 1, 'Late', '2027-03' from recipient
+        """) fails _
+      expect db.execute("""
         insert into allotment (seafarer_id, recipient_id, amount, priority, first_month)
         select seafarer_id, id, 1, 1, '2027-02' from recipient
         """) fails _
