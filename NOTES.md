@@ -2,31 +2,24 @@
 
 ## Open questions for the owner
 
-SPEC.md is silent on each of these. The program does what follows the question.
-
-1. **What if a captain confirms a date after its month was closed?** The closed month stays as it
-   was. The difference becomes back pay, or a debt, in the first open month, and is divided under
-   *that* month's allotments and rate. We read "money from a month already closed" as what that
-   month paid. If it also covers back pay, this has to change.
-2. **What is a day's wage?** The monthly wage over the days of that calendar month, not a flat 30.
-   The days of joining and departure are both paid.
-3. **What makes wages "net"?** The pay desk enters deductions and extra pay. No tax or contribution
-   is worked out. What wages can't cover is carried to the next month.
-4. **Can an allotment start or end in mid-month?** No. It's dated by its first and last month, and a
-   fixed amount asks for its whole sum even in a partial month.
-5. **Which rate converts a month?** The latest one dated in that month, never an earlier month's.
-6. **Is there a legal minimum to send home,** such as 80% of basic pay? None is enforced.
+1. **Should a debt for a month lower that month's total?** It doesn't, since the total is what was
+   divided at the close plus all back pay. So if one payslip takes September's $1,500 back and a
+   later one restores it, that counts as new back pay, and an allotment of 80% gets a second $1,200
+   for September. A fixed allotment still stops at its amount.
 
 ## Rules that must always hold
 
 1. My allotments and my remainder add up to my net wages, to the cent.
 2. When my wages fall short, a higher priority is filled before a lower one gets anything, and
-   equal priorities shrink in proportion. Nobody gets more than I asked for them.
+   equal priorities shrink in proportion. That holds within each month's money. Nobody gets more
+   than I asked for them.
 3. Once a month is closed, nothing changes who got what from it, and it's never paid again.
 4. I'm paid once for each day aboard, at the rank that I held on that day.
-5. My family's pesos are their dollars at the month's rate, to the nearest centavo.
+5. My family's pesos are their dollars at the paying month's rate, to the nearest centavo.
 6. Only I say where my wages go, only my ship's captain confirms my service, and only the pay desk
    and I see my payslips.
+7. An instruction that wasn't in force in a month never gets any of that month's back pay.
+8. Over all payslips, a fixed allotment never gets more than its amount for one month.
 
 ## Other rules that a user would notice
 
@@ -36,16 +29,27 @@ SPEC.md is silent on each of these. The program does what follows the question.
   The pay desk can correct a confirmed day, but can't be the first to confirm one.
 - A contract's dates run from signing to joining, promotions and departure. Two promotions can't
   start on one day, and nobody can leave one ship and join another on the same day.
-- A wrong wage or rank is mended by removing the contract or promotion and entering it again. Closed
-  months are settled as in question 1, so do both before the next close.
+- A wrong wage or rank is mended by removing the contract or promotion and entering it again. Each
+  step corrects the closed months, so do both before the next close (see question 1).
+- A day's wage is the monthly wage over the days of that calendar month. The days of joining and
+  departure are both paid.
 - A seafarer is paid until their departure is confirmed.
-- A percent is of the whole net wages, to the nearest cent. Percents may add up to more than 100.
+- Net wages are earnings plus adjustments. No tax or contribution is worked out, and no minimum has
+  to be sent home. What wages can't cover is carried to the next month.
+- A percent is of all that its month divides, and not of what higher priorities leave. It's to the
+  nearest cent. Percents may add up to more than 100.
 - Halves round up. When equal priorities shrink, a spare cent goes to the allotment that lost most by
-  rounding, and then to the oldest. What an allotment goes short is not made up later.
+  rounding, and then to the oldest. What an allotment goes short is made up only from that month's
+  back pay.
+- Deductions and debts take the paying month's own wages first, and then the newest back pay. Back
+  pay that they take isn't set aside later, and a month with nothing set aside has no lines.
+- A correction that was stored without `for_month` counts as the paying month's own money.
+- An allotment is dated by month, and a fixed amount asks for its whole sum even in a partial month.
 - An allotment can start in any month that isn't closed, even one that has ended. Only its last month
   can be changed, and not once that month is closed. A recipient can't be edited or removed.
 - A month can close once it has ended in Manila and has a rate. An earlier month with anything to pay
   has to close first, and earlier empty months close along with it. Other writes wait during a close.
+- A month is converted at the latest rate dated in it, and never at an earlier month's.
 - A rate can't be dated after today in Manila. A closed month's rates and adjustments can't change.
 - An open month's payslip is an estimate, and needs a rate. It assumes that whoever is aboard stays
   aboard, and leaves out any debt that an earlier open month will carry over.

@@ -74,26 +74,49 @@ A list has up to 100 `items`. Pass its `next` as `?after=` for more. The first t
 take `?seafarer_id=`. A refusal has an `error`, and often a `code` or a `field`. To retry a write
 safely, send an `Idempotency-Key` header.
 
+## Back pay
+
+A closed payslip never changes. When a change of service alters a closed month's wages, the first
+open month gets a `correction` adjustment that names it as `for_month`. One month's corrections on a
+payslip are added together. A negative total is a debt, and no relative pays anything back. A
+positive total is that month's back pay:
+
+- It's set aside from `net`, oldest month first, as far as `net` goes. The paying month's allotments
+  divide only the rest.
+- It's divided under the allotments that were in force in its own month. Each asks what it would ask
+  of that month's total, less what it has been paid for that month. The total is what they divided
+  at the close, plus all the back pay set aside for the month, this included.
+- Its lines in `allotments` have `for_month`, and come before the paying month's own, oldest first.
+  Each recipient gets one transfer, at the paying month's rate.
+
+A page of payslips that holds a great deal of back pay ends early, so always follow `next`.
+
 ## What's proved, and what's tested
 
-These are proved of the calculation, for any contracts, adjustments, allotments and rate that it's
-given. An amount too large for 64 bits would stop the request instead.
+These are proved of the calculation, for any contracts, adjustments, allotments, earlier payslips and
+rate that it's given. An amount too large for 64 bits would stop the request instead, and so would
+earlier payslips that had overpaid an allotment.
 
 - A payslip's allotments and remainder add up to its net wages to the cent, and so do its transfers
   and remainder. The remainder is never negative. Net wages are earnings plus adjustments, or else
   zero with the difference owed.
-- Nobody is paid more than was asked for them, or anything while a higher priority is short. Nothing
-  stays with the seafarer while an allotment is short. Each allotment is within a cent of its
-  proportional share of what's left for its priority.
+- Back pay is set aside oldest month first, as far as the net wages go, and none is left for the
+  paying month to divide. Each month's money goes only to allotments that were in force in it.
+- Counting the earlier payslips, a fixed allotment gets no more than its amount for one month.
+- Of one month's money on a payslip, nobody is paid more than was asked for them, or anything while a
+  higher priority is short. None of it stays with the seafarer while one of its lines is short. Each
+  line is within a cent of its proportional share of what's left for its priority.
 - A recipient who's paid has one transfer. It's the sum of their allotments, converted to the nearest
   centavo.
 - A month earns each day aboard once, at the wage of the latest promotion that has started, to the
   nearest cent. Which days count as aboard, and how many a month has, are only tested.
 
 The database checks these on every write: a stored payslip is never changed or deleted, a month never
-reopens, no allotment is added to or taken out of a closed month, and nobody is on two ships on a day.
+reopens, no allotment is added to or taken out of a closed month, a correction can only name an
+earlier month than the one that pays it, and nobody is on two ships on a day.
 
-The rest is only tested: finding a month's contracts, allotments and rate; back pay and carried debts;
-who gets a spare cent; who may see and do what; and closes that race other writes or meet a crash.
-test/model.py compares two years of random payroll with an independent model, and test/large.py
-closes a month for 20,000 seafarers, which takes a second or two.
+The rest is only tested: finding a month's contracts, allotments, earlier payslips and rate; the
+amounts of corrections and carried debts; who gets a spare cent; who may see and do what; and closes
+that race other writes or meet a crash. test/model.py compares two years of random payroll with an
+independent model. test/large.py closes a month for 20,000 seafarers, which takes a second or two,
+and test/large_back_pay.py closes one with 1.4 million lines of back pay.
