@@ -174,5 +174,19 @@ pub Migrations is db.Schema {
             for_month is null or (kind = 'correction' and for_month < month))
         """,
     ),
+    // Back pay reads a closed month's allotments and their recipients again.
+    db_rules.on_update(
+      "used_allotment_is_final",
+      "allotment",
+      """
+        (new.id, new.seafarer_id, new.recipient_id, new.amount, new.percent, new.priority, new.first_month)
+          is not distinct from
+          (old.id, old.seafarer_id, old.recipient_id, old.amount, old.percent, old.priority, old.first_month)
+        or not exists (
+          select 1 from books where closed_through >= least(old.first_month, new.first_month))
+        """,
+    ),
+    db_rules.on_update("recipient_is_final", "recipient", "false"),
+    db_rules.on_delete("recipient_is_kept", "recipient", "false"),
   ]
 }

@@ -600,6 +600,62 @@ test "whatever fails during a close, trying again pays the month exactly once" {
   })
 }
 
+// ## What the database refuses, whoever asks
+
+// Sends a statement as another program would. Returns the rule that refused it, or else how many
+// rows it wrote.
+fn outcome(statement: sql.Statement) -> Text {
+  with db.Pool = db.new_pool(), Db = test_db.of_scene() {
+    written = db.execute(statement) catch e { return "{e.log_tag()}" }
+    "wrote {written}"
+  }
+}
+
+// January and February are closed. Ana's allotment 1 was used in both, and 2 starts in March.
+fn with_two_closed_months(scene: fn(Agency)) {
+  with_agency(agency => {
+    (mother, _) = agency.start_sending()
+    _ = agency.ana.allot(mother, `"amount":100`, 1, "2027-03")
+    _ = agency.ana.add_recipient("Jun")
+    for month in ["2027-01", "2027-02"] { expect agency.close(month).status() == 201 }
+    scene(agency)
+  })
+}
+
+test "the database keeps the instructions that a closed month's back pay would follow" {
+  with_two_closed_months(_ => {
+    for refusal in [
+      outcome("update allotment set first_month = '2027-02' where id = 2"),
+      outcome("update allotment set first_month = '2026-12' where id = 1"),
+      outcome("update allotment set first_month = '2027-02' where id = 1"),
+      outcome("update allotment set first_month = '2027-03' where id = 1"),
+      outcome("update allotment set percent = 100 where id = 1"),
+      outcome("update allotment set percent = null, amount = 900 where id = 1"),
+      outcome("update allotment set priority = 1 where id = 1"),
+      outcome("update allotment set recipient_id = 2 where id = 1"),
+      outcome("update allotment set id = 3 where id = 1"),
+    ] {
+      expect refusal == "used_allotment_is_final"
+    }
+
+    expect outcome("update recipient set bank_account = 'A thief'") == "recipient_is_final"
+    expect outcome("delete from recipient where id = 2") == "recipient_is_kept"
+
+    expect outcome("update allotment set last_month = '2027-02' where id = 1") == "wrote 1"
+    expect outcome("update allotment set first_month = '2027-04', amount = 5 where id = 2")
+      == "wrote 1"
+  })
+}
+
+test "the database keeps a used allotment's amount" {
+  with_agency(agency => {
+    _ = agency.ana.allot(agency.ana.add_recipient("Luz"), `"amount":100`, 1, "2027-01")
+    expect outcome("update allotment set amount = 200") == "wrote 1"
+    expect agency.close("2027-01").status() == 201
+    expect outcome("update allotment set amount = 300") == "used_allotment_is_final"
+  })
+}
+
 // ## Late confirmations
 
 test "a joining and a promotion that are confirmed after the close bring back pay, once" {
