@@ -188,5 +188,46 @@ pub Migrations is db.Schema {
     ),
     db_rules.on_update("recipient_is_final", "recipient", "false"),
     db_rules.on_delete("recipient_is_kept", "recipient", "false"),
+    // A closed month's corrections are also how back pay finds the payslips that divided a month.
+    db_rules.on_insert(
+      "adjustment_is_in_open_month",
+      "adjustment",
+      "not exists (select 1 from books where closed_through >= new.month)",
+    ),
+    db_rules.on_update(
+      "adjustment_is_final",
+      "adjustment",
+      """
+        old.kind in ('extra_pay', 'deduction')
+        and not exists (select 1 from books where closed_through >= least(old.month, new.month))
+        """,
+    ),
+    db_rules.on_delete(
+      "adjustment_is_kept",
+      "adjustment",
+      """
+        old.kind in ('extra_pay', 'deduction')
+        and not exists (select 1 from books where closed_through >= old.month)
+        """,
+    ),
+    db_rules.on_insert(
+      "rate_is_in_open_month",
+      "rate",
+      "not exists (select 1 from books where closed_through >= to_char(new.day, 'YYYY-MM'))",
+    ),
+    db_rules.on_update(
+      "closed_rate_is_final",
+      "rate",
+      """
+        (new.day, new.php_per_usd) = (old.day, old.php_per_usd)
+        or not exists (
+          select 1 from books where closed_through >= to_char(least(old.day, new.day), 'YYYY-MM'))
+        """,
+    ),
+    db_rules.on_delete(
+      "closed_rate_is_kept",
+      "rate",
+      "not exists (select 1 from books where closed_through >= to_char(old.day, 'YYYY-MM'))",
+    ),
   ]
 }

@@ -656,6 +656,56 @@ test "the database keeps a used allotment's amount" {
   })
 }
 
+fn insert_adjustment(month: Str, kind: Str) -> Text {
+  outcome("""
+    insert into adjustment (seafarer_id, month, kind, amount, note)
+    select id, {month}, {kind}, -1, 'By hand' from account where name = 'ana'
+    """)
+}
+
+test "the database keeps a closed month's adjustments, and those that the service added" {
+  with_agency(agency => {
+    expect insert_adjustment("2027-01", "deduction") == "wrote 1"
+    expect agency.close("2027-01").status() == 201  // This carries a debt over, as adjustment 2.
+    expect insert_adjustment("2027-02", "deduction") == "wrote 1"
+    expect insert_adjustment("2027-02", "correction") == "wrote 1"
+
+    for month in ["2026-12", "2027-01"] {
+      expect insert_adjustment(month, "deduction") == "adjustment_is_in_open_month"
+    }
+
+    for id in [1, 2, 4] {
+      expect outcome("update adjustment set amount = -5 where id = {id}") == "adjustment_is_final"
+      expect outcome("update adjustment set month = '2027-03', kind = 'deduction' where id = {id}")
+        == "adjustment_is_final"
+      expect outcome("delete from adjustment where id = {id}") == "adjustment_is_kept"
+    }
+
+    expect outcome("update adjustment set month = '2027-01' where id = 3") == "adjustment_is_final"
+    expect outcome("update adjustment set amount = -5 where id = 3") == "wrote 1"
+    expect outcome("delete from adjustment where id = 3") == "wrote 1"
+  })
+}
+
+test "the database keeps a closed month's rates" {
+  with_two_closed_months(_ => {
+    expect outcome("insert into rate values ('2027-02-28', 60)") == "rate_is_in_open_month"
+    expect outcome("insert into rate values ('2026-12-31', 60)") == "rate_is_in_open_month"
+    expect outcome("insert into rate values ('2027-03-01', 60)") == "wrote 1"
+    for refusal in [
+      outcome("update rate set php_per_usd = 60 where day = '2027-02-01'"),
+      outcome("update rate set day = '2027-03-02' where day = '2027-02-01'"),
+      outcome("update rate set day = '2027-02-28' where day = '2027-03-01'"),
+    ] {
+      expect refusal == "closed_rate_is_final"
+    }
+
+    expect outcome("delete from rate where day = '2027-02-01'") == "closed_rate_is_kept"
+    expect outcome("update rate set php_per_usd = 61 where day = '2027-03-01'") == "wrote 1"
+    expect outcome("delete from rate where day = '2027-03-01'") == "wrote 1"
+  })
+}
+
 // ## Late confirmations
 
 test "a joining and a promotion that are confirmed after the close bring back pay, once" {
