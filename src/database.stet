@@ -229,5 +229,25 @@ pub Migrations is db.Schema {
       "rate",
       "not exists (select 1 from books where closed_through >= to_char(old.day, 'YYYY-MM'))",
     ),
+    // Many of the rules above would hold of anything if the books had no row.
+    db_rules.on_delete("books_are_kept", "books", "false"),
+    db_rules.on_delete("closed_month_is_kept", "closed_month", "false"),
+    // A rule is checked at the commit, when a close has already moved the books. So these three tie
+    // a month's payslips to its totals, and its totals to the transaction that closes it.
+    db_rules.always(
+      "month_has_its_payslips",
+      "closed_month",
+      "payslips = (select count(*) from payslip where payslip.month = closed_month.month)",
+    ),
+    db_rules.on_insert(
+      "month_closes_the_books",
+      "closed_month",
+      "exists (select 1 from books where closed_through = new.month)",
+    ),
+    db_rules.on_update(
+      "books_end_in_closed_month",
+      "books",
+      "exists (select 1 from closed_month where month = new.closed_through)",
+    ),
   ]
 }

@@ -1,5 +1,6 @@
 // These tests run the real server beside an empty database, on a simulated network and clock. Each
 // begins on 2027-03-01, just after 09:00 UTC.
+import error
 import json
 import keys { FakeKeys }
 import sql
@@ -703,6 +704,47 @@ test "the database keeps a closed month's rates" {
     expect outcome("delete from rate where day = '2027-02-01'") == "closed_rate_is_kept"
     expect outcome("update rate set php_per_usd = 61 where day = '2027-03-01'") == "wrote 1"
     expect outcome("delete from rate where day = '2027-03-01'") == "wrote 1"
+  })
+}
+
+// Adds a month's totals and one payslip, without moving the books.
+fn insert_month(month: Str) -> Text {
+  outcome("""
+    with totals as (insert into closed_month values ({month}, 50, 2, now(), 1, 0, 0, 0, 0))
+    insert into payslip values ({month}, 2, '1')
+    """)
+}
+
+test "the database lets no payslip be added to a closed month, and keeps the books" {
+  with_two_closed_months(_ => {
+    for month in ["2027-01", "2027-02"] {
+      expect outcome("insert into payslip values ({month}, 2, '1')") == "month_has_its_payslips"
+    }
+
+    // December was closed along with January, so it has no totals.
+    for month in ["2026-12", "2027-03"] { expect insert_month(month) == "month_closes_the_books" }
+    expect outcome("update books set closed_through = '2027-03'") == "books_end_in_closed_month"
+    expect outcome("delete from books") == "books_are_kept"
+    expect outcome("""
+      with removed as (delete from closed_month where month = '2027-02' returning *)
+      insert into closed_month
+      select month, 60, closed_by, closed_at, payslips, net, remainder, family_usd, family_php
+      from removed
+      """)
+      == "closed_month_is_kept"
+  })
+}
+
+test "the database lets no table that a closed month depends on be emptied" {
+  with_two_closed_months(_ => {
+    // A rule refuses these before they run, so the error doesn't name it.
+    with db.Pool = db.new_pool(), Db = test_db.of_scene() {
+      expect db.execute("truncate books") fails error.Error { code: "55000", .. }
+      expect db.execute("truncate payslip") fails error.Error { code: "55000", .. }
+      expect db.execute("truncate allotment") fails error.Error { code: "55000", .. }
+      expect db.execute("truncate adjustment") fails error.Error { code: "55000", .. }
+      expect db.execute("truncate rate") fails error.Error { code: "55000", .. }
+    }
   })
 }
 
