@@ -18,6 +18,12 @@ pub data Contract {
 }
 
 pub fn Contract.is_aboard(self, day: Date) -> Bool {
+  // Those are the days that a calendar counts from the joining through the departure, if any.
+  claim result == match @joined_on {
+    some(joined) => joined.through(@left_on else max(joined, day)).has(day)
+    none => false
+  }
+
   @joined_on is some(joined) and joined <= day and not (@left_on is some(left) and left < day)
 }
 
@@ -74,7 +80,17 @@ fn monthly_wage_on(contracts: [Contract], day: Date) -> Int {
   posting.terms.monthly_wage.units
 }
 
-fn days_of(month: YearMonth) -> List<Date> { month.first_day().through(month.last_day()) }
+fn days_of(month: YearMonth) -> List<Date> {
+  claim result.size == time.days_in_month(month.year, month.month)
+  claim every i in 0..result.size {
+    result[i].year == month.year and result[i].month == month.month and result[i].day == i + 1
+  }
+
+  // So each day is in one month's wages, and in no other's.
+  claim every day: Date { result.has(day) == (day.year_month() == month) }
+
+  month.first_day().through(month.last_day())
+}
 
 // Each day earns its share of the calendar month, and only the total is rounded.
 pub fn earned(contracts: [Contract], month: YearMonth) -> Dollars {
