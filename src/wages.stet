@@ -96,6 +96,11 @@ fn days_of(month: YearMonth) -> List<Date> {
 pub fn earned(contracts: [Contract], month: YearMonth) -> Dollars {
   spec days = days_of(month)
   claim is_nearest(result.units, days.sum(day => monthly_wage_on(contracts, day)), days.size)
+  claim if every contract in contracts {
+    not (contract.joined_on is some(joined) and joined.year_month() <= month)
+  } {
+    result == 0
+  }
 
   wages = days_of(month).map(day => monthly_wage_on(contracts, day))
   Usd.units(wages.sum()).div(wages.size, :half_up)
@@ -104,13 +109,54 @@ pub fn earned(contracts: [Contract], month: YearMonth) -> Dollars {
 // It's negative if the month earns less than it did.
 pub data Difference { month: YearMonth, amount: Usd }
 
+// The cents by which these differences alter one month.
+pub spec fn change_to(differences: [Difference], month: YearMonth) -> Int {
+  differences.sum(difference => if difference.month == month { difference.amount.units } else { 0 })
+}
+
 // Returns each month, up to and including `last`, whose wages a change of service alters.
 pub fn differences(before: [Contract], after: [Contract], last: YearMonth) -> List<Difference> {
+  claim every difference in result { difference.month <= last and difference.amount != 0 }
+
+  // What a month has been paid, with its correction, is what the new service earns in it.
+  claim every month: YearMonth {
+    if month <= last {
+      earned(before, month).units + change_to(result, month) == earned(after, month).units
+    }
+  }
+
   first = (before + after).filter_map(contract => contract.joined_on).min() else return []
-  first.year_month()
-    .through(last)
-    .map(month => Difference { month, amount: earned(after, month) - earned(before, month) })
-    .filter(difference => difference.amount != 0)
+  months = months_through(first.year_month(), last)
+  var found = List<Difference>()
+  for at, month in months {
+    invariant every difference in found { difference.month <= last and difference.amount != 0 }
+    invariant every each: YearMonth {
+      if months[..at].has(each) {
+        earned(before, each).units + change_to(found, each) == earned(after, each).units
+      } else {
+        change_to(found, each) == 0
+      }
+    }
+
+    prove not months[..at].has(month)
+    amount = earned(after, month) - earned(before, month)
+    if amount != 0 { found.push(Difference { month, amount }) }
+  }
+
+  found
+}
+
+fn months_through(first: YearMonth, last: YearMonth) -> List<YearMonth> {
+  claim result.size == max(first.months_until(last) + 1, 0)
+  claim every i in 0..result.size { first.months_until(result[i]) == i }
+  claim every month: YearMonth { result.has(month) == (first <= month <= last) }
+
+  months = first.through(last)
+  prove every month: YearMonth {
+    if first <= month <= last { months[first.months_until(month)] == month }
+  }
+
+  months
 }
 
 // Consecutive days of a month on the same terms, as a payslip shows them.
