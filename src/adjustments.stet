@@ -1,13 +1,13 @@
 // What's added to a month's wages or taken from them, such as overtime or a cash advance.
 import error
 import json { Json }
-import sql { Row }
+import sql { Everyone, Row }
 import time { YearMonth }
 import server/db { Page, Tx }
 import server/http { Created }
 import server/row
 import server/verbs { Verbs }
-import ./access { PayDesk, Viewer }
+import ./access { Adjustments, PayDesk, Viewer }
 import ./accounts
 import ./books { Books }
 import ./contracts { Contract }
@@ -76,7 +76,7 @@ fn remove_adjustment(desk: PayDesk, edit tx: Tx, id: Int) {
 }
 
 // An adjustment that the service makes by itself.
-data Automatic is Row {
+pub data Automatic is Row {
   seafarer_id: Int,
   month: YearMonth,
   kind: AdjustmentKind,
@@ -87,26 +87,66 @@ data Automatic is Row {
 
 // Takes what each payslip leaves owing from the next month's wages.
 pub fn carry_over(desk: PayDesk, edit tx: Tx, locked: Books, slips: [Payslip]) {
-  debts = slips.filter(slip => slip.owed > 0).map(slip => Automatic {
+  claim before Tx.insert_all<Adjustments, Everyone, Automatic>(_, _, items, _) {
+    items == debts_of(slips)
+  }
+
+  claim if succeeds { Tx.insert_all returned _ and Tx.insert_all.calls.size == 1 }
+
+  _ = tx.insert_all(access.adjustments_to_manage(desk, locked), debts_of(slips))
+}
+
+pub fn debts_of(slips: [Payslip]) -> List<Automatic> {
+  spec owing = slips.filter(slip => slip.owed > 0)
+  claim result.size == owing.size
+  claim every i, debt in result {
+    debt.seafarer_id == owing[i].seafarer_id
+      and owing[i].month.months_until(debt.month) == 1
+      and debt.amount.units == -owing[i].owed.units
+      and debt.kind == :carried_over
+      and debt.for_month is none
+  }
+
+  slips.filter(slip => slip.owed > 0).map(slip => Automatic {
     seafarer_id: slip.seafarer_id,
     month: books.month_after(slip.month),
     kind: :carried_over,
     amount: -slip.owed,
     note: "Owed from {slip.month}",
   })
-
-  _ = tx.insert_all(access.adjustments_to_manage(desk, locked), debts)
 }
 
 pub fn add_corrections(edit tx: Tx, locked: Books, changed: Contract, differences: [Difference]) {
-  corrections = differences.map(difference => Automatic {
+  claim before Tx.insert_all<Adjustments, Everyone, Automatic>(_, _, items, _) {
+    items == corrections_of(changed, differences, locked.first_open())
+  }
+
+  claim if succeeds { Tx.insert_all returned _ and Tx.insert_all.calls.size == 1 }
+
+  corrections = corrections_of(changed, differences, locked.first_open())
+  _ = tx.insert_all(access.corrections_for(locked, changed.seafarer_id), corrections)
+}
+
+pub fn corrections_of(
+  changed: Contract,
+  differences: [Difference],
+  paying: YearMonth,
+) -> List<Automatic> {
+  claim result.size == differences.size
+  claim every i, correction in result {
+    correction.seafarer_id == changed.seafarer_id
+      and correction.month == paying
+      and correction.amount == differences[i].amount
+      and correction.kind == :correction
+      and correction.for_month == differences[i].month
+  }
+
+  differences.map(difference => Automatic {
     seafarer_id: changed.seafarer_id,
-    month: locked.first_open(),
+    month: paying,
     kind: :correction,
     amount: difference.amount,
     note: "Wages of closed months, after a change to contract {changed.id}",
     for_month: difference.month,
   })
-
-  _ = tx.insert_all(access.corrections_for(locked, changed.seafarer_id), corrections)
 }

@@ -30,12 +30,16 @@ pub fn is_closed(last_closed: YearMonth?, month: YearMonth) -> Bool {
 }
 
 pub fn Books.check_open(self, month: YearMonth) {
+  claim fails == (@closed_through is some(last) and last.months_until(month) < 1)
+
   if is_closed(@closed_through, month) {
     fail error.conflict("That month is closed.", code: "month_closed")
   }
 }
 
 pub fn Books.first_open(self) -> YearMonth {
+  claim if @closed_through is some(last) { last.months_until(result) == 1 }
+
   month_after(@closed_through else return fields.earliest_month)
 }
 
@@ -44,10 +48,14 @@ pub fn Books.close_through(self, edit tx: Tx, month: YearMonth) {
 }
 
 pub fn month_after(month: YearMonth) -> YearMonth {
+  claim month.months_until(result) == 1
+
   month.plus_months(1) else panic("months end in 2999")
 }
 
 pub fn month_before(month: YearMonth) -> YearMonth {
+  claim result.months_until(month) == 1
+
   month.plus_months(-1) else panic("months begin in 2000")
 }
 

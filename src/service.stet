@@ -89,6 +89,13 @@ fn remove_promotion(desk: PayDesk, edit tx: Tx, id: Int, promotion_id: Int) {
 }
 
 fn remove_contract(desk: PayDesk, edit tx: Tx, id: Int) {
+  claim if succeeds { settle returned _ and settle.calls.size == 1 }
+  claim before settle(_, _, changed, was, now) {
+    any other_contracts(_, _, removed) returned others {
+      changed == removed and was == others + [removed] and now == others
+    }
+  }
+
   locked = books.lock(edit tx)
   rows = access.contracts_to_manage(desk, locked)
   contract = contracts.find(edit tx, rows.read_only(), id)
@@ -101,6 +108,19 @@ fn remove_contract(desk: PayDesk, edit tx: Tx, id: Int) {
 
 // Edits one contract, and saves it if its dates still make sense.
 fn revise(officer: Officer, edit tx: Tx, id: Int, change: fn(edit Contract) fails error.Error) {
+  // Whatever is saved is settled, once, against the seafarer's whole service.
+  claim if succeeds { settle returned _ and settle.calls.size == 1 }
+  claim before settle(_, _, changed, was, now) {
+    any save(_, _, _, before, after) returned _ {
+      any other_contracts(_, _, edited) returned others {
+        changed == before
+          and edited == before
+          and was == others + [before]
+          and now == others + [after]
+      }
+    }
+  }
+
   locked = books.lock(edit tx)
   before = contracts.find(edit tx, access.contracts_to_confirm(officer, locked).read_only(), id)
   var after = copy before
@@ -119,13 +139,23 @@ fn revise(officer: Officer, edit tx: Tx, id: Int, change: fn(edit Contract) fail
 // A closed month's payslips can't change. So if a seafarer's whole service would have earned more
 // or less in one of those months than it did, the first open month gets a correction for it.
 fn settle(edit tx: Tx, locked: Books, changed: Contract, before: [Contract], after: [Contract]) {
+  claim before adjustments.add_corrections(_, _, contract, differences) {
+    contract.seafarer_id == changed.seafarer_id
+      and locked.closed_through is some(last)
+      and differences == wages.differences(service_of(before), service_of(after), last)
+  }
+
+  claim if succeeds and locked.closed_through is not none {
+    adjustments.add_corrections returned _ and adjustments.add_corrections.calls.size == 1
+  }
+
   closed = locked.closed_through else return
-  differences = wages.differences(
-    before.map(contract => contract.service()),
-    after.map(contract => contract.service()),
-    closed,
-  )
+  differences = wages.differences(service_of(before), service_of(after), closed)
   adjustments.add_corrections(edit tx, locked, changed, differences)
+}
+
+fn service_of(stored: [Contract]) -> List<wages.Contract> {
+  stored.map(contract => contract.service())
 }
 
 fn other_contracts(edit tx: Tx, locked: Books, contract: Contract) -> List<Contract> {
