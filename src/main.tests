@@ -378,6 +378,8 @@ test "a payslip follows a partial month, a promotion and a shortfall" {
       == "700.00 300.00 200.00"
     expect ana.pay("2027-01", ["transfers.1.recipient.name", "transfers.1.php", "family_php"])
       == `"Jun" 16875.00 67500.00`
+    expect ana.pay("2027-01", ["transfers.1.recipient.bank_account", "allotments.1.priority"])
+      == `"BDO account of Jun" 2`
   })
 }
 

@@ -43,6 +43,9 @@ pub data Allotment {
 }
 
 fn Allotment.is_in_force(self, month: YearMonth) -> Bool {
+  claim result
+    == (0 <= @first_month.months_until(month) <= @first_month.months_until(@last_month else month))
+
   @first_month <= month and not (@last_month is some(last) and last < month)
 }
 
@@ -97,7 +100,10 @@ pub type Payslip {
 pub Payslip is Json { is_saved = true }
 
 pub fn work_out(facts: Facts, month: YearMonth, rate: Rate) -> Payslip {
+  claim result.seafarer_id == facts.seafarer_id and result.month == month
+  claim result.service == wages.stretches(facts.contracts, month)
   claim result.earned == wages.earned(facts.contracts, month)
+  claim result.adjustments == facts.adjustments
   claim result.net.units - result.owed.units
     == result.earned.units + facts.adjustments.sum(adjustment => adjustment.amount.units)
   claim result.net >= 0 and result.owed >= 0 and (result.net == 0 or result.owed == 0)
@@ -340,6 +346,7 @@ fn fill(amount: Dollars, allotments: [Allotment], past: Past, for_month: YearMon
   claim every i in 0..result.size {
     result[i].allotment_id == allotments[i].id
       and result[i].recipient_id == allotments[i].recipient.id
+      and result[i].priority == allotments[i].priority
       and result[i].for_month == for_month
       and result[i].asked == asked[i].amount
       and result[i].paid == division.divide(amount, asked)[i]
@@ -382,6 +389,17 @@ fn to_transfers(allotments: [Allotment], lines: [Line], rate: Rate) -> List<Tran
 
   claim every i in 0..result.size {
     every j in 0..i { result[i].recipient.id != result[j].recipient.id }
+  }
+
+  // Whoever is paid has a transfer, and it's to a name and an account that the seafarer gave.
+  claim every line in lines {
+    if line.paid > 0 {
+      any transfer in result { transfer.recipient.id == line.recipient_id }
+    }
+  }
+
+  claim every transfer in result {
+    transfer.usd > 0 and any allotment in allotments { transfer.recipient == allotment.recipient }
   }
 
   var transfers = List<Transfer>()

@@ -49,7 +49,8 @@ def divide(net, asks):
 class Seafarer:
     def __init__(self, client):
         self.client = client
-        self.recipients = [client.add("/recipients", name=f"Relative {i}", bank_account=str(i)) for i in range(3)]
+        named = [{"name": f"Relative {i} of {client.id}", "bank_account": f"{client.id}-{i}"} for i in range(3)]
+        self.recipients = {client.add("/recipients", **each): each for each in named}
         self.allotments = []
         self.wage_from = {}  # The monthly wage from each confirmed day on, which is 0 ashore.
         self.adjusted = 0  # All extra pay so far, less all deductions.
@@ -99,7 +100,7 @@ class Seafarer:
     def instruct(self, month):
         share = rng.choice([{"amount": rng.randrange(1, 150_000)}, {"percent": rng.randrange(1, 6_000)}])
         fields = {
-            "recipient_id": rng.choice(self.recipients),
+            "recipient_id": rng.choice(list(self.recipients)),
             "priority": rng.choice([1, 2, 2, 99]),
             "first_month": rng.choice(MONTHS[MONTHS.index(month):][:3]),
         }
@@ -175,6 +176,10 @@ class Seafarer:
             for line in slip["allotments"]
         ], (lines, slip)
         assert {each["recipient"]["id"]: each["php"] * 100 for each in slip["transfers"]} == pesos, slip
+        for recipient in (each["recipient"] for each in slip["transfers"]):
+            assert recipient == {"id": recipient["id"], **self.recipients[recipient["id"]]}, slip
+        priorities = {each["id"]: each["priority"] for each in self.allotments}
+        assert all(line["priority"] == priorities[line["allotment_id"]] for line in slip["allotments"]), slip
         seen.update(each["kind"] for each in slip["adjustments"])
 
     # These two say what must never happen, whatever the rules for dividing are.
