@@ -100,6 +100,15 @@ pub type Payslip {
 pub Payslip is Json { is_saved = true }
 
 pub fn work_out(facts: Facts, month: YearMonth, rate: Rate) -> Payslip {
+  // The tables' key and constraint make these true, and the limit on a fixed allotment needs them.
+  require every i in 1..facts.allotments.size {
+    facts.allotments[i - 1].id < facts.allotments[i].id
+  }
+
+  require every adjustment in facts.adjustments {
+    if adjustment.for_month is some(closed) { closed < month }
+  }
+
   claim result.seafarer_id == facts.seafarer_id and result.month == month
   claim result.service == wages.stretches(facts.contracts, month)
   claim result.earned == wages.earned(facts.contracts, month)
@@ -111,6 +120,19 @@ pub fn work_out(facts: Facts, month: YearMonth, rate: Rate) -> Payslip {
   claim result.transfers == to_transfers(facts.allotments, result.allotments, rate)
   claim result.php_per_usd == rate
 
+  // With what earlier payslips paid, a fixed allotment gets no more than its amount for one month.
+  claim every allotment in facts.allotments {
+    every own: YearMonth {
+      is_within_amount(
+        allotment,
+        own,
+        facts.earlier,
+        sent(result.allotments, month, allotment.id, own),
+      )
+    }
+  }
+
+  prove has_distinct_ids(facts.allotments)
   earned = wages.earned(facts.contracts, month)
   balance = earned + facts.adjustments.sum(adjustment => adjustment.amount)
   net: Dollars = max(balance, 0)

@@ -1,3 +1,5 @@
+import sim
+import tasks
 import time { Date }
 import ./wages { Terms }
 
@@ -12,7 +14,7 @@ fn deduct(amount: Usd) -> Adjustment {
   Adjustment { id: 1, kind: :deduction, amount: -amount, note: "Cash advance" }
 }
 
-// April's payslip for someone who earns $1,500 a month.
+// April's payslip for someone who earns $1,500 a month. It numbers the allotments.
 fn pay(joined: Int, adjustments: [Adjustment], allotments: [Allotment]) -> Payslip {
   contract = Contract {
     id: 1,
@@ -20,7 +22,9 @@ fn pay(joined: Int, adjustments: [Adjustment], allotments: [Allotment]) -> Paysl
     joined_on: Date.of(2027, 4, joined),
   }
 
-  work_out(Facts { seafarer_id: 1, contracts: [contract], adjustments, allotments }, april, 56.5)
+  numbered = List.filled_by(allotments.size, i => Allotment { ..allotments[i], id: i + 1 })
+  facts = Facts { seafarer_id: 1, contracts: [contract], adjustments, allotments: numbered }
+  work_out(facts, april, 56.5)
 }
 
 test "a percent is of the whole net wages, and the seafarer keeps the rest" {
@@ -89,6 +93,15 @@ test "back pay that a debt took isn't part of its month's total" {
   june = pay_late(6, [(4, 100), (5, -60)], allotments)
   expect june.allotments[0].paid == 20
   expect pay_late(7, [(4, 100)], allotments, [june]).allotments[0].asked == 50
+}
+
+test "facts that could overpay a fixed allotment are refused" {
+  fixed = allot(1, 1, :fixed(100))
+  expect pay_late(5, [(4, 500)], [fixed]).allotments[0].paid == 100
+
+  sim.allow_panics(2)
+  expect tasks.isolated(() => pay_late(5, [(4, 500)], [fixed, fixed])) fails tasks.StopReport { .. }
+  expect tasks.isolated(() => pay_late(5, [(5, 500)], [fixed])) fails tasks.StopReport { .. }
 }
 
 test "a stored payslip that doesn't add up can't be read" {
