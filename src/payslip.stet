@@ -132,6 +132,15 @@ pub fn work_out(facts: Facts, month: YearMonth, rate: Rate) -> Payslip {
     }
   }
 
+  // Nobody is overpaid or charged, or paid out of a month while someone ahead of them is short.
+  claim every line in result.allotments { 0 <= line.paid <= line.asked }
+  claim keeps_priorities(result.allotments)
+
+  // No instruction is passed over in a month of its own.
+  claim every allotment in facts.allotments {
+    if allotment.is_in_force(month) { has_own_line(result.allotments, allotment) }
+  }
+
   prove has_distinct_ids(facts.allotments)
   earned = wages.earned(facts.contracts, month)
   balance = earned + facts.adjustments.sum(adjustment => adjustment.amount)
@@ -183,6 +192,26 @@ spec fn is_within_amount(
   cents == 0 or sent_by(earlier, allotment.id, month) + cents <= amount.units
 }
 
+spec fn keeps_priorities(lines: [Line]) -> Bool {
+  every ahead in lines {
+    every behind in lines {
+      if ahead.for_month == behind.for_month
+          and ahead.priority < behind.priority
+          and behind.paid > 0 {
+        ahead.paid == ahead.asked
+      }
+    }
+  }
+}
+
+spec fn has_own_line(lines: [Line], allotment: Allotment) -> Bool {
+  any line in lines {
+    line.allotment_id == allotment.id
+      and line.priority == allotment.priority
+      and line.for_month is none
+  }
+}
+
 spec fn has_distinct_ids(allotments: [Allotment]) -> Bool {
   every i in 0..allotments.size {
     every j in 0..i { allotments[j].id != allotments[i].id }
@@ -193,8 +222,12 @@ spec fn has_distinct_ids(allotments: [Allotment]) -> Bool {
 fn fill_all(facts: Facts, month: YearMonth, net: Dollars) -> List<Line> {
   claim result == portions.split(net, month, facts.adjustments)
     .flat_map(portion => fill_portion(facts, month, portion, portions_of(facts.earlier)))
-  claim every line in result { line.paid >= 0 }
+  claim every line in result { 0 <= line.paid <= line.asked }
   claim result.sum(line => line.paid.units) <= net.units
+  claim if portions.correct_earlier_months(facts.adjustments, month) { keeps_priorities(result) }
+  claim every allotment in facts.allotments {
+    if allotment.is_in_force(month) { has_own_line(result, allotment) }
+  }
 
   // An instruction has lines only for its own months, and those pay out no other month's money.
   claim every line in result {
@@ -232,6 +265,16 @@ fn fill_all(facts: Facts, month: YearMonth, net: Dollars) -> List<Line> {
       paid_for(lines, month, own) <= portions.cents_for(parts[..at], own)
     }
 
+    invariant if portions.is_oldest_first(parts) {
+      keeps_priorities(lines) and every line in lines {
+        at > 0 and (line.for_month else month) <= parts[at - 1].month
+      }
+    }
+
+    invariant every allotment in facts.allotments {
+      if at == parts.size and allotment.is_in_force(month) { has_own_line(lines, allotment) }
+    }
+
     invariant if has_distinct_ids(facts.allotments) and portions.is_oldest_first(parts) {
       every allotment in facts.allotments {
         every own: YearMonth {
@@ -264,7 +307,12 @@ fn fill_portion(
   )
 
   claim every line in result {
-    line.paid >= 0 and (line.for_month else paying) == portion.month
+    0 <= line.paid <= line.asked and (line.for_month else paying) == portion.month
+  }
+
+  claim keeps_priorities(result)
+  claim every allotment in facts.allotments {
+    if portion.month == paying and allotment.is_in_force(paying) { has_own_line(result, allotment) }
   }
 
   claim result.sum(line => line.paid.units) <= portion.amount.units
@@ -319,6 +367,12 @@ fn fill_portion(
 data Past { divided: Dollars, lines: List<Line> }
 
 fn portions_of(slips: [Payslip]) -> List<Portion> {
+  claim every month: YearMonth {
+    portions.cents_for(result, month) == slips.sum(
+      slip => portions.cents_for(portions.split(slip.net, slip.month, slip.adjustments), month)
+    )
+  }
+
   slips.flat_map(slip => portions.split(slip.net, slip.month, slip.adjustments))
 }
 
@@ -374,7 +428,8 @@ fn fill(amount: Dollars, allotments: [Allotment], past: Past, for_month: YearMon
       and result[i].paid == division.divide(amount, asked)[i]
   }
 
-  claim every line in result { line.paid >= 0 }
+  claim every line in result { 0 <= line.paid <= line.asked }
+  claim keeps_priorities(result)
   claim result.sum(line => line.paid.units) <= amount.units
   claim if has_distinct_ids(allotments) {
     every allotment in allotments {
