@@ -132,6 +132,19 @@ pub fn work_out(facts: Facts, month: YearMonth, rate: Rate) -> Payslip {
     }
   }
 
+  // Nor does a percent get more than its share of all that the month has divided, to the cent.
+  claim every allotment in facts.allotments {
+    every own: YearMonth {
+      is_within_percent(
+        allotment,
+        portions.cents_for(portions_of(facts.earlier), own)
+          + portions.cents_for(portions.split(result.net, month, facts.adjustments), own),
+        sent_by(facts.earlier, allotment.id, own),
+        sent(result.allotments, month, allotment.id, own),
+      )
+    }
+  }
+
   // Nobody is overpaid or charged, or paid out of a month while someone ahead of them is short.
   claim every line in result.allotments { 0 <= line.paid <= line.asked }
   claim keeps_priorities(result.allotments)
@@ -190,6 +203,12 @@ spec fn is_within_amount(
 ) -> Bool {
   :fixed(amount) = allotment.share else return true
   cents == 0 or sent_by(earlier, allotment.id, month) + cents <= amount.units
+}
+
+// Whether a percent that has `had` some cents of a month's `total` has room for `cents` more.
+spec fn is_within_percent(allotment: Allotment, total: Int, had: Int, cents: Int) -> Bool {
+  :percent(percent) = allotment.share else return true
+  cents == 0 or (had + cents) * 10_000 <= total * percent.units + 5000
 }
 
 spec fn keeps_priorities(lines: [Line]) -> Bool {
@@ -254,6 +273,21 @@ fn fill_all(facts: Facts, month: YearMonth, net: Dollars) -> List<Line> {
     }
   }
 
+  claim if has_distinct_ids(facts.allotments)
+      and portions.correct_earlier_months(facts.adjustments, month) {
+    every allotment in facts.allotments {
+      every own: YearMonth {
+        is_within_percent(
+          allotment,
+          portions.cents_for(portions_of(facts.earlier), own)
+            + portions.cents_for(portions.split(net, month, facts.adjustments), own),
+          sent_by(facts.earlier, allotment.id, own),
+          sent(result, month, allotment.id, own),
+        )
+      }
+    }
+  }
+
   divided = portions_of(facts.earlier)
   parts = portions.split(net, month, facts.adjustments)
 
@@ -282,6 +316,19 @@ fn fill_all(facts: Facts, month: YearMonth, net: Dollars) -> List<Line> {
             and if at == 0 or parts[at - 1].month < own {
               sent(lines, month, allotment.id, own) == 0
             }
+        }
+      }
+    }
+
+    invariant if has_distinct_ids(facts.allotments) and portions.is_oldest_first(parts) {
+      every allotment in facts.allotments {
+        every own: YearMonth {
+          is_within_percent(
+            allotment,
+            portions.cents_for(divided, own) + portions.cents_for(parts[..at], own),
+            sent_by(facts.earlier, allotment.id, own),
+            sent(lines, month, allotment.id, own),
+          )
         }
       }
     }
@@ -340,6 +387,17 @@ fn fill_portion(
         allotment,
         portion.month,
         facts.earlier,
+        sent(result, paying, allotment.id, portion.month),
+      )
+    }
+  }
+
+  claim if has_distinct_ids(facts.allotments) {
+    every allotment in facts.allotments {
+      is_within_percent(
+        allotment,
+        portions.cents_for(divided, portion.month) + portion.amount.units,
+        sent_by(facts.earlier, allotment.id, portion.month),
         sent(result, paying, allotment.id, portion.month),
       )
     }
@@ -436,6 +494,17 @@ fn fill(amount: Dollars, allotments: [Allotment], past: Past, for_month: YearMon
       if allotment.share is :fixed(fixed) {
         paid_under(result, allotment.id) + paid_under(past.lines, allotment.id) <= fixed.units
       }
+    }
+  }
+
+  claim if has_distinct_ids(allotments) {
+    every allotment in allotments {
+      is_within_percent(
+        allotment,
+        past.divided.units + amount.units,
+        paid_under(past.lines, allotment.id),
+        paid_under(result, allotment.id),
+      )
     }
   }
 
