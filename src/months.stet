@@ -102,6 +102,17 @@ fn stored_payslips(viewer: Viewer, edit tx: Tx, batch: [Payee], month: YearMonth
 // ## Closing
 
 fn close_month(desk: PayDesk, edit tx: Tx, month: Month) -> Created<ClosedMonth> {
+  // Everyone who's found is paid, in a month that was open and then isn't, at that month's rate.
+  claim before pay_everyone(_, _, locked, payees, totals) {
+    not books.is_closed(locked.closed_through, month)
+      and totals.month == month
+      and rates.for_month(_, month) returned totals.php_per_usd
+      and any Tx.all<Payee>(_, _) returned found { payees == found }
+  }
+
+  claim if succeeds { pay_everyone returned _ and pay_everyone.calls.size == 1 }
+  claim if succeeds { Books.close_through(_, _, month) returned _ }
+
   locked = books.lock(edit tx)
   check_can_close(desk, edit tx, locked, month)
 
@@ -110,23 +121,76 @@ fn close_month(desk: PayDesk, edit tx: Tx, month: Month) -> Created<ClosedMonth>
   payees = tx.all<Payee>(
     "select * from {payroll.payees(desk.as_viewer(), month, month)} order by seafarer_id"
   )
-  for batch in payroll.batches(desk.as_viewer(), edit tx, payees, month) {
-    slips = payroll.work_out(desk.as_viewer(), edit tx, batch, month, rate)
-    for slip in slips { totals.add(slip) }
-    adjustments.carry_over(desk, edit tx, locked, slips)
-    _ = tx.insert_all(
-      access.payslips_to_store(desk, locked),
-      slips.map(slip => StoredPayslip {
-        month,
-        seafarer_id: slip.seafarer_id,
-        document: AsText(slip),
-      }),
-    )
-  }
+  pay_everyone(desk, edit tx, locked, payees, edit totals)
 
   tx.insert(access.months_to_close(desk, locked), totals)
   locked.close_through(edit tx, month)
   Created(totals)
+}
+
+// Stores a payslip for each of `payees`, at the month and the rate that `totals` has.
+fn pay_everyone(
+  desk: PayDesk,
+  edit tx: Tx,
+  locked: Books,
+  payees: [Payee],
+  edit totals: ClosedMonth,
+) {
+  claim if succeeds { totals.payslips == old totals.payslips + payees.size }
+  claim if succeeds {
+    every payee in payees { is_stored(payee, old totals.month, old totals.php_per_usd) }
+  }
+
+  (month, rate) = (totals.month, totals.php_per_usd)
+  batches = payroll.batches(desk.as_viewer(), edit tx, payees, month)
+  for at, batch in batches {
+    invariant totals.payslips == old totals.payslips + batches[..at].flat_map(done => done).size
+    invariant every payee in batches[..at].flat_map(done => done) { is_stored(payee, month, rate) }
+
+    slips = payroll.work_out(desk.as_viewer(), edit tx, batch, month, rate)
+    spec counted = totals.payslips
+    for i, slip in slips {
+      invariant totals.payslips == counted + i
+
+      totals.add(slip)
+    }
+
+    store(desk, edit tx, locked, slips)
+  }
+}
+
+spec fn is_stored(payee: Payee, month: YearMonth, rate: Rate) -> Bool {
+  any store(_, _, _, slips) returned _ {
+    any slip in slips {
+      slip.seafarer_id == payee.seafarer_id and slip.month == month and slip.php_per_usd == rate
+    }
+  }
+}
+
+fn store(desk: PayDesk, edit tx: Tx, locked: Books, slips: [Payslip]) {
+  claim if succeeds {
+    adjustments.carry_over(_, _, _, slips) returned _ and adjustments.carry_over.calls.size == 1
+  }
+
+  claim if succeeds {
+    any Tx.insert_all<access.Payslips, sql.Everyone, StoredPayslip>(_, _, items, _) returned _ {
+      items.size == slips.size and every i, item in items {
+        item.document.value == slips[i]
+          and item.month == slips[i].month
+          and item.seafarer_id == slips[i].seafarer_id
+      }
+    }
+  }
+
+  adjustments.carry_over(desk, edit tx, locked, slips)
+  _ = tx.insert_all(
+    access.payslips_to_store(desk, locked),
+    slips.map(slip => StoredPayslip {
+      month: slip.month,
+      seafarer_id: slip.seafarer_id,
+      document: AsText(slip),
+    }),
+  )
 }
 
 // Earlier months in which there's nothing to pay are closed along with this one.

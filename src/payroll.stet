@@ -47,6 +47,9 @@ pub fn batches(
   everyone: [Payee],
   month: YearMonth,
 ) -> List<List<Payee>> {
+  // A close pays only those who are in a batch, and pays them once for each.
+  claim if succeeds { result.flat_map(batch => batch) == everyone }
+
   weights = tx.all<Weight>("""
     select seafarer_id, count(distinct (month, for_month)) * (
       select count(*) + 1 from {access.visible_allotments(viewer)}
@@ -56,10 +59,21 @@ pub fn batches(
       and month <= {month} and for_month is not null
     group by seafarer_id having max(month) = {month}
     """)
-  lines_of = Map.of(weights, weight => (weight.seafarer_id, weight.lines))
+  pack(everyone, Map.of(weights, weight => (weight.seafarer_id, weight.lines)))
+}
+
+fn pack(everyone: [Payee], lines_of: Map<Int, Int>) -> List<List<Payee>> {
+  claim result.flat_map(run => run) == everyone
+  claim every run in result { 1 <= run.size <= batch_size }
+  claim every run in result { run.size == 1 or lines_in(run, lines_of) <= batch_lines }
 
   var runs = List<List<Payee>>(), room = 0
-  for payee in everyone {
+  for at, payee in everyone {
+    invariant runs.flat_map(run => run) == everyone[..at]
+    invariant every run in runs { 1 <= run.size <= batch_size }
+    invariant every run in runs { run.size == 1 or lines_in(run, lines_of) <= batch_lines }
+    invariant if runs.last() is some(run) { room == batch_lines - lines_in(run, lines_of) }
+
     lines = lines_of.get(payee.seafarer_id) else 0
     if edit runs.last() is some(run) and run.size < batch_size and lines <= room {
       run.push(payee)
@@ -71,6 +85,10 @@ pub fn batches(
   }
 
   runs
+}
+
+spec fn lines_in(run: [Payee], lines_of: Map<Int, Int>) -> Int {
+  run.sum(payee => lines_of.get(payee.seafarer_id) else 0)
 }
 
 data AdjustmentRow is Row { seafarer_id: Int, adjustment: Adjustment }
@@ -105,6 +123,12 @@ fn AllotmentRow.allotment(self) -> Allotment {
   }
 }
 
+pub spec fn are_for(slips: [Payslip], batch: [Payee], month: YearMonth, rate: Rate) -> Bool {
+  slips.size == batch.size and every i, slip in slips {
+    slip.seafarer_id == batch[i].seafarer_id and slip.month == month and slip.php_per_usd == rate
+  }
+}
+
 // Returns a payslip for each of `batch`, in the same order.
 pub fn work_out(
   viewer: Viewer,
@@ -113,11 +137,15 @@ pub fn work_out(
   month: YearMonth,
   rate: Rate,
 ) -> List<Payslip> {
+  claim if succeeds { are_for(result, batch, month, rate) }
+
   ids = batch.map(payee => payee.seafarer_id)
   var facts = Map.of(ids, id => (id, Facts { seafarer_id: id }))
 
   aboard = contracts_aboard(viewer, month, month).where("seafarer_id = any({ids})")
   for contract in contracts.load(edit tx, aboard) {
+    invariant is_by_seafarer(facts)
+
     facts[contract.seafarer_id].contracts.push(contract.service())
   }
 
@@ -125,11 +153,17 @@ pub fn work_out(
     select * from {access.visible_adjustments(viewer)}
     where seafarer_id = any({ids}) and month = {month} order by id
     """)
-  for found in adjustments { facts[found.seafarer_id].adjustments.push(found.adjustment) }
+  for found in adjustments {
+    invariant is_by_seafarer(facts)
+
+    facts[found.seafarer_id].adjustments.push(found.adjustment)
+  }
 
   due = ids.flat_map(id => portions.back_pay(facts[id].adjustments)
     .map(portion => SeafarerMonth { seafarer_id: id, month: portion.month }))
   for slip in take payslips_that_divided(viewer, edit tx, due) {
+    invariant is_by_seafarer(facts)
+
     facts[slip.seafarer_id].earlier.push(slip)
   }
 
@@ -144,9 +178,17 @@ pub fn work_out(
           and wanted.month between allotment.first_month and coalesce(allotment.last_month, wanted.month))
     order by allotment.id
     """)
-  for found in allotments { facts[found.seafarer_id].allotments.push(found.allotment()) }
+  for found in allotments {
+    invariant is_by_seafarer(facts)
+
+    facts[found.seafarer_id].allotments.push(found.allotment())
+  }
 
   ids.map(id => payslip.work_out(facts[id], month, rate))
+}
+
+spec fn is_by_seafarer(facts: Map<Int, Facts>) -> Bool {
+  every id, own in facts { own.seafarer_id == id }
 }
 
 data SeafarerMonth is Row { seafarer_id: Int, month: YearMonth }
