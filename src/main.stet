@@ -12,6 +12,7 @@ import ./access
 import ./accounts
 import ./adjustments
 import ./allotments
+import ./career
 import ./contracts
 import ./database
 import ./months

@@ -6,7 +6,7 @@ import ./payslip { Adjustment }
 pub data Portion { month: YearMonth, amount: Dollars }
 
 // The cents that one month's corrections add up to.
-spec fn corrected(adjustments: [Adjustment], month: YearMonth) -> Int {
+pub spec fn corrected(adjustments: [Adjustment], month: YearMonth) -> Int {
   adjustments.sum(adjustment => if adjustment.for_month == month {
     adjustment.amount.units
   } else {

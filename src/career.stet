@@ -1,0 +1,104 @@
+// Proves that each day is paid once over any number of months. The server never runs this. It takes
+// one seafarer through the server's own calculations, with lists in place of the tables.
+import time { YearMonth }
+import ./adjustments { Automatic }
+import ./books
+import ./contracts
+import ./money { Rate, Usd }
+import ./payslip { Adjustment, Allotment, Facts, Payslip }
+import ./portions
+import ./wages { Contract }
+
+// `waiting` has the adjustments of the first open month.
+pub type Career {
+  first_open: YearMonth,
+  service: List<Contract>,
+  waiting: List<Adjustment>,
+  slips: List<Payslip>,
+}
+  // Whatever was confirmed, corrected or removed, and whenever, a closed month is credited with
+  // just what the service as it now stands earns in it. An open month has been credited nothing.
+  claim every month: YearMonth {
+    @slips.sum(slip => credited(slip, month)) + portions.corrected(@waiting, month)
+      == if month < @first_open { wages.earned(@service, month).units } else { 0 }
+  }
+
+  // All net wages so far are all that's been credited or entered, and the debt that's still
+  // waiting. So a debt is neither lost nor taken twice, however many months it's carried through.
+  claim @slips.sum(slip => slip.net.units) + carried(@waiting)
+    == @slips.sum(slip => slip.earned.units + not_carried(slip.adjustments))
+
+// The cents of `month`'s wages that a payslip has, as earnings or as corrections.
+spec fn credited(slip: Payslip, month: YearMonth) -> Int {
+  portions.corrected(slip.adjustments, month)
+    + if slip.month == month { slip.earned.units } else { 0 }
+}
+
+spec fn carried(entries: [Adjustment]) -> Int {
+  entries.sum(entry => if entry.kind == :carried_over { entry.amount.units } else { 0 })
+}
+
+spec fn not_carried(entries: [Adjustment]) -> Int {
+  entries.sum(entry => if entry.kind == :carried_over { 0 } else { entry.amount.units })
+}
+
+// Once nothing is waiting, the payslips hold just what a closed month earns.
+pub proof fn is_paid_once(career: Career, month: YearMonth) {
+  require month < career.first_open and career.waiting.is_empty()
+  claim career.slips.sum(slip => credited(slip, month)) == wages.earned(career.service, month).units
+}
+
+pub fn Career.new(first_open: YearMonth) -> Career {
+  Career { first_open, service: [], waiting: [], slips: [] }
+}
+
+// Any change at all to the seafarer's contracts, as service.stet settles it.
+pub fn Career.revise(edit self, changed: contracts.Contract, take service: List<Contract>) {
+  claim @service == service
+
+  differences = wages.differences(@service, service, books.month_before(@first_open))
+  corrections = as_stored(adjustments.corrections_of(changed, differences, @first_open))
+  prove every month: YearMonth {
+    portions.corrected(corrections, month) == wages.change_to(differences, month)
+  }
+
+  prove carried(corrections) == 0
+  @waiting.append(corrections)
+  @service = service
+}
+
+// The pay desk enters extra pay, or a deduction if it's negative.
+pub fn Career.adjust(edit self, amount: Usd) {
+  kind: payslip.AdjustmentKind = if amount < 0 { :deduction } else { :extra_pay }
+  @waiting.push(Adjustment { id: 0, kind, amount, note: "" })
+}
+
+pub fn Career.close(edit self, allotments: [Allotment], rate: Rate) {
+  facts = Facts {
+    seafarer_id: 0,
+    contracts: @service,
+    adjustments: @waiting,
+    allotments,
+    earlier: @slips,
+  }
+
+  slip = payslip.work_out(facts, @first_open, rate)
+  debts = as_stored(adjustments.debts_of([slip]))
+  prove carried(debts) == -slip.owed.units
+  prove every month: YearMonth { portions.corrected(debts, month) == 0 }
+  prove carried(@waiting) + not_carried(@waiting) == @waiting.sum(entry => entry.amount.units)
+  next = books.month_after(@first_open)
+  @waiting = debts
+  @slips.push(slip)
+  @first_open = next
+}
+
+fn as_stored(rows: [Automatic]) -> List<Adjustment> {
+  rows.map(row => Adjustment {
+    id: 0,
+    kind: row.kind,
+    amount: row.amount,
+    note: row.note,
+    for_month: row.for_month,
+  })
+}
