@@ -26,11 +26,13 @@ pub fn closed_through(edit tx: Tx) -> YearMonth? {
 }
 
 pub fn is_closed(last_closed: YearMonth?, month: YearMonth) -> Bool {
+  claim result == (last_closed is some(last) and last.months_until(month) < 1)
+
   last_closed is some(last) and month <= last
 }
 
 pub fn Books.check_open(self, month: YearMonth) {
-  claim fails == (@closed_through is some(last) and last.months_until(month) < 1)
+  claim fails == is_closed(@closed_through, month)
 
   if is_closed(@closed_through, month) {
     fail error.conflict("That month is closed.", code: "month_closed")

@@ -57,6 +57,11 @@ fn confirm_promotion(
 const earliest_zone = 14h
 
 fn confirm(officer: Officer, edit date: Date?, day: Date) {
+  claim date == if succeeds { some(day) } else { old date }
+
+  // Only a captain is ever the first to give a date, and only the pay desk ever changes one.
+  claim if date != old date { officer.is_captain == (old date is none) }
+
   if officer.is_captain and date is not none and date != day {
     fail error.conflict(
       "Only the pay desk can correct a confirmed date.",
@@ -164,6 +169,14 @@ fn other_contracts(edit tx: Tx, locked: Books, contract: Contract) -> List<Contr
 }
 
 fn check_dates(contract: Contract) {
+  claim if succeeds and contract.joined_on is some(joined) {
+    contract.signed_on <= joined and contract.service().is_aboard(joined)
+  }
+
+  claim every promotion in contract.promotions {
+    if succeeds and promotion.starts_on is some(day) { contract.service().is_aboard(day) }
+  }
+
   starts = contract.promotions.filter_map(promotion => promotion.starts_on)
   joined = contract.joined_on else {
     if contract.left_on is none and starts.is_empty() { return }
@@ -185,6 +198,8 @@ fn check_dates(contract: Contract) {
 }
 
 fn overlap(a: Contract, b: Contract) -> Bool {
+  claim result == any day: Date { a.service().is_aboard(day) and b.service().is_aboard(day) }
+
   a_joined = a.joined_on else return false
   b_joined = b.joined_on else return false
   day = max(a_joined, b_joined)

@@ -31,7 +31,7 @@ fn Promotion.has_started(self, day: Date) -> Bool { @starts_on is some(start) an
 
 // Returns the terms of the latest promotion that has started, or else the contract's own.
 fn Contract.terms_on(self, day: Date) -> Terms {
-  claim if @promotions.all(promotion => not promotion.has_started(day)) {
+  claim if not @promotions.any(promotion => promotion.starts_on is some(start) and start <= day) {
     result == @terms
   } else {
     any latest in @promotions {
@@ -164,8 +164,30 @@ pub data Stretch { contract_id: Int, rank: Text, monthly_wage: Amount, first_day
 pub Stretch is Json
 
 pub fn stretches(contracts: [Contract], month: YearMonth) -> List<Stretch> {
+  // The days and wages that a payslip shows are those that it pays.
+  claim result.sum(stretch => stretch.days * stretch.monthly_wage.units)
+    == days_of(month).sum(day => monthly_wage_on(contracts, day))
+  claim every stretch in result {
+    posting_on(contracts, stretch.first_day) is some(posting)
+      and stretch.rank == posting.terms.rank
+      and stretch.monthly_wage == posting.terms.monthly_wage
+  }
+
   var found = List<Stretch>()
-  for days in days_of(month).chunks_by(day => posting_on(contracts, day)) {
+  calendar = days_of(month)
+  runs = calendar.chunks_by(day => posting_on(contracts, day))
+  prove runs.flat_map(run => run) == calendar
+  for at, days in runs {
+    invariant found.sum(stretch => stretch.days * stretch.monthly_wage.units)
+      == runs[..at].flat_map(run => run).sum(day => monthly_wage_on(contracts, day))
+
+    prove every day in days { posting_on(contracts, day) == posting_on(contracts, days[0]) }
+    prove every day in days {
+      monthly_wage_on(contracts, day) == monthly_wage_on(contracts, days[0])
+    }
+
+    prove days.sum(day => monthly_wage_on(contracts, day))
+      == days.size * monthly_wage_on(contracts, days[0])
     posting = posting_on(contracts, days[0]) else continue
     found.push(Stretch {
       contract_id: posting.contract_id,
