@@ -9,6 +9,8 @@ import server/access_test { Customer }
 import server/db { Db, Schema }
 import server/scenarios { Reply, TestClient, anonymous, as_user, kill, start, wait }
 import server/test_db
+import server/two_worlds
+import ./access { Role }
 import ./money { Usd }
 import ./payslip { Transfer }
 
@@ -1099,4 +1101,91 @@ test "each route keeps seafarers apart" {
     :untested("POST /months/:month/close"),
     :untested("GET /months"),
   ])
+}
+
+// The access test counts the pay desk, captains and the admin all as staff, so this tells them
+// apart. It's README.md's table of routes.
+test "each route lets in just the roles that it's for" {
+  with_server(() => {
+    people = Role.all.map(role => (role, add_person(role.name, role.name).client))
+    for (allowed, routes) in [
+      ("admin", "POST /accounts, POST /accounts/99/token"),
+      (
+        "pay_desk",
+        "POST /ships, PUT /ships/9/captain, POST /contracts, POST /contracts/9/promotions",
+      ),
+      (
+        "pay_desk",
+        "DELETE /contracts/9, DELETE /contracts/9/departure, DELETE /contracts/9/promotions/9",
+      ),
+      (
+        "pay_desk",
+        "POST /adjustments, DELETE /adjustments/9, PUT /rates/2027-01-01, DELETE /rates/2027-01-01",
+      ),
+      ("pay_desk", "POST /months/2027-01/close, GET /months"),
+      ("pay_desk captain", "PUT /contracts/9/joining, PUT /contracts/9/departure"),
+      ("pay_desk captain", "PUT /contracts/9/promotions/9/start, GET /ships"),
+      (
+        "seafarer",
+        "POST /recipients, POST /allotments, PUT /allotments/9/end, DELETE /allotments/9",
+      ),
+      (
+        "seafarer pay_desk",
+        "GET /recipients, GET /allotments, GET /adjustments, GET /months/2027-01/payslips",
+      ),
+      ("seafarer pay_desk captain", "GET /contracts, GET /contracts/9"),
+      ("seafarer pay_desk captain admin", "GET /accounts, GET /rates"),
+    ] {
+      for route in routes.split_text(", ") {
+        expect status_of(anonymous(), route) == 401
+        let_in = people.filter(((_, client)) => status_of(client, route) is not 401 | 403)
+        expect (route, let_in.map(((role, _)) => role.name).sorted())
+          == (route, allowed.words().list().sorted())
+      }
+    }
+  })
+}
+
+fn status_of(client: TestClient, route: Str) -> Int {
+  reply = match route.words().list() {
+    ["GET", path] => client.get(path)
+    ["POST", path] => client.post(path, "\{}")
+    ["PUT", path] => client.put(path, "\{}")
+    ["DELETE", path] => client.delete(path)
+    else => panic("that's a route")
+  }
+
+  reply.status()
+}
+
+// Ana's pay is a secret from a shipmate, her captain and the admin. January is closed, and February
+// is an estimate.
+test "nothing that others are sent depends on a seafarer's pay or where it goes" {
+  set_time_limit(5m)
+  two_worlds.run(with_distinct_ids, worlds => {
+    agency = open_agency()
+    (ana, ben) = (agency.ana, add_person("ben", "seafarer"))
+    for seafarer in [ana, ben] { _ = agency.board(seafarer, 1000, "2027-01-01") }
+    _ = ben.allot(ben.add_recipient("Mia"), `"percent":10`, 1, "2027-01")
+    _ = agency.set_rate("2027-02-01", 50)
+
+    outsiders = [ben.client, agency.captain, admin(), anonymous()]
+    added = worlds.secretly_either(
+      owner: ana.client,
+      outsiders: outsiders,
+      () => agency.pay_ana("Luz", `"percent":80`, "extra_pay"),
+      () => agency.pay_ana("Jun", `"amount":25`, "deduction"),
+    )
+    for outsider in outsiders { _ = outsider.delete("/allotments/{added.int_at("id")}") }
+    _ = agency.close("2027-01")
+    for month in ["2027-01", "2027-02"] {
+      path = "/months/{month}/payslips"
+      worlds.also_get([path, "{path}?limit=1", "{path}?seafarer_id={ana.id}"])
+    }
+  })
+}
+
+fn Agency.pay_ana(self, relative: Str, share: Str, kind: Str) -> Reply {
+  _ = @adjust(@ana, "2027-01", kind, 300)
+  @ana.allot(@ana.add_recipient(relative), share, 1, "2027-01")
 }
