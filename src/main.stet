@@ -21,6 +21,18 @@ import ./recipients
 import ./service
 import ./ships
 
+// The database can't tell that a changed contract needs a correction. So only these functions may
+// write one: those in service.stet settle each change, and the others add rows with no dates.
+claim never uses access.contracts_to_confirm except [service.revise]
+claim never uses access.promotions_to_confirm except [service.revise]
+claim never uses access.promotions_to_manage except [contracts.add_promotion]
+
+claim never uses access.contracts_to_manage except [
+  service.remove_contract,
+  contracts.add_contract,
+  contracts.add_promotion,
+]
+
 fn add_routes(edit router: http.Router<Text>) {
   accounts.add_routes(edit router)
   ships.add_routes(edit router)
