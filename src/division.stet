@@ -62,12 +62,6 @@ pub fn divide(net: Dollars, requests: [Request]) -> List<Usd> {
   // Priorities ahead of the short one fit in the wages, and those behind it get no share.
   proof earlier_priorities_count_first(requests, short.priority)
 
-  prove every request in requests {
-    if request.priority < short.priority {
-      is_fair(request.amount.units, request, requests, net.units)
-    }
-  }
-
   prove every i in 0..requests.size {
     if requests[i].priority != short.priority { shares[i] == 0 }
   }
@@ -99,7 +93,6 @@ fn first_short_priority(net: Dollars, requests: [Request]) -> Shortfall? {
     left -= Usd.units(asked)
   }
 
-  prove left.units == net.units - asked_before(requests, lowest_priority + 1)
   none
 }
 

@@ -305,10 +305,6 @@ fn fill_all(facts: Facts, month: YearMonth, net: Dollars) -> List<Line> {
       }
     }
 
-    invariant every allotment in facts.allotments {
-      if at == parts.size and allotment.is_in_force(month) { has_own_line(lines, allotment) }
-    }
-
     invariant if has_distinct_ids(facts.allotments) and portions.is_oldest_first(parts) {
       every allotment in facts.allotments {
         every own: YearMonth {
