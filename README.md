@@ -93,30 +93,65 @@ A page of payslips that holds a great deal of back pay ends early, so always fol
 
 ## What's proved, and what's tested
 
-These are proved of the calculation, for any contracts, adjustments, allotments, earlier payslips and
-rate that it's given. An amount too large for 64 bits would stop the request instead, and so would
-earlier payslips that had overpaid an allotment.
+No proof sees what a SQL statement finds or changes. Each covers the calls that return, so an amount
+too large for 64 bits would stop the request instead.
 
-- A payslip's allotments and remainder add up to its net wages to the cent, and so do its transfers
-  and remainder. The remainder is never negative. Net wages are earnings plus adjustments, or else
-  zero with the difference owed.
+**Proved of one payslip,** for the contracts, adjustments, allotments, earlier payslips and rate that
+it's given:
+
+- Its allotments and remainder add up to its net wages to the cent, and so do its transfers and
+  remainder. The remainder is never negative. Net wages are earnings plus adjustments, or else zero
+  with the difference owed.
+- It earns each day of the month from joining through departure once, at the wage of the latest
+  promotion that has started, to the nearest cent. The days and wages that it shows add up to that.
 - Back pay is set aside oldest month first, as far as the net wages go, and none is left for the
-  paying month to divide. Each month's money goes only to allotments that were in force in it.
-- Counting the earlier payslips, a fixed allotment gets no more than its amount for one month.
-- Of one month's money on a payslip, nobody is paid more than was asked for them, or anything while a
-  higher priority is short. None of it stays with the seafarer while one of its lines is short. Each
-  line is within a cent of its proportional share of what's left for its priority.
-- A recipient who's paid has one transfer. It's the sum of their allotments, converted to the nearest
-  centavo.
-- A month earns each day aboard once, at the wage of the latest promotion that has started, to the
-  nearest cent. Which days count as aboard, and how many a month has, are only tested.
+  paying month to divide. Each month's money goes only to allotments that were in force in it, and
+  each that's in force in the paying month has a line.
+- Counting the earlier payslips, a fixed allotment gets no more than its amount for one month, and a
+  percent no more than its share of that month's total, to the nearest cent.
+- A line has its allotment's priority. Of one month's money, nobody is paid more than was asked for
+  them, or anything while a higher priority is short. None of it stays with the seafarer while one of
+  its lines is short. Each line is within a cent of its proportional share of what's left for its
+  priority.
+- A recipient who's paid has one transfer, with the name and bank account that an allotment gave for
+  them. It's the sum of their allotments, converted to the nearest centavo.
 
-The database checks these on every write: a stored payslip is never changed or deleted, a month never
-reopens, no allotment is added to or taken out of a closed month, a correction can only name an
-earlier month than the one that pays it, and nobody is on two ships on a day.
+Those rely on three things that are **checked on every call**, and stop the request if they're false:
+no allotment is listed twice, each correction is for an earlier month, and earlier payslips haven't
+overpaid an allotment. A stored payslip is also checked to add up whenever it's read.
 
-The rest is only tested: finding a month's contracts, allotments, earlier payslips and rate; the
-amounts of corrections and carried debts; who gets a spare cent; who may see and do what; and closes
-that race other writes or meet a crash. test/model.py compares two years of random payroll with an
-independent model. test/large.py closes a month for 20,000 seafarers, which takes a second or two,
-and test/large_back_pay.py closes one with 1.4 million lines of back pay.
+**Proved across months:** however often dates and wages are confirmed, corrected or removed, a closed
+month's earnings and corrections add up to just what the service now earns in it. A debt is carried to
+the next month, and is neither lost nor taken twice. src/career.stet proves this by taking one
+seafarer through the server's own calculations, with lists in place of the tables.
+
+**Proved of the requests that write:**
+
+- A change to a contract's dates, or its removal, sends the database those corrections once, for the
+  first open month. No other route can write a contract, except to add one or a promotion.
+- A close goes ahead only if its month is open. It sends a payslip for each payee that it finds, at
+  the rate that it finds, along with their debts. Batching drops, repeats and reorders nobody.
+- The function that confirms a date lets only a captain be the first to give it, and only the pay
+  desk change it. That the routes call it, for the right caller and ship, is only tested.
+
+**The database checks these at every commit,** whichever program writes:
+
+- A closed month never reopens. Its payslips, totals, adjustments and rates can't be added to, changed
+  or deleted, and the row that says how far the books are closed can't be deleted.
+- No allotment is added to or taken out of a closed month. Once one has been in force in a closed
+  month, only its last month can change. A recipient is never changed or deleted.
+- A correction or a carried debt is never changed or deleted. A correction can only name an earlier
+  month than the one that pays it.
+- Nobody has two payslips for a month, or is on two ships on a day.
+
+Another program has to lock the row in `books` first, as the server does, or a close that's under way
+can miss its write. If it edits a contract, nothing adds the correction.
+
+**The rest is only tested:** finding a month's payees, contracts, allotments, recipients, earlier
+payslips and rate; that rows are stored as they were sent, and reach the calculation as they were
+stored; a month's totals; who gets a spare cent; who may see and do what; that a valid request is
+accepted; and closes that race other writes or meet a crash. One test gives a seafarer different pay
+in two runs, and compares all that a shipmate, the captain and the admin are sent. It doesn't cover
+timing, or ids, whose gaps show how many rows others have added. test/model.py compares two years of
+random payroll with an independent model. test/large.py closes a month for 20,000 seafarers, which
+takes a second or two, and test/large_back_pay.py closes one with 1.4 million lines of back pay.
