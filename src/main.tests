@@ -52,6 +52,27 @@ test "only the admin hands out tokens, and a new token ends the last one" {
   })
 }
 
+test "a write that's still arriving when its token is ended isn't saved" {
+  with_server(() => {
+    ana = add_person("ana", "seafarer")
+    body = `{"name":"A thief","bank_account":"1"}`
+    expect ana.lose_token_during("POST", "/recipients", body).status() == 401
+    expect test_db.rows("select 1 from recipient").is_empty()
+  })
+}
+
+// Makes a call whose body is still on its way when the admin replaces the caller's token.
+fn Person.lose_token_during(self, method: Str, path: Str, body: Str) -> Reply {
+  replies = tasks.map_index(2, i => {
+    if i == 0 { return @client.with_slow_body(1s).call(method, path, body) }
+    wait(500ms)
+    admin().post("/accounts/{@id}/token", "")
+  })
+
+  expect replies[1].status() == 201
+  replies[0]
+}
+
 // ## Ships
 
 // The least that a scene needs: a pay desk, a ship with its captain, and Ana, who's a seafarer.
