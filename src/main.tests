@@ -1124,39 +1124,36 @@ test "each route keeps seafarers apart" {
   ])
 }
 
+// README.md's table of routes.
+const routes_by_roles: List<(Text, Text)> = [
+  ("admin", "POST /accounts, POST /accounts/99/token"),
+  ("pay_desk", "POST /ships, PUT /ships/9/captain, POST /contracts, POST /contracts/9/promotions"),
+  (
+    "pay_desk",
+    "DELETE /contracts/9, DELETE /contracts/9/departure, DELETE /contracts/9/promotions/9",
+  ),
+  (
+    "pay_desk",
+    "POST /adjustments, DELETE /adjustments/9, PUT /rates/2027-01-01, DELETE /rates/2027-01-01",
+  ),
+  ("pay_desk", "POST /months/2027-01/close, GET /months"),
+  ("pay_desk captain", "PUT /contracts/9/joining, PUT /contracts/9/departure"),
+  ("pay_desk captain", "PUT /contracts/9/promotions/9/start, GET /ships"),
+  ("seafarer", "POST /recipients, POST /allotments, PUT /allotments/9/end, DELETE /allotments/9"),
+  (
+    "seafarer pay_desk",
+    "GET /recipients, GET /allotments, GET /adjustments, GET /months/2027-01/payslips",
+  ),
+  ("seafarer pay_desk captain", "GET /contracts, GET /contracts/9"),
+  ("seafarer pay_desk captain admin", "GET /accounts, GET /rates"),
+]
+
 // The access test counts the pay desk, captains and the admin all as staff, so this tells them
-// apart. It's README.md's table of routes.
+// apart.
 test "each route lets in just the roles that it's for" {
   with_server(() => {
     people = Role.all.map(role => (role, add_person(role.name, role.name).client))
-    for (allowed, routes) in [
-      ("admin", "POST /accounts, POST /accounts/99/token"),
-      (
-        "pay_desk",
-        "POST /ships, PUT /ships/9/captain, POST /contracts, POST /contracts/9/promotions",
-      ),
-      (
-        "pay_desk",
-        "DELETE /contracts/9, DELETE /contracts/9/departure, DELETE /contracts/9/promotions/9",
-      ),
-      (
-        "pay_desk",
-        "POST /adjustments, DELETE /adjustments/9, PUT /rates/2027-01-01, DELETE /rates/2027-01-01",
-      ),
-      ("pay_desk", "POST /months/2027-01/close, GET /months"),
-      ("pay_desk captain", "PUT /contracts/9/joining, PUT /contracts/9/departure"),
-      ("pay_desk captain", "PUT /contracts/9/promotions/9/start, GET /ships"),
-      (
-        "seafarer",
-        "POST /recipients, POST /allotments, PUT /allotments/9/end, DELETE /allotments/9",
-      ),
-      (
-        "seafarer pay_desk",
-        "GET /recipients, GET /allotments, GET /adjustments, GET /months/2027-01/payslips",
-      ),
-      ("seafarer pay_desk captain", "GET /contracts, GET /contracts/9"),
-      ("seafarer pay_desk captain admin", "GET /accounts, GET /rates"),
-    ] {
+    for (allowed, routes) in routes_by_roles {
       for route in routes.split_text(", ") {
         expect status_of(anonymous(), route) == 401
         let_in = people.filter(((_, client)) => status_of(client, route) is not 401 | 403)
@@ -1177,6 +1174,21 @@ fn status_of(client: TestClient, route: Str) -> Int {
   }
 
   reply.status()
+}
+
+test "every route that writes refuses a token that ends while its request is arriving" {
+  with_server(() => {
+    for (allowed, routes) in routes_by_roles {
+      for route in routes.split_text(", ") {
+        [method, path] = route.words().list() else panic("that's a route")
+        if method == "GET" { continue }
+        for role in allowed.words() {
+          reply = add_person(role, role).lose_token_during(method, path, "\{}")
+          expect (role, route, reply.status()) == (role, route, 401)
+        }
+      }
+    }
+  })
 }
 
 // Ana's pay is a secret from a shipmate, her captain and the admin. January is closed, and February

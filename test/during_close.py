@@ -1,0 +1,63 @@
+#!/usr/bin/env python3
+"""Holds a close up just before it ends, and sees what becomes of the writes that arrive meanwhile."""
+import contextlib
+import os
+import subprocess
+import time
+from concurrent.futures import ThreadPoolExecutor
+
+import harness
+
+PSQL = ["psql", "-qAt", "-v", "ON_ERROR_STOP=1", os.environ["DATABASE_URL"]]
+
+
+def by_hand(statement):
+    """Sends a statement as another program would, and returns its rows or its error."""
+    return subprocess.run([*PSQL, "-c", statement], stdout=subprocess.PIPE, stderr=subprocess.STDOUT, text=True).stdout
+
+
+def count_waiting():
+    return int(by_hand("select count(*) from pg_stat_activity where datname = current_database() and wait_event_type = 'Lock'"))
+
+
+def begin(call, *arguments):
+    """Returns the call's future, once it has either finished or come to wait for a lock."""
+    waiting = count_waiting()
+    future = pool.submit(call, *arguments)
+    while not future.done() and count_waiting() == waiting:
+        time.sleep(0.01)
+    return future
+
+
+@contextlib.contextmanager
+def closing(month):
+    """Runs its block when the close has stored every payslip, and has yet to move the books."""
+    desk.call("PUT", f"/rates/{month}-01", php_per_usd=50)
+    with subprocess.Popen(PSQL, stdin=subprocess.PIPE, stdout=subprocess.PIPE, text=True) as holder:
+        print("begin; lock table closed_month in share mode; select 'held';", file=holder.stdin, flush=True)
+        assert holder.stdout.readline() == "held\n"
+        close = begin(desk.call, "POST", f"/months/{month}/close")
+        yield
+        assert not close.done()
+    close.result()
+
+
+def check_ended_token():
+    """Nothing is saved with a token once the admin has heard that it's ended."""
+    victim = admin.add_account("seafarer")
+    count = f"select count(*) from recipient where seafarer_id = {victim.id}"
+
+    def end_token():
+        admin.call("POST", f"/accounts/{victim.id}/token")
+        return int(by_hand(count))
+
+    with closing("2024-01"):
+        thefts = [begin(victim.send, "POST", "/recipients", {"name": "A thief", "bank_account": "1"}) for _ in range(3)]
+        saved_by_then = begin(end_token)
+    accepted = sum(theft.result()[0] == 201 for theft in thefts)
+    assert saved_by_then.result() == accepted == int(by_hand(count)), (saved_by_then.result(), accepted)
+
+
+with harness.server() as admin, ThreadPoolExecutor(20) as pool:
+    desk = admin.add_account("pay_desk")
+    check_ended_token()
