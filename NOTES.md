@@ -20,11 +20,13 @@
    and I see my payslips.
 7. An instruction that wasn't in force in a month never gets any of that month's back pay.
 8. Over all payslips, a fixed allotment never gets more than its amount for one month.
+9. Once the admin is told that my token is replaced, nothing more is saved with the old one.
 
 ## Other rules that a user would notice
 
 - The admin issues every token, so has to be trusted not to act as someone else. An account has one
   role, so a captain whom the agency also pays needs a second account.
+- Replacing a token waits for the writes that are already under way with it, and those are saved.
 - A captain can confirm a day once it has begun anywhere on earth, and can't change it afterward.
   The pay desk can correct a confirmed day, but can't be the first to confirm one.
 - A contract's dates run from signing to joining, promotions and departure. Two promotions can't

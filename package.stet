@@ -12,3 +12,6 @@ limits src/main.stet
   only src/adjustments may use src/access.corrections_for
   only src/months may use src/access.payslips_to_store, src/books.Books.close_through
   nobody may use db.unchecked
+
+  // So that each route takes one of its callers, which check the role and hold a writer's token.
+  only src/access may use server/http.SignedIn.admit

@@ -6,6 +6,7 @@ import json { Json }
 import keys
 import sql { Row }
 import server/auth
+import server/db { Tx }
 import server/http { SignedIn }
 import server/tables
 import server/verbs { NoDatabase }
@@ -20,30 +21,47 @@ pub Role is Json
 pub Role is Row
 
 // The first migration adds this account.
-const admin_id: Str = "1"
+const admin_id = 1
 
 data TokenOwner is Row { id: Int, role: Role }
 
+// An account, and the stored token that it signed in with. ADMIN_TOKEN isn't stored.
+pub type Login { account_id: Int, token_hash: [u8; 32]? }
+
 // The admin's token is a setting. Every other is stored, as its hash.
-pub fn sign_in(request: http.SignInRequest, admin_token: keys.Key) -> auth.SignIn<Text> {
+pub fn sign_in(request: http.SignInRequest, admin_token: keys.Key) -> auth.SignIn<Login> {
   proof = auth.verify_key("ADMIN_TOKEN", request.bearer(), admin_token) catch e {
     return auth.key_unavailable(e)
   }
 
   if proof is not none {
-    return auth.by_proof_lookup(proof, _ => :found(copy admin_id, Int(Role.admin)))
+    return auth.by_proof_lookup_with_id(
+      proof,
+      _ => :found(Login { account_id: admin_id, token_hash: none }, Int(Role.admin)),
+      login => "{login.account_id}",
+    )
   }
 
-  auth.by_hash(request.bearer(), hash => {
-    owner = Accounts.whole().find_by_token<TokenOwner>("token_hash", hash) else return :unknown
-    :found("{owner.id}", Int(owner.role))
-  })
+  auth.by_hash_with_id(
+    request.bearer(),
+    hash => {
+      owner = Accounts.whole().find_by_token<TokenOwner>("token_hash", hash) else return :unknown
+      :found(Login { account_id: owner.id, token_hash: hash }, Int(owner.role))
+    },
+    login => "{login.account_id}",
+  )
 }
 
 // Returns the caller's account id, or fails with 403 if their role isn't one of `allowed`.
-fn admit_as(caller: SignedIn<Text>, allowed: [Role]) -> Int {
+//
+// A write can wait a long time after it signs in. So this looks its token up again, and locks the
+// account, which keeps that token from being replaced until the write is over. `for update` would
+// deadlock with a close that's storing this account's payslip.
+fn admit_to_write(caller: SignedIn<Login>, edit tx: Tx, allowed: [Role]) -> Int {
   if not allowed.any(role => Int(role) == caller.role) { fail error.forbidden() }
-  caller.id.to_int() else panic("sign_in gives an account's number")
+  hash = caller.id.token_hash else return caller.id.account_id
+  tx.one<Int>("select id from {Accounts.rows()} where token_hash = {hash} for no key update")
+    else fail error.new(401, code: "token_ended")
 }
 
 fn refused_roles(allowed: [Role]) -> List<Str> {
@@ -52,50 +70,55 @@ fn refused_roles(allowed: [Role]) -> List<Str> {
 
 pub check Admin { pub id: Int }
 
-pub Admin is verbs.Caller<Text> {
+pub Admin is verbs.Caller<Login> {
   checks = refused_roles([:admin])
-  fn admit(take by: SignedIn<Text>, _given: (), edit _tx: NoDatabase) -> Admin {
-    Admin { id: admit_as(by, [:admin]) }
+  fn admit(take by: SignedIn<Login>, _given: (), edit tx: Tx) -> Admin {
+    Admin { id: admit_to_write(by, edit tx, [:admin]) }
   }
 }
 
 pub check PayDesk { pub id: Int }
 
-pub PayDesk is verbs.Caller<Text> {
+pub PayDesk is verbs.Caller<Login> {
   checks = refused_roles([:pay_desk])
-  fn admit(take by: SignedIn<Text>, _given: (), edit _tx: NoDatabase) -> PayDesk {
-    PayDesk { id: admit_as(by, [:pay_desk]) }
+  fn admit(take by: SignedIn<Login>, _given: (), edit tx: Tx) -> PayDesk {
+    PayDesk { id: admit_to_write(by, edit tx, [:pay_desk]) }
   }
 }
 
 pub check Seafarer { pub id: Int }
 
-pub Seafarer is verbs.Caller<Text> {
+pub Seafarer is verbs.Caller<Login> {
   checks = refused_roles([:seafarer])
-  fn admit(take by: SignedIn<Text>, _given: (), edit _tx: NoDatabase) -> Seafarer {
-    Seafarer { id: admit_as(by, [:seafarer]) }
+  fn admit(take by: SignedIn<Login>, _given: (), edit tx: Tx) -> Seafarer {
+    Seafarer { id: admit_to_write(by, edit tx, [:seafarer]) }
   }
 }
 
 // A captain, or someone at the pay desk.
 pub check Officer { pub id: Int, pub is_captain: Bool }
 
-pub Officer is verbs.Caller<Text> {
+pub Officer is verbs.Caller<Login> {
   checks = refused_roles([:captain, :pay_desk])
-  fn admit(take by: SignedIn<Text>, _given: (), edit _tx: NoDatabase) -> Officer {
-    Officer { id: admit_as(by, [:captain, :pay_desk]), is_captain: by.role == Int(Role.captain) }
+  fn admit(take by: SignedIn<Login>, _given: (), edit tx: Tx) -> Officer {
+    Officer {
+      id: admit_to_write(by, edit tx, [:captain, :pay_desk]),
+      is_captain: by.role == Int(Role.captain),
+    }
   }
 }
 
 pub fn PayDesk.as_officer(self) -> Officer { Officer { id: @id, is_captain: false } }
 
-// Anyone who's signed in. Each `visible_` function says what their role may see of a table.
+// Anyone who's signed in, on a route that only reads. Each `visible_` function says what their role
+// may see of a table.
 pub check Viewer { pub id: Int, pub role: Role }
 
-pub Viewer is verbs.Caller<Text> {
+pub Viewer is verbs.Caller<Login> {
   checks = []
-  fn admit(take by: SignedIn<Text>, _given: (), edit _tx: NoDatabase) -> Viewer {
-    Viewer { id: admit_as(by, Role.all), role: Role.all[by.role] }
+  may_write = false
+  fn admit(take by: SignedIn<Login>, _given: (), edit _tx: NoDatabase) -> Viewer {
+    Viewer { id: by.id.account_id, role: Role.all[by.role] }
   }
 }
 
@@ -277,7 +300,12 @@ pub fn rates_to_manage(_desk: PayDesk, _: Books) -> sql.Writable<Rates, sql.Ever
 pub type ClosedMonths {}
 ClosedMonths is tables.Shared { name = "closed_month" }
 
-pub fn closed_months(_: PayDesk) -> sql.Rows<ClosedMonths> { ClosedMonths.rows().read_only() }
+pub fn visible_closed_months(viewer: Viewer) -> sql.Rows<ClosedMonths> {
+  match viewer.role {
+    :pay_desk => ClosedMonths.rows().read_only()
+    :seafarer | :captain | :admin => fail error.forbidden()
+  }
+}
 
 pub fn months_to_close(_desk: PayDesk, _: Books) -> sql.Writable<ClosedMonths, sql.Everyone> {
   ClosedMonths.rows()

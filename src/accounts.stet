@@ -10,7 +10,7 @@ import server/verbs { Verbs }
 import ./access { Admin, PayDesk, Role, Viewer }
 import ./fields { Added, Name, Paging }
 
-pub fn add_routes(edit router: http.Router<Text>) {
+pub fn add_routes(edit router: http.Router<access.Login>) {
   router.read("GET /accounts", list_accounts)
   router.change("POST /accounts", add_account)
 

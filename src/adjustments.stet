@@ -16,7 +16,7 @@ import ./money { Amount, Usd }
 import ./payslip { AdjustmentKind, Payslip }
 import ./wages { Difference }
 
-pub fn add_routes(edit router: http.Router<Text>) {
+pub fn add_routes(edit router: http.Router<access.Login>) {
   router.read("GET /adjustments", list_adjustments)
   router.change("POST /adjustments", add_adjustment)
   router.change("DELETE /adjustments/:id", remove_adjustment)

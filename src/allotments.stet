@@ -13,7 +13,7 @@ import ./division { Priority }
 import ./fields { Added, Month, OfSeafarer, Paging }
 import ./money { Amount, Percent }
 
-pub fn add_routes(edit router: http.Router<Text>) {
+pub fn add_routes(edit router: http.Router<access.Login>) {
   router.read("GET /allotments", list_allotments)
   router.change("POST /allotments", add_allotment)
   router.change("PUT /allotments/:id/end", end_allotment)

@@ -15,7 +15,7 @@ import ./fields { Added, Day, Name, Paging }
 import ./money { Amount }
 import ./wages { Terms }
 
-pub fn add_routes(edit router: http.Router<Text>) {
+pub fn add_routes(edit router: http.Router<access.Login>) {
   router.query("GET /contracts", list_contracts)
   router.query("GET /contracts/:id", show_contract)
   router.change("POST /contracts", add_contract)

@@ -33,7 +33,7 @@ claim never uses access.contracts_to_manage except [
   contracts.add_promotion,
 ]
 
-fn add_routes(edit router: http.Router<Text>) {
+fn add_routes(edit router: http.Router<access.Login>) {
   accounts.add_routes(edit router)
   ships.add_routes(edit router)
   contracts.add_routes(edit router)

@@ -223,15 +223,18 @@ test "dates have to be in order, and not in the future" {
 
 test "nobody is aboard two ships on one day, even if both are confirmed at once" {
   with_agency(agency => {
-    ids = [agency.offer(agency.ana, 1500).int_at("id"), agency.offer(agency.ana, 1600).int_at("id")]
-    replies = tasks.map_index(2, i => confirm(agency.captain, ids[i], "joining", "2027-02-01"))
+    other = add_person("other", "captain")
+    ship_id = add_ship(agency.desk, "Cebu", other).int_at("id")
+    ships = [agency, Agency { ..agency, captain: other.client, ship_id }]
+    ids = ships.map(ship => ship.offer(agency.ana, 1500).int_at("id"))
+    replies = tasks.map_index(2, i => confirm(ships[i].captain, ids[i], "joining", "2027-02-01"))
     expect replies.map(reply => reply.status()).sorted() == [204, 409]
 
     late = replies.find_where(reply => reply.status() == 409) else panic("one was refused")
-    path = "/contracts/{ids[late]}/joining"
-    expect agency.captain.put(path, `{"on":"2027-01-01","left_on":"2027-02-01"}`).text_at("code")
+    (captain, path) = (ships[late].captain, "/contracts/{ids[late]}/joining")
+    expect captain.put(path, `{"on":"2027-01-01","left_on":"2027-02-01"}`).text_at("code")
       == "overlap"
-    expect agency.captain.put(path, `{"on":"2027-01-01","left_on":"2027-01-31"}`).status() == 204
+    expect captain.put(path, `{"on":"2027-01-01","left_on":"2027-01-31"}`).status() == 204
     expect agency.desk.delete("/contracts/{ids[late]}/departure").text_at("code") == "overlap"
   })
 }
@@ -594,11 +597,10 @@ test "an instruction that races a close is either paid or refused, and the month
   with_agency(agency => {
     (mother, _) = agency.start_sending()
     _ = agency.set_rate("2027-01-31", 50)
+    desks = ["a", "b", "c"].map(name => add_person(name, "pay_desk").client)
     (instruction, delay) = (each(0..3), each(0ms, 1ms, 3ms))
     statuses = tasks.map_index(3, i => {
-      if i != instruction {
-        return agency.desk.post("/months/2027-01/close", "").status()
-      }
+      if i != instruction { return desks[i].post("/months/2027-01/close", "").status() }
 
       wait(delay)
       agency.ana.allot(mother, `"amount":100`, 1, "2027-01").status()

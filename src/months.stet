@@ -16,7 +16,7 @@ import ./payroll { Payee }
 import ./payslip { Payslip }
 import ./rates
 
-pub fn add_routes(edit router: http.Router<Text>) {
+pub fn add_routes(edit router: http.Router<access.Login>) {
   router.read("GET /months", list_closed_months)
 
   // The largest page of estimates takes half of the usual CPU limit, which is too close.
@@ -53,8 +53,8 @@ data StoredPayslip is Row { month: YearMonth, seafarer_id: Int, document: AsText
 
 // ## Reading
 
-fn list_closed_months(desk: PayDesk, paging: Paging) -> Page<ClosedMonth> {
-  db.page<ClosedMonth>(access.closed_months(desk), "month desc", paging.page())
+fn list_closed_months(viewer: Viewer, paging: Paging) -> Page<ClosedMonth> {
+  db.page<ClosedMonth>(access.visible_closed_months(viewer), "month desc", paging.page())
 }
 
 data Payslips is Json { is_final: Bool, items: List<Payslip>, next: Text? }

@@ -11,7 +11,7 @@ import ./books
 import ./fields { Day, Paging }
 import ./money { Rate }
 
-pub fn add_routes(edit router: http.Router<Text>) {
+pub fn add_routes(edit router: http.Router<access.Login>) {
   router.read("GET /rates", list_rates)
   router.change("PUT /rates/:day", set_rate)
   router.change("DELETE /rates/:day", remove_rate)

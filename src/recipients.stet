@@ -11,7 +11,7 @@ import ./access { Seafarer, Viewer }
 import ./books
 import ./fields { Added, Name, OfSeafarer, Paging }
 
-pub fn add_routes(edit router: http.Router<Text>) {
+pub fn add_routes(edit router: http.Router<access.Login>) {
   router.read("GET /recipients", list_recipients)
   router.change("POST /recipients", add_recipient)
 }

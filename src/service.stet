@@ -13,7 +13,7 @@ import ./contracts { Contract }
 import ./fields { Day }
 import ./wages
 
-pub fn add_routes(edit router: http.Router<Text>) {
+pub fn add_routes(edit router: http.Router<access.Login>) {
   router.change("PUT /contracts/:id/joining", confirm_joining)
   router.change("PUT /contracts/:id/departure", confirm_departure)
   router.change("PUT /contracts/:id/promotions/:promotion_id/start", confirm_promotion)

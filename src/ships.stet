@@ -9,7 +9,7 @@ import ./access { PayDesk, Viewer }
 import ./accounts
 import ./fields { Added, Name, Paging }
 
-pub fn add_routes(edit router: http.Router<Text>) {
+pub fn add_routes(edit router: http.Router<access.Login>) {
   router.read("GET /ships", list_ships)
   router.change("POST /ships", add_ship)
   router.change("PUT /ships/:id/captain", change_captain)

@@ -59,13 +59,15 @@ with harness.server() as admin, harness.server(1) as second:
     page = timed("the largest estimate", lambda: desk.call("GET", "/months/2024-01/payslips"))
     assert len(page["items"][-1]["transfers"]) == 100
 
-    def close(port):
+    clerks = [copy.add_account("pay_desk") for copy in (admin, second)]
+
+    def close(clerk):
         time.sleep(0.1)
-        return timed("a close", lambda: harness.Client(port, desk.token, desk.id).send("POST", "/months/2024-01/close"))
+        return timed("a close", lambda: clerk.send("POST", "/months/2024-01/close"))
 
     with ThreadPoolExecutor(16) as pool:
         counts = pool.map(keep_instructing, racers[1:])
-        closes = sorted(pool.map(close, [admin.port, second.port]), key=lambda reply: reply[0])
+        closes = sorted(pool.map(close, clerks), key=lambda reply: reply[0])
         counts = [100, *counts]
 
     assert [status for status, _ in closes] == [201, 409], closes
