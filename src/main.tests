@@ -52,6 +52,13 @@ test "only the admin hands out tokens, and a new token ends the last one" {
   })
 }
 
+test "the first admin's token can't be replaced, since that wouldn't end ADMIN_TOKEN" {
+  with_server(() => {
+    expect admin().post("/accounts/1/token", "").status() == 409
+    expect test_db.rows("select 1 from account where token_hash is not null").is_empty()
+  })
+}
+
 test "a write that's still arriving when its token is ended isn't saved" {
   with_server(() => {
     ana = add_person("ana", "seafarer")
