@@ -59,6 +59,22 @@ test "the first admin's token can't be replaced, since that wouldn't end ADMIN_T
   })
 }
 
+test "each account has just one token that works, even if an older build gave the admin a second" {
+  inserts: List<Sql> = ["update account set token_hash = sha256('issued by an older build')"]
+  test_db.run(main, database.Migrations.steps[..18], inserts: inserts, () => {
+    var holders: List<TestClient> = [admin(), with_token("older", "issued by an older build")]
+    for role in Role.all { holders.push(add_person(role.name, role.name).client) }
+    count = admin().get("/accounts").int_at("items.size")
+    expect holders.count(holder => holder.get("/accounts").status() == 200) == count
+
+    for id in 1..=count {
+      reply = admin().post("/accounts/{id}/token", "")
+      if reply.status() == 201 { holders.push(with_token("new{id}", reply.text_at("token"))) }
+      expect holders.count(holder => holder.get("/accounts").status() == 200) == count
+    }
+  })
+}
+
 test "a write that's still arriving when its token is ended isn't saved" {
   with_server(() => {
     ana = add_person("ana", "seafarer")
