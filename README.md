@@ -41,7 +41,7 @@ Amounts are JSON numbers, in US dollars unless their name has `php`. A `?` marks
 | Route | Who | Body |
 |-|-|-|
 | `POST /accounts` | admin | `name`, `role` (`seafarer`, `captain`, `pay_desk` or `admin`) |
-| `POST /accounts/:id/token` | admin | None. It ends the account's last token |
+| `POST /accounts/:id/token` | admin | None. It ends the account's last token. For account 1, change `ADMIN_TOKEN` instead |
 | `POST /ships` | pay desk | `name`, `captain_id` |
 | `PUT /ships/:id/captain` | pay desk | `captain_id` |
 | `POST /contracts` | pay desk | `seafarer_id`, `ship_id`, `rank`, `monthly_wage`, `signed_on` |

@@ -21,7 +21,7 @@ pub Role is Json
 pub Role is Row
 
 // The first migration adds this account.
-const admin_id = 1
+pub const admin_id = 1
 
 data TokenOwner is Row { id: Int, role: Role }
 

@@ -249,5 +249,12 @@ pub Migrations is db.Schema {
       "books",
       "exists (select 1 from closed_month where month = new.closed_through)",
     ),
+    db.step(
+      "admin_has_no_stored_token",
+      """
+        update account set token_hash = null where id = 1;
+        alter table account add constraint admin_has_no_stored_token check (id <> 1 or token_hash is null)
+        """,
+    ),
   ]
 }
