@@ -58,6 +58,15 @@ def check_ended_token():
     assert saved_by_then.result() == accepted == int(by_hand(count)), (saved_by_then.result(), accepted)
 
 
+def check_extra_pay_by_hand():
+    """Extra pay that another program adds is either paid or refused."""
+    ana = admin.add_account("seafarer")
+    with closing("2024-02"):
+        error = begin(by_hand, f"insert into adjustment values (default, {ana.id}, '2024-02', 'extra_pay', 77, 'Overtime')")
+    assert error.result() or [slip["net"] for slip in ana.items("/months/2024-02/payslips")] == [77]
+
+
 with harness.server() as admin, ThreadPoolExecutor(20) as pool:
     desk = admin.add_account("pay_desk")
     check_ended_token()
+    check_extra_pay_by_hand()
