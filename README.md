@@ -144,8 +144,9 @@ seafarer through the server's own calculations, with lists in place of the table
   month than the one that pays it.
 - Nobody has two payslips for a month, or is on two ships on a day.
 
-Another program has to lock the row in `books` first, as the server does, or a close that's under way
-can miss its write. If it edits a contract, nothing adds the correction.
+A write to an allotment, an adjustment or a rate locks the row in `books`, so a close can't miss it,
+and another program needs the right to update that table. It mustn't write a contract's or a
+promotion's dates or wage: nothing adds the correction, so days can go unpaid or be paid twice.
 
 **The rest is only tested:** finding a month's payees, contracts, allotments, recipients, earlier
 payslips and rate; that rows are stored as they were sent, and reach the calculation as they were

@@ -256,5 +256,35 @@ pub Migrations is db.Schema {
         alter table account add constraint admin_has_no_stored_token check (id <> 1 or token_hash is null)
         """,
     ),
+    // The rules above see a month as open until its close commits. So another program's write has
+    // to wait for a close that's under way, as the server's own do.
+    db.step(
+      "create_lock_books",
+      """
+        create function lock_books() returns trigger language plpgsql set search_path from current
+        as 'begin perform from books for update; return null; end'
+        """,
+    ),
+    db.step(
+      "allotment_locks_books",
+      """
+        create trigger lock_books before insert or update or delete on allotment
+        for each statement execute function lock_books()
+        """,
+    ),
+    db.step(
+      "adjustment_locks_books",
+      """
+        create trigger lock_books before insert or update or delete on adjustment
+        for each statement execute function lock_books()
+        """,
+    ),
+    db.step(
+      "rate_locks_books",
+      """
+        create trigger lock_books before insert or update or delete on rate
+        for each statement execute function lock_books()
+        """,
+    ),
   ]
 }
