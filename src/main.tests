@@ -738,6 +738,14 @@ test "the database keeps a closed month's adjustments, and those that the servic
   })
 }
 
+test "an adjustment of an unknown kind can't keep a month from closing" {
+  with_agency(agency => {
+    _ = insert_adjustment("2027-01", "bonus")
+    _ = outcome("delete from adjustment")
+    expect agency.close("2027-01").status() == 201
+  })
+}
+
 test "the database keeps a closed month's rates" {
   with_two_closed_months(_ => {
     expect outcome("insert into rate values ('2027-02-28', 60)") == "rate_is_in_open_month"
