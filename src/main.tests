@@ -5,6 +5,7 @@ import json
 import keys { FakeKeys }
 import sql
 import tasks
+import time
 import server/access_test { Customer }
 import server/db { Db, Schema }
 import server/scenarios { Reply, TestClient, anonymous, as_user, kill, start, wait }
@@ -743,6 +744,47 @@ test "an adjustment of an unknown kind can't keep a month from closing" {
     _ = insert_adjustment("2027-01", "bonus")
     _ = outcome("delete from adjustment")
     expect agency.close("2027-01").status() == 201
+  })
+}
+
+// These rows can become final, and then one that the server can't read could never be mended.
+test "the database takes just the adjustments, allotments and rates that the server can read" {
+  with_agency(agency => {
+    _ = agency.start_sending()
+    _ = agency.set_rate("2027-01-31", 50)
+    for kind in payslip.AdjustmentKind.all {
+      expect insert_adjustment("2999-12", kind.name) == "wrote 1"
+      expect insert_adjustment("2999-12", kind.name.upper_ascii()) != "wrote 1"
+    }
+
+    numbered = List.filled_by(14, number => "2027-{number.zero_pad(2)}")
+    for month in numbered + ["2027-4", "2027-04-01", "2027-04\n", "2027/04", "12027-04", ""] {
+      for written in [
+        insert_adjustment(month, "deduction"),
+        outcome(
+          "insert into adjustment values (default, 4, '2999-12', 'correction', 1, 'x', {month})"
+        ),
+        outcome("insert into allotment values (default, 4, 1, 1, null, 1, {month}, null)"),
+        outcome("insert into allotment values (default, 4, 1, 1, null, 1, '2000-01', {month})"),
+      ] {
+        expect (written == "wrote 1") == (time.YearMonth.parse(month) is not none)
+      }
+    }
+
+    for number in ["0", "0.01", "10000", "10000.01", "1000000", "1000000.01", "NaN"] {
+      adjusted = outcome("update adjustment set amount = {number}::text::numeric where id = 1")
+      allotted = outcome(
+        "update allotment set percent = null, amount = {number}::text::numeric where id = 1"
+      )
+      rated = outcome("update rate set php_per_usd = {number}::text::numeric")
+      expect (adjusted == "wrote 1") == (json.try_decode<Usd>(number) is not none)
+      expect (allotted == "wrote 1") == (json.try_decode<money.Amount>(number) is not none)
+      expect (rated == "wrote 1") == (json.try_decode<money.Rate>(number) is not none)
+    }
+
+    for list in ["/adjustments", "/allotments", "/rates"] {
+      expect agency.desk.get(list).status() == 200
+    }
   })
 }
 
