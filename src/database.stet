@@ -1,10 +1,14 @@
 // The tables, and the rules that the database keeps by itself. A month is stored as text such
 // as 2027-03, which sorts in the order of time.
+import sql
 import server/db
 import server/db_rules
 import server/idempotency_sql
 
 pub type Migrations {}
+
+// Migrations use this, so it must never change.
+const month_pattern: Sql = "'^2[0-9][0-9][0-9]-(0[1-9]|1[0-2])$'"
 
 // At startup the server runs any of these that it hasn't run before. To change a table, add a step
 // at the end, and never edit one that has run.
@@ -285,6 +289,27 @@ pub Migrations is db.Schema {
         create trigger lock_books before insert or update or delete on rate
         for each statement execute function lock_books()
         """,
+    ),
+    // A row that the server can't read would stop every close, and may be final by then. These are
+    // `not valid`, so that one which is already stored doesn't stop the server from starting too.
+    db.step(
+      "adjustment_is_readable",
+      """
+        alter table adjustment add constraint adjustment_is_readable check (
+          kind in ('extra_pay', 'deduction', 'correction', 'carried_over') and amount <> 'NaN'
+          and month ~ {month_pattern} and for_month ~ {month_pattern}) not valid
+        """,
+    ),
+    db.step(
+      "allotment_is_readable",
+      """
+        alter table allotment add constraint allotment_is_readable check (
+          amount <= 1000000 and first_month ~ {month_pattern} and last_month ~ {month_pattern}) not valid
+        """,
+    ),
+    db.step(
+      "rate_is_readable",
+      "alter table rate add constraint rate_is_readable check (php_per_usd <= 10000) not valid",
     ),
   ]
 }
