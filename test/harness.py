@@ -28,9 +28,11 @@ class Client:
     def __init__(self, port, token, account_id):
         self.port, self.token, self.id = port, token, account_id
 
-    def send(self, method, path, body=None):
+    def send(self, method, path, body=None, key=None):
         """Returns the status and the body. A Decimal is sent and read as a JSON number."""
         headers = {"Authorization": f"Bearer {self.token}", "Content-Type": "application/json"}
+        if key:
+            headers["Idempotency-Key"] = key
         with contextlib.closing(http.client.HTTPConnection("127.0.0.1", self.port, timeout=120)) as connection:
             connection.request(method, path, body and json.dumps(body, default=float), headers)
             reply = connection.getresponse()
