@@ -58,3 +58,5 @@
 - A correction or a carried debt can't be removed. The pay desk offsets it with another adjustment.
 - An amount is $0.01 to $1,000,000, a rate is at most 10,000 with four places, and years are 2000 to
   2999. A seafarer can have 1,000 recipients, and 100 allotments that haven't ended in a closed month.
+- A seafarer or a captain can make 5,000 writes at once and then 1,000 an hour, on each copy of the
+  server. More get 429.

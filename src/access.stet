@@ -8,6 +8,7 @@ import sql { Row }
 import server/auth
 import server/db { Tx }
 import server/http { SignedIn }
+import server/rate
 import server/tables
 import server/verbs { NoDatabase }
 import ./books { Books }
@@ -64,6 +65,16 @@ fn admit_to_write(caller: SignedIn<Login>, edit tx: Tx, allowed: [Role]) -> Int 
     else fail error.new(401, code: "token_ended")
 }
 
+// Any write can store an idempotency key for a day, so callers outside the agency's office have a
+// limit. The burst lets a captain change the whole crew of the largest ship.
+const crew_writes = rate.Rate { name: "crew_writes", n: 1000, per: 1h, burst: 5000 }
+
+fn limit_crew_writes(caller: SignedIn<Login>) {
+  if Role.all[caller.role] is :seafarer | :captain {
+    rate.enforce(crew_writes, "{caller.id.account_id}")
+  }
+}
+
 fn refused_roles(allowed: [Role]) -> List<Str> {
   Role.all.filter(role => not allowed.has(role)).map(role => role.name)
 }
@@ -90,6 +101,7 @@ pub check Seafarer { pub id: Int }
 
 pub Seafarer is verbs.Caller<Login> {
   checks = refused_roles([:seafarer])
+  fn enter(by: SignedIn<Login>, _request: http.Request) { limit_crew_writes(by) }
   fn admit(take by: SignedIn<Login>, _given: (), edit tx: Tx) -> Seafarer {
     Seafarer { id: admit_to_write(by, edit tx, [:seafarer]) }
   }
@@ -100,6 +112,7 @@ pub check Officer { pub id: Int, pub is_captain: Bool }
 
 pub Officer is verbs.Caller<Login> {
   checks = refused_roles([:captain, :pay_desk])
+  fn enter(by: SignedIn<Login>, _request: http.Request) { limit_crew_writes(by) }
   fn admit(take by: SignedIn<Login>, _given: (), edit tx: Tx) -> Officer {
     Officer {
       id: admit_to_write(by, edit tx, [:captain, :pay_desk]),
