@@ -33,6 +33,11 @@ claim never uses access.contracts_to_manage except [
   contracts.add_promotion,
 ]
 
+// A debt or a correction that was also sent from elsewhere would be counted twice.
+claim never uses adjustments.carry_over except [months.store]
+claim never uses adjustments.add_corrections except [service.settle]
+claim never uses service.settle except [service.revise, service.remove_contract]
+
 fn add_routes(edit router: http.Router<access.Login>) {
   accounts.add_routes(edit router)
   ships.add_routes(edit router)

@@ -105,6 +105,7 @@ fn close_month(desk: PayDesk, edit tx: Tx, month: Month) -> Created<ClosedMonth>
   // Everyone who's found is paid, in a month that was open and then isn't, at that month's rate.
   claim before pay_everyone(_, _, locked, payees, totals) {
     not books.is_closed(locked.closed_through, month)
+      and check_can_close(_, _, _, month) returned _
       and totals.month == month
       and rates.for_month(_, month) returned totals.php_per_usd
       and any Tx.all<Payee>(_, _) returned found { payees == found }
@@ -195,6 +196,17 @@ fn store(desk: PayDesk, edit tx: Tx, locked: Books, slips: [Payslip]) {
 
 // Earlier months in which there's nothing to pay are closed along with this one.
 fn check_can_close(desk: PayDesk, edit tx: Tx, locked: Books, month: YearMonth) {
+  // No day is paid before it's over, and no month is passed over in which someone was found to pay.
+  claim if succeeds {
+    any books.today_in_manila() returned today { month.last_day() < today }
+  }
+
+  claim if succeeds and locked.first_open() < month {
+    Tx.one<Payee>(_, _) returned none and any payroll.payees(_, first, last) returned _ {
+      first == locked.first_open() and last.months_until(month) == 1
+    }
+  }
+
   locked.check_open(month)
   if month.last_day() >= books.today_in_manila() {
     fail error.conflict("That month hasn't ended in Manila.", code: "not_ended")

@@ -2,6 +2,7 @@
 // or remove what was confirmed, but can't confirm anything itself.
 import error
 import json { Json }
+import sql
 import time { Date }
 import server/db { Tx }
 import server/http
@@ -94,10 +95,16 @@ fn remove_promotion(desk: PayDesk, edit tx: Tx, id: Int, promotion_id: Int) {
 }
 
 fn remove_contract(desk: PayDesk, edit tx: Tx, id: Int) {
-  claim if succeeds { settle returned _ and settle.calls.size == 1 }
+  claim if succeeds {
+    settle returned _ and settle.calls.size == 1 and Tx.delete.calls.size == 1
+  }
+
   claim before settle(_, _, changed, was, now) {
     any other_contracts(_, _, removed) returned others {
-      changed == removed and was == others + [removed] and now == others
+      changed == removed
+        and was == others + [removed]
+        and now == others
+        and Tx.delete<access.Contracts, sql.Everyone, Contract>(_, _, removed) called
     }
   }
 
@@ -114,7 +121,10 @@ fn remove_contract(desk: PayDesk, edit tx: Tx, id: Int) {
 // Edits one contract, and saves it if its dates still make sense.
 fn revise(officer: Officer, edit tx: Tx, id: Int, change: fn(edit Contract) fails error.Error) {
   // Whatever is saved is settled, once, against the seafarer's whole service.
-  claim if succeeds { settle returned _ and settle.calls.size == 1 }
+  claim if succeeds {
+    settle returned _ and settle.calls.size == 1 and save.calls.size == 1
+  }
+
   claim before settle(_, _, changed, was, now) {
     any save(_, _, _, before, after) returned _ {
       any other_contracts(_, _, edited) returned others {
