@@ -5,7 +5,13 @@
 1. **Should a debt for a month lower that month's total?** It doesn't, since the total is what was
    divided at the close plus all back pay. So if one payslip takes September's $1,500 back and a
    later one restores it, that counts as new back pay, and an allotment of 80% gets a second $1,200
-   for September. A fixed allotment still stops at its amount.
+   for September. A fixed allotment still stops at its amount. If the debt is still being carried, it
+   takes the paying month's own wages, so that month's allotments can get nothing.
+2. **Should the database refuse another program's changes to contracts?** It accepts them, and adds
+   no correction. So if a joining in a closed month is moved later by hand, and the pay desk moves it
+   back, those days are paid twice. Refusing would also stop imports of people who are aboard.
+3. **May a seafarer learn how many rows others add?** They can, from the gaps between their own ids.
+   Random ids would hide that, but would change every id in the API and the order of lists.
 
 ## Rules that must always hold
 
@@ -50,7 +56,8 @@
 - An allotment can start in any month that isn't closed, even one that has ended. Only its last month
   can be changed, and not once that month is closed. A recipient can't be edited or removed.
 - A month can close once it has ended in Manila and has a rate. An earlier month with anything to pay
-  has to close first, and earlier empty months close along with it. Other writes wait during a close.
+  has to close first, and earlier empty months close along with it. Other writes wait during a close,
+  and once they've taken a server's connections, so do its reads of payslips and contracts.
 - A month is converted at the latest rate dated in it, and never at an earlier month's.
 - A rate can't be dated after today in Manila. A closed month's rates and adjustments can't change.
 - An open month's payslip is an estimate, and needs a rate. It assumes that whoever is aboard stays

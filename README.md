@@ -72,7 +72,7 @@ Amounts are JSON numbers, in US dollars unless their name has `php`. A `?` marks
 
 A list has up to 100 `items`. Pass its `next` as `?after=` for more. The first three rows' lists also
 take `?seafarer_id=`. A refusal has an `error`, and often a `code` or a `field`. To retry a write
-safely, send an `Idempotency-Key` header.
+safely within a day, send an `Idempotency-Key` header.
 
 ## Back pay
 
@@ -108,7 +108,8 @@ it's given:
   paying month to divide. Each month's money goes only to allotments that were in force in it, and
   each that's in force in the paying month has a line.
 - Counting the earlier payslips, a fixed allotment gets no more than its amount for one month, and a
-  percent no more than its share of that month's total, to the nearest cent.
+  percent no more than its share of that month's total, to the nearest cent. That total can be more
+  than the month earned, if wages were taken back and later restored (question 1 in NOTES.md).
 - A line has its allotment's priority. Of one month's money, nobody is paid more than was asked for
   them, or anything while a higher priority is short. None of it stays with the seafarer while one of
   its lines is short. Each line is within a cent of its proportional share of what's left for its
@@ -129,8 +130,9 @@ seafarer through the server's own calculations, with lists in place of the table
 
 - A change to a contract's dates, or its removal, sends the database those corrections once, for the
   first open month. No other route can write a contract, except to add one or a promotion.
-- A close goes ahead only if its month is open. It sends a payslip for each payee that it finds, at
-  the rate that it finds, along with their debts. Batching drops, repeats and reorders nobody.
+- A close goes ahead only if its month is open and has ended, and it finds nobody to pay in an earlier
+  open month. It sends a payslip for each payee that it finds, at the rate that it finds, along with
+  their debts. Batching drops, repeats and reorders nobody. Telling the date in Manila is only tested.
 - The function that confirms a date lets only a captain be the first to give it, and only the pay
   desk change it. That the routes call it, for the right caller and ship, is only tested.
 
@@ -142,6 +144,7 @@ seafarer through the server's own calculations, with lists in place of the table
   month, only its last month can change. A recipient is never changed or deleted.
 - A correction or a carried debt is never changed or deleted. A correction can only name an earlier
   month than the one that pays it.
+- A new adjustment, allotment or rate has a kind, months and an amount that the server can read.
 - Nobody has two payslips for a month, or is on two ships on a day.
 
 A write to an allotment, an adjustment or a rate locks the row in `books`, so a close can't miss it,
@@ -150,9 +153,14 @@ promotion's dates or wage: nothing adds the correction, so days can go unpaid or
 
 **The rest is only tested:** finding a month's payees, contracts, allotments, recipients, earlier
 payslips and rate; that rows are stored as they were sent, and reach the calculation as they were
-stored; a month's totals; who gets a spare cent; who may see and do what; that a valid request is
-accepted; and closes that race other writes or meet a crash. One test gives a seafarer different pay
-in two runs, and compares all that a shipmate, the captain and the admin are sent. It doesn't cover
-timing, or ids, whose gaps show how many rows others have added. test/model.py compares two years of
-random payroll with an independent model. test/large.py closes a month for 20,000 seafarers, which
-takes a second or two, and test/large_back_pay.py closes one with 1.4 million lines of back pay.
+stored; a month's totals; who gets a spare cent; who may see and do what; that a replaced token saves
+nothing more; the limit on writes; that a valid request is accepted; and closes that race other writes
+or meet a crash. One test gives a seafarer different pay in two runs, and compares all that a shipmate,
+the captain and the admin are sent. It doesn't cover timing, or ids, whose gaps show how many rows
+others have added. test/model.py compares two years of random payroll with an independent model.
+test/large.py closes a month for 20,000 seafarers, which takes a second or two, and
+test/large_back_pay.py closes one with 1.4 million lines of back pay.
+
+One seafarer's back pay needs all of their earlier payslips for those months in memory. A close fails
+if they hold about 1.8 million lines, as when 20 years under 100 allotments have been corrected on 60
+payslips. The remedy is to raise that route's `memory` in src/months.stet.
