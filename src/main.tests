@@ -1139,6 +1139,44 @@ test "an old payslip reads as it did, and a correction that names no month is th
   })
 }
 
+// ## Restored pay
+
+fn set_steady_rates(desk: TestClient) {
+  for month in 9..=12 {
+    _ = desk.put("/rates/2026-{month.zero_pad(2)}-28", `{"php_per_usd":56}`)
+  }
+}
+
+// Ana earns $1,500 a month. Luz has `share` for September, which this closes, and Ben has 80% from
+// October. Returns the contract's id.
+fn Agency.pay_september(self, joined: Str = "2026-09-01", share: Str = `"percent":80`) -> Int {
+  set_steady_rates(@desk)
+  @ana.allot_once("Luz", share, 1, "2026-09")
+  expect @ana.allot(@ana.add_recipient("Ben"), `"percent":80`, 1, "2026-10").status() == 201
+  id = @board(@ana, 1500, joined)
+  expect @close("2026-09").status() == 201
+  id
+}
+
+fn Agency.move_joining(self, contract_id: Int, day: Str) {
+  expect confirm(@desk, contract_id, "joining", day).status() == 204
+}
+
+test "wages that are taken back and then restored aren't sent home again" {
+  with_agency(agency => {
+    (ana, id) = (agency.ana, agency.pay_september())
+    agency.move_joining(id, "2026-09-21")
+    expect agency.close("2026-10").json_at("net") == "500.00"
+    expect ana.lines("2026-10") == "Ben 400.00"
+
+    agency.move_joining(id, "2026-09-01")
+    expect agency.close("2026-11").status() == 201
+    expect ana.lines("2026-11") == "Ben 1200.00"
+    expect ana.pay("2026-11", ["net", "remainder"]) == "2500.00 1300.00"
+    expect ana.transfers("2026-11") == "Ben 1200.00 67200.00"
+  })
+}
+
 // ## Keeping seafarers apart
 
 // A seafarer with some of everything. The pay desk and the captain count as staff.
