@@ -1,5 +1,6 @@
-// Proves that each day is paid once over any number of months. The server never runs this. It takes
-// one seafarer through the server's own calculations, with lists in place of the tables.
+// Proves that each day is paid once, and sent home once, over any number of months. The server
+// never runs this. It takes one seafarer through the server's own calculations, with lists in place
+// of the tables.
 import time { YearMonth }
 import ./adjustments { Automatic }
 import ./books
@@ -28,10 +29,28 @@ pub type Career {
   claim @slips.sum(slip => slip.net.units) + carried(@waiting)
     == @slips.sum(slip => slip.earned.units + not_carried(slip.adjustments))
 
+  // However often a month is corrected, relatives get no more for it than it was ever worth.
+  claim every month: YearMonth {
+    @slips.sum(slip => payslip.paid_for(slip.allotments, slip.month, month))
+      <= greatest_worth(@slips, month)
+  }
+
 // The cents of `month`'s wages that a payslip has, as earnings or as corrections.
 spec fn credited(slip: Payslip, month: YearMonth) -> Int {
   portions.corrected(slip.adjustments, month)
     + if slip.month == month { slip.earned.units } else { 0 }
+}
+
+// The most that `month`'s wages have stood at, at any one close.
+spec fn most_credited(slips: [Payslip], month: YearMonth) -> Int {
+  if slips.is_empty() { return 0 }
+  max(most_credited(slips[..slips.size - 1], month), slips.sum(slip => credited(slip, month)))
+}
+
+// That, and the month's extra pay. It doesn't depend on how any payslip was divided.
+spec fn greatest_worth(slips: [Payslip], month: YearMonth) -> Int {
+  most_credited(slips, month)
+    + slips.sum(slip => if slip.month == month { portions.extra_pay(slip.adjustments) } else { 0 })
 }
 
 spec fn carried(entries: [Adjustment]) -> Int {
@@ -74,6 +93,18 @@ pub fn Career.adjust(edit self, amount: Usd) {
 }
 
 pub fn Career.close(edit self, allotments: [Allotment], rate: Rate) {
+  // With what it has had before, a percent gets no more than its share of a month's greatest worth.
+  claim @slips.last() is some(latest) and every allotment in allotments {
+    every month: YearMonth {
+      payslip.is_within_percent(
+        allotment,
+        greatest_worth(@slips, month),
+        payslip.sent_by(old @slips, allotment.id, month),
+        payslip.sent(latest.allotments, latest.month, allotment.id, month),
+      )
+    }
+  }
+
   facts = Facts {
     seafarer_id: 0,
     contracts: @service,

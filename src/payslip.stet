@@ -177,12 +177,12 @@ pub fn work_out(facts: Facts, month: YearMonth, rate: Rate) -> Payslip {
 }
 
 // The cents that these lines of `paying`'s payslip pay out of `month`'s money.
-spec fn paid_for(lines: [Line], paying: YearMonth, month: YearMonth) -> Int {
+pub spec fn paid_for(lines: [Line], paying: YearMonth, month: YearMonth) -> Int {
   lines.sum(line => if (line.for_month else paying) == month { line.paid.units } else { 0 })
 }
 
 // The same, for one allotment.
-spec fn sent(lines: [Line], paying: YearMonth, allotment_id: Int, month: YearMonth) -> Int {
+pub spec fn sent(lines: [Line], paying: YearMonth, allotment_id: Int, month: YearMonth) -> Int {
   lines.sum(line => if line.allotment_id == allotment_id and (line.for_month else paying) == month {
     line.paid.units
   } else {
@@ -190,7 +190,7 @@ spec fn sent(lines: [Line], paying: YearMonth, allotment_id: Int, month: YearMon
   })
 }
 
-spec fn sent_by(slips: [Payslip], allotment_id: Int, month: YearMonth) -> Int {
+pub spec fn sent_by(slips: [Payslip], allotment_id: Int, month: YearMonth) -> Int {
   slips.sum(slip => sent(slip.allotments, slip.month, allotment_id, month))
 }
 
@@ -206,7 +206,7 @@ spec fn is_within_amount(
 }
 
 // Whether a percent that has `had` some cents of a month's `total` has room for `cents` more.
-spec fn is_within_percent(allotment: Allotment, total: Int, had: Int, cents: Int) -> Bool {
+pub spec fn is_within_percent(allotment: Allotment, total: Int, had: Int, cents: Int) -> Bool {
   :percent(percent) = allotment.share else return true
   cents == 0 or (had + cents) * 10_000 <= total * percent.units + 5000
 }

@@ -14,6 +14,15 @@ pub spec fn corrected(adjustments: [Adjustment], month: YearMonth) -> Int {
   })
 }
 
+// The cents that are added to the paying month's own wages.
+pub spec fn extra_pay(adjustments: [Adjustment]) -> Int {
+  adjustments.sum(adjustment => if adjustment.for_month is none {
+    max(adjustment.amount.units, 0)
+  } else {
+    0
+  })
+}
+
 // The cents that are one month's.
 pub spec fn cents_for(portions: [Portion], month: YearMonth) -> Int {
   portions.sum(portion => if portion.month == month { portion.amount.units } else { 0 })

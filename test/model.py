@@ -56,6 +56,8 @@ class Seafarer:
         self.adjusted = 0  # All extra pay so far, less all deductions.
         self.paid = 0
         self.settled = Counter()  # Each month's wages, as they were known at the last close.
+        self.most_earned = Counter()  # The most that they've been at any close.
+        self.extra_pay = Counter()
         self.divided = Counter()  # All that each month's allotments have divided.
         self.sent = Counter()  # What each (allotment, month) has been paid.
         self.voyages = []
@@ -116,6 +118,7 @@ class Seafarer:
         cents = rng.randrange(1, rng.choice([100_000, 400_000]))
         desk.add("/adjustments", seafarer_id=self.client.id, month=month, kind=kind, amount=hundredths(cents), note="x")
         self.adjusted += sign * cents
+        self.extra_pay[month] += max(sign * cents, 0)
 
     def in_force(self, month):
         return [each for each in self.allotments if each["first_month"] <= month <= each.get("last_month", month)]
@@ -143,6 +146,7 @@ class Seafarer:
         earnings = Counter({each: self.earned(each) for each in MONTHS if each <= month})
         corrections = {each: earnings[each] - self.settled[each] for each in MONTHS if each < month}
         self.settled = earnings
+        self.most_earned |= earnings
 
         # Whatever was confirmed when, they're due all that they've ever earned and not been paid.
         due = sum(earnings.values()) + self.adjusted - self.paid
@@ -182,7 +186,7 @@ class Seafarer:
         assert all(line["priority"] == priorities[line["allotment_id"]] for line in slip["allotments"]), slip
         seen.update(each["kind"] for each in slip["adjustments"])
 
-    # These two say what must never happen, whatever the rules for dividing are.
+    # These say what must never happen, whatever the rules for dividing are.
 
     def check_nothing_is_redirected(self, month, corrections, slip):
         """No allotment gets more than the payslip holds for the months in which it was in force."""
@@ -204,6 +208,21 @@ class Seafarer:
                     seen["fixed amount topped up"] += key in paid
                     paid[key] += line["paid"] * 100
                     assert paid[key] <= amounts[line["allotment_id"]], (key, slip)
+
+    def check_nothing_is_sent_twice(self, slips):
+        """Over all payslips, relatives get no more than a month was ever worth, nor a percent more than its share."""
+        percents = {each["id"]: each["percent"] for each in self.allotments if "percent" in each}
+        by_month, by_allotment = Counter(), Counter()
+        for slip in (each for each in slips if each["seafarer_id"] == self.client.id):
+            for line in slip["allotments"]:
+                month = line.get("for_month", slip["month"])
+                by_month[month] += line["paid"] * 100
+                by_allotment[line["allotment_id"], month] += line["paid"] * 100
+        worth = self.most_earned + self.extra_pay
+        for (allotment, month), paid in by_allotment.items():
+            most = nearest(Fraction(worth[month] * percents.get(allotment, 10_000), 10_000))
+            assert paid <= most, f"allotment {allotment} got {paid:.0f} cents for {month}, and its share is {most}"
+        assert all(paid <= worth[month] for month, paid in by_month.items()), (by_month, worth)
 
 
 with harness.server() as admin:
@@ -231,6 +250,7 @@ with harness.server() as admin:
         slips = {slip["seafarer_id"]: slip for slip in closed[month]}
         for seafarer in crew:
             seafarer.check(month, rates[max(rates)], slips.get(seafarer.client.id))
+            seafarer.check_nothing_is_sent_twice([slip for each in closed.values() for slip in each])
         for field in ("net", "remainder", "family_php"):
             assert totals[field] == sum(slip[field] for slip in closed[month])
 
