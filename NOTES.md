@@ -2,16 +2,7 @@
 
 ## Open questions for the owner
 
-1. **Should a debt for a month lower that month's total?** It doesn't, since the total is what was
-   divided at the close plus all back pay. So if one payslip takes September's $1,500 back and a
-   later one restores it, that counts as new back pay, and an allotment of 80% gets a second $1,200
-   for September. A fixed allotment still stops at its amount. If the debt is still being carried, it
-   takes the paying month's own wages, so that month's allotments can get nothing.
-2. **Should the database refuse another program's changes to contracts?** It accepts them, and adds
-   no correction. So if a joining in a closed month is moved later by hand, and the pay desk moves it
-   back, those days are paid twice. Refusing would also stop imports of people who are aboard.
-3. **May a seafarer learn how many rows others add?** They can, from the gaps between their own ids.
-   Random ids would hide that, but would change every id in the API and the order of lists.
+None.
 
 ## Rules that must always hold
 
@@ -27,6 +18,8 @@
 7. An instruction that wasn't in force in a month never gets any of that month's back pay.
 8. Over all payslips, a fixed allotment never gets more than its amount for one month.
 9. Once the admin is told that my token is replaced, nothing more is saved with the old one.
+10. However often a month is corrected, wages that were taken back from me and restored are never
+    divided among my relatives a second time.
 
 ## Other rules that a user would notice
 
@@ -38,7 +31,8 @@
 - A contract's dates run from signing to joining, promotions and departure. Two promotions can't
   start on one day, and nobody can leave one ship and join another on the same day.
 - A wrong wage or rank is mended by removing the contract or promotion and entering it again. Each
-  step corrects the closed months, so do both before the next close (see question 1).
+  step corrects the closed months, so do both before the next close. Otherwise that close takes the
+  wages back, and that month's allotments divide less.
 - A day's wage is the monthly wage over the days of that calendar month. The days of joining and
   departure are both paid.
 - A seafarer is paid until their departure is confirmed.
@@ -49,9 +43,10 @@
 - Halves round up. When equal priorities shrink, a spare cent goes to the allotment that lost most by
   rounding, and then to the oldest. What an allotment goes short is made up only from that month's
   back pay.
-- Deductions and debts take the paying month's own wages first, and then the newest back pay. Back
-  pay that they take isn't set aside later, and a month with nothing set aside has no lines.
-- A correction that was stored without `for_month` counts as the paying month's own money.
+- Back pay that a deduction or a debt takes isn't set aside later, and a month with nothing set aside
+  has no lines.
+- A correction that was stored without `for_month` counts as the paying month's own money. It
+  gives nothing back, and a negative one is never restored, or paid off by restored pay as a debt.
 - An allotment is dated by month, and a fixed amount asks for its whole sum even in a partial month.
 - An allotment can start in any month that isn't closed, even one that has ended. Only its last month
   can be changed, and not once that month is closed. A recipient can't be edited or removed.

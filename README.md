@@ -3,7 +3,7 @@
 A crewing pay service. It works out each seafarer's monthly wages from the dates that captains
 confirm, divides them among relatives under the seafarer's allotments, and gives each family's
 amount in pesos with the seafarer's remainder in dollars. It's an HTTP API on Postgres 14 or later.
-SPEC.md is the brief, and NOTES.md has the open questions and the finer rules.
+SPEC.md is the brief, and NOTES.md has the finer rules.
 
 ## Running it
 
@@ -72,22 +72,40 @@ Amounts are JSON numbers, in US dollars unless their name has `php`. A `?` marks
 
 A list has up to 100 `items`. Pass its `next` as `?after=` for more. The first three rows' lists also
 take `?seafarer_id=`. A refusal has an `error`, and often a `code` or a `field`. To retry a write
-safely within a day, send an `Idempotency-Key` header.
+safely within a day, send an `Idempotency-Key` header. Ids are given in sequence, so their gaps show
+how many rows others have added, though not anyone's pay.
 
-## Back pay
+## Back pay and restored pay
 
 A closed payslip never changes. When a change of service alters a closed month's wages, the first
 open month gets a `correction` adjustment that names it as `for_month`. One month's corrections on a
 payslip are added together. A negative total is a debt, and no relative pays anything back. A
-positive total is that month's back pay:
+positive total first gives back that month's debts on earlier payslips, as far as they haven't been
+given back already. That part is **restored pay**, whether wages have covered the debt yet or not:
+
+- It counts in `net`, but no allotment divides it.
+- It first pays off the payslip's debts, which are what's `carried_over` and other months' negative
+  totals. What's left of it goes to the seafarer's remainder.
+- The payslip lists it in `restored`, as `for_month` and `amount`, oldest month first, before debts or
+  deductions take any. A payslip with no restored pay has no such field.
+
+The rest of a positive total is that month's **back pay**:
 
 - It's set aside from `net`, oldest month first, as far as `net` goes. The paying month's allotments
-  divide only the rest.
+  don't divide it.
 - It's divided under the allotments that were in force in its own month. Each asks what it would ask
   of that month's total, less what it has been paid for that month. The total is what they divided
-  at the close, plus all the back pay set aside for the month, this included.
+  at the close, plus all the back pay set aside for the month, this included. A debt doesn't lower
+  it, and restored pay doesn't raise it.
 - Its lines in `allotments` have `for_month`, and come before the paying month's own, oldest first.
   Each recipient gets one transfer, at the paying month's rate.
+
+Deductions, and any debt that's left, take the paying month's own wages first, then what's left of the
+restored pay, and then the newest back pay. **Relatives who got less while a debt was being taken
+aren't made up afterward,** even if those wages are restored.
+
+A payslip that was closed before there was restored pay may have divided some wages a second time.
+Those stay in their month's total, and its corrections count as taken back or given back.
 
 A page of payslips that holds a great deal of back pay ends early, so always follow `next`.
 
@@ -108,8 +126,7 @@ it's given:
   paying month to divide. Each month's money goes only to allotments that were in force in it, and
   each that's in force in the paying month has a line.
 - Counting the earlier payslips, a fixed allotment gets no more than its amount for one month, and a
-  percent no more than its share of that month's total, to the nearest cent. That total can be more
-  than the month earned, if wages were taken back and later restored (question 1 in NOTES.md).
+  percent no more than its share of that month's total, to the nearest cent.
 - A line has its allotment's priority. Of one month's money, nobody is paid more than was asked for
   them, or anything while a higher priority is short. None of it stays with the seafarer while one of
   its lines is short. Each line is within a cent of its proportional share of what's left for its
@@ -118,8 +135,8 @@ it's given:
   them. It's the sum of their allotments, converted to the nearest centavo.
 
 Those rely on three things that are **checked on every call**, and stop the request if they're false:
-no allotment is listed twice, each correction is for an earlier month, and earlier payslips haven't
-overpaid an allotment. A stored payslip is also checked to add up whenever it's read.
+no allotment is listed twice, each correction is for an earlier month, and earlier payslips are in
+order and haven't overpaid an allotment. A stored payslip is also checked to add up whenever it's read.
 
 **Proved across months:** however often dates and wages are confirmed, corrected or removed, a closed
 month's earnings and corrections add up to just what the service now earns in it. A debt is carried to
@@ -149,15 +166,16 @@ seafarer through the server's own calculations, with lists in place of the table
 
 A write to an allotment, an adjustment or a rate locks the row in `books`, so a close can't miss it,
 and another program needs the right to update that table. It mustn't write a contract's or a
-promotion's dates or wage: nothing adds the correction, so days can go unpaid or be paid twice.
+promotion's dates or wage. The database accepts that, but nothing adds the correction, so days can go
+unpaid or be paid twice.
 
 **The rest is only tested:** finding a month's payees, contracts, allotments, recipients, earlier
 payslips and rate; that rows are stored as they were sent, and reach the calculation as they were
 stored; a month's totals; who gets a spare cent; who may see and do what; that a replaced token saves
 nothing more; the limit on writes; that a valid request is accepted; and closes that race other writes
 or meet a crash. One test gives a seafarer different pay in two runs, and compares all that a shipmate,
-the captain and the admin are sent. It doesn't cover timing, or ids, whose gaps show how many rows
-others have added. test/model.py compares two years of random payroll with an independent model.
+the captain and the admin are sent. It doesn't cover timing or ids.
+test/model.py compares two years of random payroll with an independent model.
 test/large.py closes a month for 20,000 seafarers, which takes a second or two, and
 test/large_back_pay.py closes one with 1.4 million lines of back pay.
 

@@ -37,7 +37,10 @@ fn admin() -> TestClient { with_token("admin", admin_token) }
 
 fn add_person(name: Str, role: Str) -> Person {
   body = json.object().text("name", name).text("role", role).finish()
-  id = admin().post("/accounts", body).int_at("id")
+  issue_token(name, admin().post("/accounts", body).int_at("id"))
+}
+
+fn issue_token(name: Str, id: Int) -> Person {
   Person { id, client: with_token(name, admin().post("/accounts/{id}/token", "").text_at("token")) }
 }
 
@@ -1124,8 +1127,7 @@ const old_rows: Sql = """
 
 test "an old payslip reads as it did, and a correction that names no month is the paying month's" {
   test_db.run(main, database.Migrations.steps[..18], inserts: [old_rows], () => {
-    token = admin().post("/accounts/100/token", "").text_at("token")
-    ana = Person { id: 100, client: with_token("ana", token) }
+    ana = issue_token("ana", 100)
     desk = add_person("desk", "pay_desk").client
     _ = desk.put("/rates/2026-10-31", `{"php_per_usd":58}`)
     expect ana.lines("2026-10") == "Ben 2480.00"
@@ -1162,18 +1164,242 @@ fn Agency.move_joining(self, contract_id: Int, day: Str) {
   expect confirm(@desk, contract_id, "joining", day).status() == 204
 }
 
+// A payslip's `restored` as JSON, if it has that field.
+fn Person.restored(self, month: Str) -> Text? {
+  reply = payslips(@client, month)
+  if reply.json_at("items.0").contains(`"restored"`) {
+    reply.json_at("items.0.restored")
+  } else {
+    none
+  }
+}
+
+fn for_september(amount: Usd) -> Text {
+  "[{json.object().text("for_month", "2026-09").put("amount", amount).finish()}]"
+}
+
 test "wages that are taken back and then restored aren't sent home again" {
   with_agency(agency => {
     (ana, id) = (agency.ana, agency.pay_september())
     agency.move_joining(id, "2026-09-21")
     expect agency.close("2026-10").json_at("net") == "500.00"
     expect ana.lines("2026-10") == "Ben 400.00"
+    expect ana.restored("2026-10") is none
 
     agency.move_joining(id, "2026-09-01")
+    estimate = payslips(ana.client, "2026-11").json_at("items")
     expect agency.close("2026-11").status() == 201
     expect ana.lines("2026-11") == "Ben 1200.00"
     expect ana.pay("2026-11", ["net", "remainder"]) == "2500.00 1300.00"
     expect ana.transfers("2026-11") == "Ben 1200.00 67200.00"
+    expect ana.restored("2026-11") == `[{"for_month":"2026-09","amount":1000.00}]`
+    expect payslips(ana.client, "2026-11").json_at("items") == estimate
+  })
+}
+
+test "restored pay pays off a debt that's still being carried" {
+  with_agency(agency => {
+    (ana, id) = (agency.ana, agency.pay_september())
+    _ = agency.desk.delete("/contracts/{id}")
+    expect agency.close("2026-10").status() == 201
+    expect ana.pay("2026-10", ["net", "owed"]) == "0.00 1500.00"
+
+    _ = agency.board(ana, 1600, "2026-09-01")
+    expect agency.close("2026-11").status() == 201
+    expect ana.pay("2026-11", ["net", "remainder"]) == "3300.00 660.00"
+    expect ana.restored("2026-11") == for_september(1500)
+    expect ana.lines("2026-11") == "Luz 80.00 for 2026-09, Ben 1280.00 for 2026-10, Ben 1280.00"
+    expect ana.transfers("2026-11") == "Luz 80.00 4480.00, Ben 2560.00 143360.00"
+  })
+}
+
+test "restored pay doesn't top up a fixed allotment" {
+  with_agency(agency => {
+    (ana, id) = (agency.ana, agency.pay_september(share: `"amount":2000`))
+    expect ana.lines("2026-09") == "Luz 1500.00"
+    agency.move_joining(id, "2026-09-21")
+    expect agency.close("2026-10").status() == 201
+
+    agency.move_joining(id, "2026-09-01")
+    expect agency.close("2026-11").json_at("remainder") == "1300.00"
+    expect ana.lines("2026-11") == "Ben 1200.00"
+  })
+}
+
+test "restored pay pays off another month's negative total" {
+  with_agency(agency => {
+    (ana, id) = (agency.ana, agency.pay_september())
+    agency.move_joining(id, "2026-09-21")
+    expect agency.close("2026-10").status() == 201
+
+    _ = agency.desk.delete("/contracts/{id}")
+    _ = agency.board(ana, 1200, "2026-09-01")
+    expect agency.close("2026-11").status() == 201
+    expect ana.pay("2026-11", ["net", "remainder"]) == "1600.00 640.00"
+    expect ana.restored("2026-11") == for_september(700)
+    expect ana.lines("2026-11") == "Ben 960.00"
+  })
+}
+
+test "a debt is given back in parts, and only what's beyond it is back pay" {
+  with_agency(agency => {
+    (ana, id) = (agency.ana, agency.pay_september("2026-09-11"))
+    agency.move_joining(id, "2026-09-21")
+    expect agency.close("2026-10").json_at("net") == "1000.00"
+
+    agency.move_joining(id, "2026-09-16")
+    expect agency.close("2026-11").status() == 201
+    expect ana.pay("2026-11", ["net", "remainder"]) == "1750.00 550.00"
+    expect ana.restored("2026-11") == for_september(250)
+    expect ana.lines("2026-11") == "Ben 1200.00"
+
+    agency.move_joining(id, "2026-09-01")
+    expect agency.close("2026-12").status() == 201
+    expect ana.pay("2026-12", ["net", "remainder"]) == "2250.00 650.00"
+    expect ana.restored("2026-12") == for_september(250)
+    expect ana.lines("2026-12") == "Luz 400.00 for 2026-09, Ben 1200.00"
+  })
+}
+
+test "back pay that's taken back and then restored isn't sent home again" {
+  with_agency(agency => {
+    (ana, id) = (agency.ana, agency.pay_september("2026-09-21"))
+    agency.move_joining(id, "2026-09-01")
+    expect agency.close("2026-10").status() == 201
+    expect ana.lines("2026-10") == "Luz 800.00 for 2026-09, Ben 1200.00"
+    expect ana.restored("2026-10") is none
+    agency.move_joining(id, "2026-09-21")
+    expect agency.close("2026-11").json_at("net") == "500.00"
+
+    agency.move_joining(id, "2026-09-01")
+    expect agency.close("2026-12").status() == 201
+    expect ana.pay("2026-12", ["net", "remainder"]) == "2500.00 1300.00"
+    expect ana.restored("2026-12") == for_september(1000)
+    expect ana.lines("2026-12") == "Ben 1200.00"
+  })
+}
+
+const deduction_cases: List<(Usd, Text, Text)> = [
+  (300, "2200.00 840.00", "Luz 400.00 for 2026-09, Ben 960.00"),
+  (1700, "800.00 400.00", "Luz 400.00 for 2026-09, Ben 0.00"),
+  (2200, "300.00 60.00", "Luz 240.00 for 2026-09, Ben 0.00"),
+]
+
+test "a deduction takes the month's own wages, then restored pay, and then back pay" {
+  with_agency(agency => {
+    (deducted, net_and_remainder, lines) = each(deduction_cases)
+    (ana, id) = (agency.ana, agency.pay_september("2026-09-11"))
+    agency.move_joining(id, "2026-09-21")
+    expect agency.close("2026-10").status() == 201
+
+    agency.move_joining(id, "2026-09-01")
+    _ = agency.adjust(ana, "2026-11", "deduction", deducted)
+    expect agency.close("2026-11").status() == 201
+    expect ana.pay("2026-11", ["net", "remainder"]) == net_and_remainder
+    expect ana.restored("2026-11") == for_september(500)
+    expect ana.lines("2026-11") == lines
+  })
+}
+
+// Three closes, as they were stored before payslips had `restored`. October took back $1,000 of
+// September's wages, and November gave it back and divided it again.
+const old_september: Sql = """
+  insert into account (id, name, role) values (100, 'ana', 'seafarer'), (101, 'reyes', 'captain');
+  insert into ship (name, captain_id) values ('Cebu', 101);
+  insert into contract (seafarer_id, ship_id, rank, monthly_wage, signed_on, joined_on)
+    values (100, 1, 'Oiler', 1500, '2026-01-01', '2026-09-01');
+  insert into recipient (seafarer_id, name, bank_account) values (100, 'Luz', '1'), (100, 'Ben', '1');
+  insert into allotment (seafarer_id, recipient_id, percent, priority, first_month, last_month)
+    values (100, 1, 80, 1, '2026-09', '2026-09'), (100, 2, 80, 1, '2026-10', null);
+  insert into closed_month values ('2026-09', 56, 1, now(), 1, 1500, 300, 1200, 67200);
+  insert into payslip values ('2026-09', 100,
+    '\{"seafarer_id":100,"month":"2026-09","service":[\{"contract_id":1,"rank":"Oiler",
+    "monthly_wage":1500.00,"first_day":"2026-09-01","days":30}],"earned":1500.00,"adjustments":[],
+    "net":1500.00,"owed":0.00,"allotments":[\{"allotment_id":1,"recipient_id":1,"priority":1,
+    "asked":1200.00,"paid":1200.00}],"remainder":300.00,"php_per_usd":56.0000,
+    "transfers":[\{"recipient":\{"id":1,"name":"Luz","bank_account":"1"},"usd":1200.00,
+    "php":67200.00}],"family_php":67200.00}');
+  update books set closed_through = '2026-09'
+  """
+
+const old_october: Sql = """
+  update contract set joined_on = '2026-09-21';
+  insert into adjustment (seafarer_id, month, kind, amount, for_month, note)
+    values (100, '2026-10', 'correction', -1000, '2026-09',
+      'Wages of closed months, after a change to contract 1');
+  insert into closed_month values ('2026-10', 56, 1, now(), 1, 500, 100, 400, 22400);
+  insert into payslip values ('2026-10', 100,
+    '\{"seafarer_id":100,"month":"2026-10","service":[\{"contract_id":1,"rank":"Oiler",
+    "monthly_wage":1500.00,"first_day":"2026-10-01","days":31}],"earned":1500.00,
+    "adjustments":[\{"id":1,"kind":"correction","amount":-1000.00,
+    "note":"Wages of closed months, after a change to contract 1","for_month":"2026-09"}],
+    "net":500.00,"owed":0.00,"allotments":[\{"allotment_id":2,"recipient_id":2,"priority":1,
+    "asked":400.00,"paid":400.00}],"remainder":100.00,"php_per_usd":56.0000,
+    "transfers":[\{"recipient":\{"id":2,"name":"Ben","bank_account":"1"},"usd":400.00,
+    "php":22400.00}],"family_php":22400.00}');
+  update books set closed_through = '2026-10'
+  """
+
+const old_november: Sql = """
+  update contract set joined_on = '2026-09-01';
+  insert into adjustment (seafarer_id, month, kind, amount, for_month, note)
+    values (100, '2026-11', 'correction', 1000, '2026-09',
+      'Wages of closed months, after a change to contract 1');
+  insert into closed_month values ('2026-11', 56, 1, now(), 1, 2500, 500, 2000, 112000);
+  insert into payslip values ('2026-11', 100,
+    '\{"seafarer_id":100,"month":"2026-11","service":[\{"contract_id":1,"rank":"Oiler",
+    "monthly_wage":1500.00,"first_day":"2026-11-01","days":30}],"earned":1500.00,
+    "adjustments":[\{"id":2,"kind":"correction","amount":1000.00,
+    "note":"Wages of closed months, after a change to contract 1","for_month":"2026-09"}],
+    "net":2500.00,"owed":0.00,"allotments":[\{"allotment_id":1,"recipient_id":1,"priority":1,
+    "asked":800.00,"paid":800.00,"for_month":"2026-09"},\{"allotment_id":2,"recipient_id":2,
+    "priority":1,"asked":1200.00,"paid":1200.00}],"remainder":500.00,"php_per_usd":56.0000,
+    "transfers":[\{"recipient":\{"id":1,"name":"Luz","bank_account":"1"},"usd":800.00,
+    "php":44800.00},\{"recipient":\{"id":2,"name":"Ben","bank_account":"1"},"usd":1200.00,
+    "php":67200.00}],"family_php":112000.00}');
+  update books set closed_through = '2026-11'
+  """
+
+// Runs a scene on what those closes stored, and checks that their payslips then read as stored.
+fn with_old_closes(closes: [Sql], scene: fn(Agency)) {
+  test_db.run(main, database.Migrations.steps[..19], inserts: closes, () => {
+    desk = add_person("desk", "pay_desk").client
+    set_steady_rates(desk)
+    scene(Agency {
+      desk,
+      captain: issue_token("reyes", 101).client,
+      ship_id: 1,
+      ana: issue_token("ana", 100),
+    })
+
+    for month in ["2026-09", "2026-10", "2026-11"][..closes.size] {
+      shown = payslips(desk, month).json_at("items.0")
+      expect test_db.rows("select 1 from payslip where document = {shown}::text::jsonb").size == 1
+    }
+  })
+}
+
+test "wages that an older build took back are restored" {
+  with_old_closes([old_september, old_october], agency => {
+    ana = agency.ana
+    agency.move_joining(1, "2026-09-01")
+    expect agency.close("2026-11").status() == 201
+    expect ana.pay("2026-11", ["net", "remainder"]) == "2500.00 1300.00"
+    expect ana.restored("2026-11") == for_september(1000)
+    expect ana.lines("2026-11") == "Ben 1200.00"
+  })
+}
+
+test "what an older build divided twice has been given back, and stays in its month's total" {
+  with_old_closes([old_september, old_october, old_november], agency => {
+    ana = agency.ana
+    _ = agency.desk.delete("/contracts/1")
+    _ = agency.board(ana, 1600, "2026-09-01")
+    expect agency.close("2026-12").status() == 201
+    expect ana.pay("2026-12", ["net", "remainder"]) == "1900.00 380.00"
+    expect ana.restored("2026-12") is none
+    expect ana.lines("2026-12")
+      == "Luz 80.00 for 2026-09, Ben 80.00 for 2026-10, Ben 80.00 for 2026-11, Ben 1280.00"
   })
 }
 

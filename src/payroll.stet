@@ -159,9 +159,9 @@ pub fn work_out(
     facts[found.seafarer_id].adjustments.push(found.adjustment)
   }
 
-  due = ids.flat_map(id => portions.back_pay(facts[id].adjustments)
+  due = ids.flat_map(id => portions.increases(facts[id].adjustments)
     .map(portion => SeafarerMonth { seafarer_id: id, month: portion.month }))
-  for slip in take payslips_that_divided(viewer, edit tx, due) {
+  for slip in take earlier_payslips(viewer, edit tx, due) {
     invariant is_by_seafarer(facts)
 
     facts[slip.seafarer_id].earlier.push(slip)
@@ -198,8 +198,9 @@ fn as_rows(pairs: [SeafarerMonth]) -> sql.Rows<SeafarerMonth> {
   "select * from unnest({ids}::bigint[], {months}::text[]) pair (seafarer_id, month)"
 }
 
-// Returns the payslips of those closed months, and any since then that had a correction for one.
-fn payslips_that_divided(viewer: Viewer, edit tx: Tx, closed: [SeafarerMonth]) -> List<Payslip> {
+// Returns the payslips of those closed months, and any since then that had a correction for one,
+// oldest first.
+fn earlier_payslips(viewer: Viewer, edit tx: Tx, closed: [SeafarerMonth]) -> List<Payslip> {
   if closed.is_empty() { return [] }
 
   tx.all<AsText<Payslip>>("""
@@ -209,6 +210,7 @@ fn payslips_that_divided(viewer: Viewer, edit tx: Tx, closed: [SeafarerMonth]) -
       union
       select seafarer_id, month from {access.visible_adjustments(viewer)}
       where (seafarer_id, for_month) in (select seafarer_id, month from {as_rows(closed)}))
+    order by month
     """)
     .map(document => document.value)
 }

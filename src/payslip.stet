@@ -50,8 +50,8 @@ fn Allotment.is_in_force(self, month: YearMonth) -> Bool {
 }
 
 // All that one seafarer's month depends on. The allotments are those in force in it or in a month
-// that it has back pay for, oldest first. `earlier` has each stored payslip that divided some of
-// such a month's money.
+// whose wages it increases. `earlier` has the stored payslip of each such month, and any that
+// corrected one. Both are oldest first.
 pub data Facts {
   seafarer_id: Int,
   contracts: List<Contract> = [],
@@ -77,13 +77,15 @@ pub Line is Json
 pub data Transfer { recipient: Recipient, usd: Usd, php: Php }
 pub Transfer is Json
 
-// `owed` is what the wages couldn't cover. Amounts are in dollars, unless they're named php.
+// `owed` is what the wages couldn't cover. `restored` is what its corrections give back of wages
+// that earlier payslips took. Amounts are in dollars, unless they're named php.
 pub type Payslip {
   pub readonly seafarer_id: Int,
   pub readonly month: YearMonth,
   pub readonly service: List<Stretch>,
   pub readonly earned: Usd,
   pub readonly adjustments: List<Adjustment>,
+  pub readonly restored: List<Portion> = [],
   pub readonly net: Usd,
   pub readonly owed: Usd,
   pub readonly allotments: List<Line>,
@@ -97,7 +99,10 @@ pub type Payslip {
   claim @transfers.sum(transfer => transfer.php.units) == @family_php.units
   claim @remainder >= 0
 
-pub Payslip is Json { is_saved = true }
+pub Payslip is Json {
+  is_saved = true
+  omits_defaults = true
+}
 
 pub fn work_out(facts: Facts, month: YearMonth, rate: Rate) -> Payslip {
   // The tables' key and constraint make these true, and the limit on a fixed allotment needs them.
@@ -109,14 +114,18 @@ pub fn work_out(facts: Facts, month: YearMonth, rate: Rate) -> Payslip {
     if adjustment.for_month is some(closed) { closed < month }
   }
 
+  // What's still to be given back depends on the order of the corrections.
+  require every i in 1..facts.earlier.size { facts.earlier[i - 1].month < facts.earlier[i].month }
+
   claim result.seafarer_id == facts.seafarer_id and result.month == month
   claim result.service == wages.stretches(facts.contracts, month)
   claim result.earned == wages.earned(facts.contracts, month)
   claim result.adjustments == facts.adjustments
+  claim result.restored == portions.restored_pay(facts.adjustments, facts.earlier)
   claim result.net.units - result.owed.units
     == result.earned.units + facts.adjustments.sum(adjustment => adjustment.amount.units)
   claim result.net >= 0 and result.owed >= 0 and (result.net == 0 or result.owed == 0)
-  claim result.allotments == fill_all(facts, month, result.net)
+  claim result.allotments == fill_all(facts, month, result.net, result.restored)
   claim result.transfers == to_transfers(facts.allotments, result.allotments, rate)
   claim result.php_per_usd == rate
 
@@ -137,8 +146,10 @@ pub fn work_out(facts: Facts, month: YearMonth, rate: Rate) -> Payslip {
     every own: YearMonth {
       is_within_percent(
         allotment,
-        portions.cents_for(portions_of(facts.earlier), own)
-          + portions.cents_for(portions.split(result.net, month, facts.adjustments), own),
+        portions.cents_for(portions_of(facts.earlier), own) + portions.cents_for(
+          portions.split(result.net, month, facts.adjustments, result.restored),
+          own,
+        ),
         sent_by(facts.earlier, allotment.id, own),
         sent(result.allotments, month, allotment.id, own),
       )
@@ -158,7 +169,8 @@ pub fn work_out(facts: Facts, month: YearMonth, rate: Rate) -> Payslip {
   earned = wages.earned(facts.contracts, month)
   balance = earned + facts.adjustments.sum(adjustment => adjustment.amount)
   net: Dollars = max(balance, 0)
-  lines = fill_all(facts, month, net)
+  restored = portions.restored_pay(facts.adjustments, facts.earlier)
+  lines = fill_all(facts, month, net, restored)
   transfers = to_transfers(facts.allotments, lines, rate)
   Payslip {
     seafarer_id: facts.seafarer_id,
@@ -166,6 +178,7 @@ pub fn work_out(facts: Facts, month: YearMonth, rate: Rate) -> Payslip {
     service: wages.stretches(facts.contracts, month),
     earned,
     adjustments: facts.adjustments,
+    restored,
     net,
     owed: net - balance,
     remainder: net - lines.sum(line => line.paid),
@@ -238,8 +251,8 @@ spec fn has_distinct_ids(allotments: [Allotment]) -> Bool {
 }
 
 // Divides each month's portion of `net` under the allotments that were in force in that month.
-fn fill_all(facts: Facts, month: YearMonth, net: Dollars) -> List<Line> {
-  claim result == portions.split(net, month, facts.adjustments)
+fn fill_all(facts: Facts, month: YearMonth, net: Dollars, restored: [Portion]) -> List<Line> {
+  claim result == portions.split(net, month, facts.adjustments, restored)
     .flat_map(portion => fill_portion(facts, month, portion, portions_of(facts.earlier)))
   claim every line in result { 0 <= line.paid <= line.asked }
   claim result.sum(line => line.paid.units) <= net.units
@@ -260,7 +273,7 @@ fn fill_all(facts: Facts, month: YearMonth, net: Dollars) -> List<Line> {
 
   claim every own: YearMonth {
     paid_for(result, month, own)
-      <= portions.cents_for(portions.split(net, month, facts.adjustments), own)
+      <= portions.cents_for(portions.split(net, month, facts.adjustments, restored), own)
   }
 
   // With what earlier payslips paid, a fixed allotment gets no more than its amount for one month.
@@ -280,7 +293,7 @@ fn fill_all(facts: Facts, month: YearMonth, net: Dollars) -> List<Line> {
         is_within_percent(
           allotment,
           portions.cents_for(portions_of(facts.earlier), own)
-            + portions.cents_for(portions.split(net, month, facts.adjustments), own),
+            + portions.cents_for(portions.split(net, month, facts.adjustments, restored), own),
           sent_by(facts.earlier, allotment.id, own),
           sent(result, month, allotment.id, own),
         )
@@ -289,7 +302,7 @@ fn fill_all(facts: Facts, month: YearMonth, net: Dollars) -> List<Line> {
   }
 
   divided = portions_of(facts.earlier)
-  parts = portions.split(net, month, facts.adjustments)
+  parts = portions.split(net, month, facts.adjustments, restored)
 
   var lines = List<Line>()
   for at, portion in parts {
@@ -423,11 +436,14 @@ data Past { divided: Dollars, lines: List<Line> }
 fn portions_of(slips: [Payslip]) -> List<Portion> {
   claim every month: YearMonth {
     portions.cents_for(result, month) == slips.sum(
-      slip => portions.cents_for(portions.split(slip.net, slip.month, slip.adjustments), month)
+      slip => portions.cents_for(
+        portions.split(slip.net, slip.month, slip.adjustments, slip.restored),
+        month,
+      )
     )
   }
 
-  slips.flat_map(slip => portions.split(slip.net, slip.month, slip.adjustments))
+  slips.flat_map(slip => portions.split(slip.net, slip.month, slip.adjustments, slip.restored))
 }
 
 fn past_of(slips: [Payslip], divided: [Portion], month: YearMonth) -> Past {
@@ -435,7 +451,7 @@ fn past_of(slips: [Payslip], divided: [Portion], month: YearMonth) -> Past {
   claim every id: Int { paid_under(result.lines, id) == sent_by(slips, id, month) }
 
   Past {
-    divided: divided.sum(part => if part.month == month { Usd(part.amount) } else { 0 }),
+    divided: portions.amount_for(divided, month),
     lines: slips.flat_map(
       slip => slip.allotments.filter(line => (line.for_month else slip.month) == month)
     ),

@@ -95,6 +95,35 @@ test "back pay that a debt took isn't part of its month's total" {
   expect pay_late(7, [(4, 100)], allotments, [june]).allotments[0].asked == 50
 }
 
+test "each month gives back only its own debts, and they're listed oldest first" {
+  allotments = [allot(1, 1, :percent(100))]
+  july = pay_late(7, [(4, -30), (6, -500)], allotments)
+  august = pay_late(8, [(6, 100), (5, 100), (4, 100)], allotments, [july])
+  expect august.restored.map(portion => (portion.month.month, portion.amount))
+    == [(4, 30), (6, 100)]
+  expect august.allotments.map(line => (line.for_month?.month else 8, line.paid))
+    == [(4, 70), (5, 100), (8, 0)]
+  expect august.remainder == 130
+}
+
+test "restored pay is no part of its own month's total, or of the paying month's" {
+  allotments = [allot(1, 1, :percent(50))]
+  may = pay_late(5, [(4, -100)], allotments)
+  june = pay_late(6, [(4, 100)], allotments, [may])
+  july = pay_late(7, [(4, 10), (6, 10)], allotments, [may, june])
+  expect july.allotments.map(line => line.asked) == [5, 5, 0]
+}
+
+test "earlier payslips that are out of order are refused" {
+  (may, june) = (pay_late(5, [(4, 100)], []), pay_late(6, [(4, -100)], []))
+  expect pay_late(7, [(4, 100)], [], [may, june]).restored.size == 1
+
+  sim.allow_panics(1)
+  expect tasks.isolated(() => pay_late(7, [(4, 100)], [], [june, may])) fails tasks.StopReport {
+    ..,
+  }
+}
+
 test "facts that could overpay a fixed allotment are refused" {
   fixed = allot(1, 1, :fixed(100))
   expect pay_late(5, [(4, 500)], [fixed]).allotments[0].paid == 100

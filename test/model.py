@@ -1,8 +1,9 @@
 #!/usr/bin/env python3
 """Runs two years of random payroll, and compares each payslip with a model in exact fractions.
 
-The model is written from SPEC.md and NOTES.md. Captains often confirm a month or two late,
-and the pay desk mends the wages of old voyages, so a month can get back pay or a debt many times.
+The model is written from SPEC.md, README.md and NOTES.md. Captains often confirm a month or two
+late, and the pay desk mends the wages of old voyages, so a month can get back pay, a debt or restored
+pay many times.
 """
 import calendar
 import math
@@ -53,11 +54,14 @@ class Seafarer:
         self.recipients = {client.add("/recipients", **each): each for each in named}
         self.allotments = []
         self.wage_from = {}  # The monthly wage from each confirmed day on, which is 0 ashore.
-        self.adjusted = 0  # All extra pay so far, less all deductions.
+        self.extra_pay = Counter()
+        self.deducted = Counter()
         self.paid = 0
+        self.owed = 0
+        self.taken_back = Counter()  # Each month's debts so far.
+        self.given_back = Counter()
         self.settled = Counter()  # Each month's wages, as they were known at the last close.
         self.most_earned = Counter()  # The most that they've been at any close.
-        self.extra_pay = Counter()
         self.divided = Counter()  # All that each month's allotments have divided.
         self.sent = Counter()  # What each (allotment, month) has been paid.
         self.voyages = []
@@ -114,11 +118,10 @@ class Seafarer:
                 allotment["last_month"] = month
 
     def adjust(self, month):
-        kind, sign = rng.choice([("extra_pay", 1), ("deduction", -1)])
+        kind, by_month = rng.choice([("extra_pay", self.extra_pay), ("deduction", self.deducted)])
         cents = rng.randrange(1, rng.choice([100_000, 400_000]))
         desk.add("/adjustments", seafarer_id=self.client.id, month=month, kind=kind, amount=hundredths(cents), note="x")
-        self.adjusted += sign * cents
-        self.extra_pay[month] += max(sign * cents, 0)
+        by_month[month] += cents
 
     def in_force(self, month):
         return [each for each in self.allotments if each["first_month"] <= month <= each.get("last_month", month)]
@@ -149,7 +152,7 @@ class Seafarer:
         self.most_earned |= earnings
 
         # Whatever was confirmed when, they're due all that they've ever earned and not been paid.
-        due = sum(earnings.values()) + self.adjusted - self.paid
+        due = sum(earnings.values()) + sum(self.extra_pay.values()) - sum(self.deducted.values()) - self.paid
         if slip is None:
             assert due == 0, (month, due)
             return
@@ -157,15 +160,32 @@ class Seafarer:
         self.check_nothing_is_redirected(month, corrections, slip)
         net = max(due, 0)
         self.paid += net
+        debts = -Counter(corrections)
+        restored = Counter(corrections) & (self.taken_back - self.given_back)
+        self.taken_back += debts
+        self.given_back += restored
+        shown = [{"for_month": each, "amount": hundredths(cents)} for each, cents in sorted(restored.items())]
+        assert slip.get("restored") == (shown or None), (shown, slip)
+
         rest, lines = net, []
         for earlier, correction in corrections.items():
-            set_aside = min(correction, rest)
+            back_pay = correction - restored[earlier]
+            set_aside = min(back_pay, rest)
             if set_aside > 0:
                 seen["back pay"] += 1
-                seen["back pay cut short"] += set_aside < correction
+                seen["back pay cut short"] += set_aside < back_pay
                 lines += [(earlier, *line) for line in self.allot(earlier, set_aside)]
                 rest -= set_aside
-        lines += [(None, *line) for line in self.allot(month, rest)]
+
+        # Restored pay goes to the debts first. Deductions and the rest of them take the month's own wages.
+        debt = self.owed + sum(debts.values())
+        debt_left = max(debt - sum(restored.values()), 0)
+        own = max(earnings[month] + self.extra_pay[month] - self.deducted[month] - debt_left, 0)
+        lines += [(None, *line) for line in self.allot(month, own)]
+        self.owed = net - due
+        seen["restored pay kept"] += own < rest
+        seen["restored pay beside a debt"] += debt_left < debt
+        seen["restored pay beside back pay"] += bool(restored) and rest < net
         seen["back pay beside a debt"] += rest < net and min(corrections.values()) < 0
 
         dollars = Counter()
@@ -260,3 +280,4 @@ with harness.server() as admin:
         seafarer.check_fixed_amounts([slip for month in MONTHS for slip in closed[month]])
     assert all(seen[case] >= 10 for case in ("correction", "carried_over", "shrunk together")), seen
     assert all(seen[case] >= 10 for case in ("back pay", "back pay cut short", "back pay beside a debt", "fixed amount topped up")), seen
+    assert all(seen[f"restored pay {case}"] >= 10 for case in ("kept", "beside a debt", "beside back pay")), seen
