@@ -122,6 +122,10 @@ it's given:
   with the difference owed.
 - It earns each day of the month from joining through departure once, at the wage of the latest
   promotion that has started, to the nearest cent. The days and wages that it shows add up to that.
+- Its `restored` has each month's positive total, up to what the earlier payslips took back of that
+  month and haven't given back. Allotments divide none of that, as back pay or as the paying month's
+  own wages, and it raises no month's total. It pays off the payslip's debts first, and deductions
+  reach it after the month's own wages and before any back pay.
 - Back pay is set aside oldest month first, as far as the net wages go, and none is left for the
   paying month to divide. Each month's money goes only to allotments that were in force in it, and
   each that's in force in the paying month has a line.
@@ -140,8 +144,15 @@ order and haven't overpaid an allotment. A stored payslip is also checked to add
 
 **Proved across months:** however often dates and wages are confirmed, corrected or removed, a closed
 month's earnings and corrections add up to just what the service now earns in it. A debt is carried to
-the next month, and is neither lost nor taken twice. src/career.stet proves this by taking one
-seafarer through the server's own calculations, with lists in place of the tables.
+the next month, and is neither lost nor taken twice. Relatives together never get more for a month
+than its greatest worth, which is the most that its wages stood at, at any one close, plus its extra
+pay. Nor does a percent get more than its share of that, to the nearest cent. That measure doesn't
+depend on the rule of back pay, so a calculation that counts restored pay as back pay fails the proof.
+
+src/career.stet proves these by taking one seafarer through the server's own calculations, starting
+with no payslips, and with lists in place of the tables. So two parts of "restored pay is never divided
+again" are only tested: that the server finds every earlier payslip that corrected a month, and how it
+goes on from payslips that an older build closed, which may already be over that limit.
 
 **Proved of the requests that write:**
 

@@ -35,6 +35,17 @@ pub type Career {
       <= greatest_worth(@slips, month)
   }
 
+  // Nor is its total any more, which is what a percent is taken of.
+  claim every month: YearMonth {
+    @slips.sum(slip => payslip.divisible(slip, month)) <= greatest_worth(@slips, month)
+  }
+
+  // What would be restored is just how far a month's wages are below their highest.
+  claim every month: YearMonth {
+    restores_to_highest(@slips, month)
+      and if month >= @first_open { portions.outstanding(@slips, month) == 0 }
+  }
+
 // The cents of `month`'s wages that a payslip has, as earnings or as corrections.
 spec fn credited(slip: Payslip, month: YearMonth) -> Int {
   portions.corrected(slip.adjustments, month)
@@ -47,7 +58,12 @@ spec fn most_credited(slips: [Payslip], month: YearMonth) -> Int {
   max(most_credited(slips[..slips.size - 1], month), slips.sum(slip => credited(slip, month)))
 }
 
-// That, and the month's extra pay. It doesn't depend on how any payslip was divided.
+spec fn restores_to_highest(slips: [Payslip], month: YearMonth) -> Bool {
+  portions.outstanding(slips, month)
+    == most_credited(slips, month) - slips.sum(slip => credited(slip, month))
+}
+
+// A month's highest wages, and its extra pay. It doesn't depend on how any payslip was divided.
 spec fn greatest_worth(slips: [Payslip], month: YearMonth) -> Int {
   most_credited(slips, month)
     + slips.sum(slip => if slip.month == month { portions.extra_pay(slip.adjustments) } else { 0 })
@@ -120,8 +136,38 @@ pub fn Career.close(edit self, allotments: [Allotment], rate: Rate) {
   prove carried(@waiting) + not_carried(@waiting) == @waiting.sum(entry => entry.amount.units)
   next = books.month_after(@first_open)
   @waiting = debts
+  prove every month: YearMonth {
+    @slips.sum(each => payslip.divisible(each, month)) + payslip.divisible(slip, month)
+        <= greatest_worth(@slips + [slip], month)
+      and restores_to_highest(@slips + [slip], month)
+      and if month >= next { portions.outstanding(@slips + [slip], month) == 0 }
+  } by {
+    one_more_close(@slips, slip, month)
+  }
+
   @slips.push(slip)
   @first_open = next
+}
+
+proof fn one_more_close(slips: [Payslip], slip: Payslip, month: YearMonth) {
+  require restores_to_highest(slips, month)
+  require if slip.month == month {
+    portions.outstanding(slips, month) == 0
+      and portions.corrected(slip.adjustments, month) == 0
+      and slip.earned >= 0
+  }
+
+  claim portions.outstanding(slips + [slip], month)
+    == max(portions.outstanding(slips, month) - portions.corrected(slip.adjustments, month), 0)
+  claim restores_to_highest(slips + [slip], month)
+  claim greatest_worth(slips + [slip], month)
+    == greatest_worth(slips, month)
+      + max(portions.corrected(slip.adjustments, month) - portions.outstanding(slips, month), 0)
+      + if slip.month == month {
+        slip.earned.units + portions.extra_pay(slip.adjustments)
+      } else {
+        0
+      }
 }
 
 fn as_stored(rows: [Automatic]) -> List<Adjustment> {

@@ -156,6 +156,31 @@ pub fn work_out(facts: Facts, month: YearMonth, rate: Rate) -> Payslip {
     }
   }
 
+  // Restored pay is never divided, as its own month's money or as the paying month's.
+  claim every own: YearMonth {
+    paid_for(result.allotments, month, own) <= divisible(result, own)
+  }
+
+  claim every own: YearMonth {
+    divisible(result, own)
+      <= max(
+        portions.corrected(facts.adjustments, own) - portions.outstanding(facts.earlier, own),
+        0,
+      ) + if own == month { result.earned.units + portions.extra_pay(facts.adjustments) } else { 0 }
+  }
+
+  // Nor does it raise the total that a percent is taken of.
+  claim every allotment in facts.allotments {
+    every own: YearMonth {
+      is_within_percent(
+        allotment,
+        facts.earlier.sum(slip => divisible(slip, own)) + divisible(result, own),
+        sent_by(facts.earlier, allotment.id, own),
+        sent(result.allotments, month, allotment.id, own),
+      )
+    }
+  }
+
   // Nobody is overpaid or charged, or paid out of a month while someone ahead of them is short.
   claim every line in result.allotments { 0 <= line.paid <= line.asked }
   claim keeps_priorities(result.allotments)
@@ -187,6 +212,12 @@ pub fn work_out(facts: Facts, month: YearMonth, rate: Rate) -> Payslip {
     family_php: transfers.sum(transfer => transfer.php),
     transfers,
   }
+}
+
+// The most cents that a payslip adds to `month`'s total.
+pub spec fn divisible(slip: Payslip, month: YearMonth) -> Int {
+  portions.back_pay_for(slip.adjustments, slip.restored, month)
+    + if month == slip.month { portions.own_at_most(slip.net.units, slip.adjustments) } else { 0 }
 }
 
 // The cents that these lines of `paying`'s payslip pay out of `month`'s money.
@@ -441,6 +472,10 @@ fn portions_of(slips: [Payslip]) -> List<Portion> {
         month,
       )
     )
+  }
+
+  claim every month: YearMonth {
+    portions.cents_for(result, month) <= slips.sum(slip => divisible(slip, month))
   }
 
   slips.flat_map(slip => portions.split(slip.net, slip.month, slip.adjustments, slip.restored))

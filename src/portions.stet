@@ -30,9 +30,51 @@ pub spec fn cents_for(portions: [Portion], month: YearMonth) -> Int {
   portions.sum(portion => if portion.month == month { portion.amount.units } else { 0 })
 }
 
+// The cents by which one month's corrections exceed its restored pay.
+pub spec fn back_pay_for(adjustments: [Adjustment], restored: [Portion], month: YearMonth) -> Int {
+  max(corrected(adjustments, month) - cents_for(restored, month), 0)
+}
+
+// The cents of `month`'s wages that these payslips have taken back, and not given back since.
+pub spec fn outstanding(slips: [Payslip], month: YearMonth) -> Int {
+  claim result >= 0
+
+  last = slips.last() else return 0
+  max(outstanding(slips[..slips.size - 1], month) - corrected(last.adjustments, month), 0)
+}
+
+spec fn all_corrected(adjustments: [Adjustment]) -> Int {
+  adjustments.sum(adjustment => if adjustment.for_month is none {
+    0
+  } else {
+    adjustment.amount.units
+  })
+}
+
+spec fn carried_debt(adjustments: [Adjustment]) -> Int {
+  adjustments.sum(
+    adjustment => if adjustment.kind == :carried_over and adjustment.for_month is none {
+      max(-adjustment.amount.units, 0)
+    } else {
+      0
+    }
+  )
+}
+
+// A bound on the paying month's own cents in `net`, which holds whatever the corrections are.
+pub spec fn own_at_most(net: Int, adjustments: [Adjustment]) -> Int {
+  max(min(net - all_corrected(adjustments) + carried_debt(adjustments), net), 0)
+}
+
 pub spec fn is_oldest_first(portions: [Portion]) -> Bool {
   every i in 0..portions.size {
     every j in 0..i { portions[j].month < portions[i].month }
+  }
+}
+
+spec fn is_ascending(months: [YearMonth]) -> Bool {
+  every i in 0..months.size {
+    every j in 0..i { months[j] < months[i] }
   }
 }
 
@@ -45,10 +87,7 @@ pub spec fn correct_earlier_months(adjustments: [Adjustment], month: YearMonth) 
 
 // Returns each month that has a correction, oldest first.
 fn corrected_months(adjustments: [Adjustment]) -> List<YearMonth> {
-  claim every i in 0..result.size {
-    every j in 0..i { result[j] < result[i] }
-  }
-
+  claim is_ascending(result)
   claim every month in result {
     any adjustment in adjustments { adjustment.for_month == month }
   }
@@ -74,45 +113,54 @@ pub fn amount_for(portions: [Portion], month: YearMonth) -> Dollars {
   portions.sum(portion => if portion.month == month { Usd(portion.amount) } else { 0 })
 }
 
-// Returns each month whose corrections add up to more than nothing, oldest first.
-pub fn increases(adjustments: [Adjustment]) -> List<Portion> {
+// Returns each month whose corrections add up to more than its restored pay, oldest first.
+fn back_pay(adjustments: [Adjustment], restored: [Portion]) -> List<Portion> {
   claim is_oldest_first(result)
   claim every due in result {
     any adjustment in adjustments { adjustment.for_month == due.month }
   }
 
   claim every due in result {
-    due.amount > 0 and due.amount.units == corrected(adjustments, due.month)
+    due.amount > 0 and due.amount.units == back_pay_for(adjustments, restored, due.month)
   }
 
-  claim every adjustment in adjustments {
-    if adjustment.for_month is some(month) and corrected(adjustments, month) > 0 {
-      any due in result { due.month == month }
-    }
+  claim every month: YearMonth {
+    cents_for(result, month) == back_pay_for(adjustments, restored, month)
   }
+
+  claim result.sum(due => due.amount.units)
+    == corrected_months(adjustments).sum(month => back_pay_for(adjustments, restored, month))
 
   months = corrected_months(adjustments)
   var found = List<Portion>()
   for at, month in months {
     invariant every due in found { at > 0 and due.month <= months[at - 1] }
-    invariant every done in months[..at] {
-      if corrected(adjustments, done) > 0 {
-        any due in found { due.month == done }
-      }
+    invariant found.sum(due => due.amount.units)
+      == months[..at].sum(done => back_pay_for(adjustments, restored, done))
+    invariant every other: YearMonth {
+      cents_for(found, other)
+        == if months[..at].has(other) { back_pay_for(adjustments, restored, other) } else { 0 }
     }
 
-    amount = correction_to(adjustments, month)
+    amount = correction_to(adjustments, month) - amount_for(restored, month)
     if amount > 0 { found.push(Portion { month, amount }) }
   }
 
   found
 }
 
+// Returns each month whose corrections add up to more than nothing, oldest first.
+pub fn increases(adjustments: [Adjustment]) -> List<Portion> { back_pay(adjustments, []) }
+
 // What these payslips, oldest first, have taken back of `month`'s wages and not given back. It goes
 // by their corrections, since a payslip can be older than the field `restored`.
 fn taken_back(slips: [Payslip], month: YearMonth) -> Dollars {
+  claim result.units == outstanding(slips, month)
+
   var taken: Dollars = 0
-  for slip in slips {
+  for at, slip in slips {
+    invariant taken.units == outstanding(slips[..at], month)
+
     taken = max(taken - correction_to(slip.adjustments, month), 0)
   }
 
@@ -121,28 +169,43 @@ fn taken_back(slips: [Payslip], month: YearMonth) -> Dollars {
 
 // The part of each increase that gives back what earlier payslips took.
 pub fn restored_pay(adjustments: [Adjustment], earlier: [Payslip]) -> List<Portion> {
-  increases(adjustments)
-    .map(due => Portion { ..due, amount: min(due.amount, taken_back(earlier, due.month)) })
-    .filter(portion => portion.amount > 0)
-}
+  claim is_oldest_first(result) and every portion in result { portion.amount > 0 }
+  claim every month: YearMonth {
+    cents_for(result, month) == corrected(adjustments, month).clamp(0, outstanding(earlier, month))
+  }
 
-// The rest of each increase.
-fn back_pay(adjustments: [Adjustment], restored: [Portion]) -> List<Portion> {
-  increases(adjustments)
-    .map(due => Portion { ..due, amount: due.amount - amount_for(restored, due.month) })
-    .filter(portion => portion.amount > 0)
+  raised = increases(adjustments)
+  var restored = List<Portion>()
+  for at, due in raised {
+    invariant every portion in restored { at > 0 and portion.month <= raised[at - 1].month }
+    invariant every month: YearMonth {
+      cents_for(restored, month) == min(cents_for(raised[..at], month), outstanding(earlier, month))
+    }
+
+    prove cents_for(raised[..at], due.month) == 0
+    amount = min(due.amount, taken_back(earlier, due.month))
+    if amount > 0 { restored.push(Portion { month: due.month, amount }) }
+  }
+
+  restored
 }
 
 // What's left of the restored pay once it has paid off what's carried over, and each month whose
 // corrections add up to less than nothing.
 fn after_debts(adjustments: [Adjustment], restored: [Portion]) -> Dollars {
+  spec debts = carried_debt(adjustments)
+    + corrected_months(adjustments).sum(month => max(-corrected(adjustments, month), 0))
+  claim result.units == max(restored.sum(portion => portion.amount.units) - debts, 0)
+
   if restored.is_empty() { return 0 }
 
-  carried = adjustments.sum(adjustment => if adjustment.kind == :carried_over {
-    max(-adjustment.amount, 0)
-  } else {
-    0
-  })
+  carried = adjustments.sum(
+    adjustment => if adjustment.kind == :carried_over and adjustment.for_month is none {
+      max(-adjustment.amount, 0)
+    } else {
+      0
+    }
+  )
 
   overpaid = corrected_months(adjustments).sum(month => max(-correction_to(adjustments, month), 0))
   max(restored.sum(portion => Usd(portion.amount)) - carried - overpaid, 0)
@@ -175,8 +238,25 @@ pub fn split(
   claim result[result.size - 1].month == month
   claim result[result.size - 1].amount.units == left - kept
 
+  claim every own: YearMonth {
+    cents_for(result, own)
+      <= back_pay_for(adjustments, restored, own)
+        + if own == month { own_at_most(net.units, adjustments) } else { 0 }
+  }
+
+  proof corrections_add_up(adjustments, restored, corrected_months(adjustments))
   var portions = List<Portion>(), rest = net
-  for due in back_pay(adjustments, restored) {
+  for at, due in back_pay(adjustments, restored) {
+    invariant portions.size == at
+    invariant rest.units == max(net.units - owing[..at].sum(done => done.amount.units), 0)
+    invariant portions.sum(portion => portion.amount.units) + rest.units == net.units
+    invariant every own: YearMonth { cents_for(portions, own) <= cents_for(owing[..at], own) }
+    invariant every i in 0..at {
+      portions[i].month == owing[i].month
+        and portions[i].amount.units
+          == min(owing[i].amount.units, net.units - owing[..i].sum(done => done.amount.units))
+    }
+
     if rest == 0 { break }
     amount = min(due.amount, rest)
     portions.push(Portion { month: due.month, amount })
@@ -184,4 +264,37 @@ pub fn split(
   }
 
   portions + [Portion { month, amount: max(rest - after_debts(adjustments, restored), 0) }]
+}
+
+// Back pay and restored pay, less the months that are debts, cover all the corrections.
+proof fn corrections_add_up(adjustments: [Adjustment], restored: [Portion], months: [YearMonth]) {
+  require is_ascending(months)
+  require every adjustment in adjustments {
+    if adjustment.for_month is some(month) { months.has(month) }
+  }
+
+  claim months.sum(month => back_pay_for(adjustments, restored, month))
+      + restored.sum(portion => portion.amount.units)
+      - months.sum(month => max(-corrected(adjustments, month), 0))
+    >= all_corrected(adjustments)
+
+  no_month_counts_twice(months, restored)
+  sum_by_rows_or_columns(
+    months,
+    adjustments,
+    (month, adjustment) => if adjustment.for_month == month { adjustment.amount.units } else { 0 },
+    month => corrected(adjustments, month),
+    adjustment => if adjustment.for_month is none { 0 } else { adjustment.amount.units },
+  )
+}
+
+proof fn no_month_counts_twice(months: [YearMonth], portions: [Portion]) {
+  require is_ascending(months)
+  claim months.sum(month => cents_for(portions, month))
+    <= portions.sum(portion => portion.amount.units)
+
+  if portions.last() is some(last) {
+    no_month_counts_twice(months, portions[..portions.size - 1])
+    prove months.sum(month => cents_for([last], month)) <= last.amount.units
+  }
 }
