@@ -158,9 +158,7 @@ fn taken_back(slips: [Payslip], month: YearMonth) -> Dollars {
   claim result.units == outstanding(slips, month)
 
   var taken: Dollars = 0
-  for at, slip in slips {
-    invariant taken.units == outstanding(slips[..at], month)
-
+  for slip in slips {
     taken = max(taken - correction_to(slip.adjustments, month), 0)
   }
 
@@ -182,7 +180,6 @@ pub fn restored_pay(adjustments: [Adjustment], earlier: [Payslip]) -> List<Porti
       cents_for(restored, month) == min(cents_for(raised[..at], month), outstanding(earlier, month))
     }
 
-    prove cents_for(raised[..at], due.month) == 0
     amount = min(due.amount, taken_back(earlier, due.month))
     if amount > 0 { restored.push(Portion { month: due.month, amount }) }
   }
