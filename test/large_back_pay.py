@@ -1,6 +1,7 @@
 #!/usr/bin/env python3
 """Pays more back pay than a request's memory could hold at once: 12 years of it to 100 seafarers,
-who each have the most allotments that are allowed. The next month needs those payslips again."""
+who each have the most allotments that are allowed. The next month needs those payslips again.
+Then all those years are taken back, and restored."""
 import os
 import subprocess
 
@@ -21,15 +22,15 @@ with harness.server() as admin:
         insert into allotment (seafarer_id, recipient_id, percent, priority, first_month)
           select seafarer_id, id, 1, 99, '2000-01' from recipient;
         analyze account, contract, recipient, allotment""")
-    for month in ("2023-12", "2024-01", "2024-02"):
+    for month in ("2023-12", "2024-01", "2024-02", "2024-03", "2024-04"):
         desk.call("PUT", f"/rates/{month}-01", php_per_usd=50)
 
     def close(month):
         return desk.call("POST", f"/months/{month}/close")
 
-    def confirm_joinings(client, day):
+    def confirm_joinings(client, day, year=2024 - MONTHS // 12):
         for contract in range(1, CREW + 1):
-            client.call("PUT", f"/contracts/{contract}/joining", on=f"{2024 - MONTHS // 12}-01-{day:02}")
+            client.call("PUT", f"/contracts/{contract}/joining", on=f"{year}-01-{day:02}")
 
     close("2023-12")
     confirm_joinings(captain, 2)
@@ -41,3 +42,10 @@ with harness.server() as admin:
 
     confirm_joinings(desk, 1)
     assert close("2024-02")["family_usd"] == CREW * (3100 + 100)
+
+    confirm_joinings(desk, 1, year=2024)
+    assert close("2024-03")["net"] == 0
+    confirm_joinings(desk, 1)
+    april = close("2024-04")
+    assert april["family_usd"] == april["remainder"] == CREW * 3100
+    assert [len(slip["restored"]) for slip in desk.items("/months/2024-04/payslips")] == [MONTHS] * CREW
