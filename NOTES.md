@@ -10,16 +10,22 @@ None.
 2. When my wages fall short, a higher priority is filled before a lower one gets anything, and
    equal priorities shrink in proportion. That holds within each month's money. Nobody gets more
    than I asked for them.
-3. Once a month is closed, nothing changes who got what from it, and it's never paid again.
+3. Once a month is closed, nothing changes who got what from it, and it's never paid again. Only a
+   payment that the bank has returned goes out once more.
 4. I'm paid once for each day aboard, at the rank that I held on that day.
 5. My family's pesos are their dollars at the paying month's rate, to the nearest centavo.
 6. Only I say where my wages go, only my ship's captain confirms my service, and only the pay desk
-   and I see my payslips.
+   and I see my payslips and payments.
 7. An instruction that wasn't in force in a month never gets any of that month's back pay.
 8. Over all payslips, a fixed allotment never gets more than its amount for one month.
 9. Once the admin is told that my token is replaced, nothing more is saved with the old one.
 10. However often a month is corrected, wages that were taken back from me and restored are never
     divided among my relatives a second time.
+11. Each payment to my family has just its payslip's pesos, and is due, returned or out in exactly one
+    run. It's never lost or out twice, even if requests race or the server crashes.
+12. A closed month's money goes to another account only after the bank has returned it, and only on my
+    word.
+13. A bank run's totals and file never change.
 
 ## Other rules that a user would notice
 
@@ -58,6 +64,14 @@ None.
 - An open month's payslip is an estimate, and needs a rate. It assumes that whoever is aboard stays
   aboard, and leaves out any debt that an earlier open month will carry over.
 - A correction or a carried debt can't be removed. The pay desk offsets it with another adjustment.
+- A close makes a payment for each transfer, even one that rounds to no pesos. Months that were closed
+  before there were payments get none.
+- Payments hold up no close, and change no payslip or month's totals. Back pay counts a returned
+  payment as paid.
+- An account that's given with a resend is for that payment alone. Later months still go to the
+  recipient's own, until the seafarer ends the allotment and names a new recipient.
+- A `bank_account` of null is the same as none. The pay desk gets 403 for any other, even an invalid one.
+- Withdrawing a return forgets its reason, and any account that the seafarer has given since.
 - An amount is $0.01 to $1,000,000, a rate is at most 10,000 with four places, and years are 2000 to
   2999. A seafarer can have 1,000 recipients, and 100 allotments that haven't ended in a closed month.
 - A seafarer or a captain can make 5,000 writes at once and then 1,000 an hour, on each copy of the
