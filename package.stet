@@ -11,6 +11,7 @@ limits src/main.stet
   only src/service may use src/access.whole_service, src/adjustments.add_corrections
   only src/adjustments may use src/access.corrections_for
   only src/months may use src/access.payslips_to_store, src/books.Books.close_through
+  only src/payments may use src/access.payments_to_add
   nobody may use db.unchecked
 
   // So that each route takes one of its callers, which check the role and hold a writer's token.

@@ -334,3 +334,20 @@ pub fn payslips_to_store(_desk: PayDesk, _: Books) -> sql.Writable<Payslips, sql
 pub fn visible_payslips(viewer: Viewer) -> sql.Rows<Payslips> {
   private_to(viewer, Payslips.rows().read_only())
 }
+
+// ## Payments
+
+pub type Payments {}
+
+Payments is tables.Shared {
+  name = "payment"
+  fixed = ["month", "seafarer_id", "recipient_id", "name", "usd", "php"]
+}
+
+pub fn payments_to_add(_desk: PayDesk, _: Books) -> sql.Writable<Payments, sql.Everyone> {
+  Payments.rows()
+}
+
+pub fn visible_payments(viewer: Viewer) -> sql.Rows<Payments> {
+  private_to(viewer, Payments.rows().read_only())
+}

@@ -311,5 +311,54 @@ pub Migrations is db.Schema {
       "rate_is_readable",
       "alter table rate add constraint rate_is_readable check (php_per_usd <= 10000) not valid",
     ),
+    // An older build would close a month and make no payments.
+    db.step(
+      "create_payment",
+      """
+        create table payment (
+          id bigserial primary key,
+          month text not null references closed_month deferrable initially deferred,
+          seafarer_id bigint not null,
+          recipient_id bigint not null,
+          name text not null,
+          bank_account text not null,
+          usd numeric(18, 2) not null check (usd > 0),
+          php numeric(18, 2) not null check (php >= 0),
+          status text not null default 'due' check (status in ('due', 'sent', 'returned')),
+          unique (month, seafarer_id, recipient_id),
+          foreign key (seafarer_id, recipient_id) references recipient (seafarer_id, id));
+        create index payment_by_seafarer on payment (seafarer_id, month, recipient_id);
+        create index payment_by_status on payment (status, month, seafarer_id, recipient_id)
+        """,
+    ).block_rollback(),
+    db.step(
+      "add_month_was_paid_by_hand",
+      """
+        alter table closed_month add column was_paid_by_hand boolean not null default true;
+        alter table closed_month alter column was_paid_by_hand set default false
+        """,
+    ),
+    // This also refuses a close by an older build that's still running.
+    db_rules.always(
+      "month_has_its_payments",
+      "closed_month",
+      """
+        case when was_paid_by_hand
+          then not exists (select 1 from payment where payment.month = closed_month.month)
+          else (family_usd, family_php) = (
+            select coalesce(sum(usd), 0), coalesce(sum(php), 0)
+            from payment where payment.month = closed_month.month)
+        end
+        """,
+    ),
+    db_rules.on_update(
+      "payment_is_final",
+      "payment",
+      """
+        (new.id, new.month, new.seafarer_id, new.recipient_id, new.name, new.usd, new.php)
+          = (old.id, old.month, old.seafarer_id, old.recipient_id, old.name, old.usd, old.php)
+        """,
+    ),
+    db_rules.on_delete("payment_is_kept", "payment", "false"),
   ]
 }

@@ -16,6 +16,7 @@ import ./career
 import ./contracts
 import ./database
 import ./months
+import ./payments
 import ./rates
 import ./recipients
 import ./service
@@ -33,7 +34,8 @@ claim never uses access.contracts_to_manage except [
   contracts.add_promotion,
 ]
 
-// A debt or a correction that was also sent from elsewhere would be counted twice.
+// A payment, a debt or a correction that was also sent from elsewhere would be counted twice.
+claim never uses payments.add except [months.store]
 claim never uses adjustments.carry_over except [months.store]
 claim never uses adjustments.add_corrections except [service.settle]
 claim never uses service.settle except [service.revise, service.remove_contract]
@@ -48,6 +50,7 @@ fn add_routes(edit router: http.Router<access.Login>) {
   rates.add_routes(edit router)
   adjustments.add_routes(edit router)
   months.add_routes(edit router)
+  payments.add_routes(edit router)
   router.health("/healthz", () => true)
 }
 

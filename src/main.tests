@@ -1403,6 +1403,167 @@ test "what an older build divided twice has been given back, and stays in its mo
   })
 }
 
+// ## Payments
+
+// The ids of September's payments.
+const luz_payment = 1
+const ben_payment = 2
+const nena_payment = 3
+
+fn Person.send_home(self, name: Str, bank_account: Str, share: Str) {
+  body = json.object().text("name", name).text("bank_account", bank_account).finish()
+  expect @allot(@client.post("/recipients", body).int_at("id"), share, 1, "2026-09").status() == 201
+}
+
+// Ana sends money to Luz and Ben, and Rey to Nena. A dollar is 56 pesos in September 2026, and 58
+// in October. Returns Rey.
+fn Agency.add_two_families(self) -> Person {
+  rey = add_person("rey", "seafarer")
+  _ = @set_rate("2026-09-30", 56)
+  _ = @set_rate("2026-10-31", 58)
+  _ = @board(@ana, 1500, "2026-09-11")
+  _ = @board(rey, 1000, "2026-09-01")
+  @ana.send_home("Luz", "BDO 111", `"percent":60`)
+  @ana.send_home("Ben", "BPI 222", `"amount":200`)
+  rey.send_home(`Cruz, "Nena"`, "PNB 333", `"percent":80`)
+  rey
+}
+
+fn with_payments_due(scene: fn(Agency, Person)) {
+  with_agency(agency => {
+    rey = agency.add_two_families()
+    expect agency.close("2026-09").status() == 201
+    scene(agency, rey)
+  })
+}
+
+fn ids_in(page: Reply) -> List<Int> {
+  List.filled_by(page.int_at("items.size"), i => page.int_at("items.{i}.id"))
+}
+
+// Some fields of a payment, with a space between them.
+fn Agency.payment(self, id: Int, fields: [Str]) -> Text {
+  page = @desk.get("/payments")
+  at = ids_in(page).find(id) else panic("that's a payment")
+  fields.map(field => page.json_at("items.{at}.{field}")).join(" ")
+}
+
+test "a close makes a payment for each transfer, and an estimate makes none" {
+  with_agency(agency => {
+    _ = agency.add_two_families()
+    expect payslips(agency.desk, "2026-09").int_at("items.size") == 2
+    expect ids_in(agency.desk.get("/payments")).is_empty()
+
+    expect agency.close("2026-09").status() == 201
+    page = agency.desk.get("/payments")
+    expect ids_in(page) == [luz_payment, ben_payment, nena_payment]
+    expect page.json_at("items.0")
+      == `{"id":1,"month":"2026-09","seafarer_id":4,"recipient_id":1,"name":"Luz",`
+        + `"bank_account":"BDO 111","usd":600.00,"php":33600.00,"status":"due"}`
+    expect agency.payment(ben_payment, ["usd", "php", "status"]) == `200.00 11200.00 "due"`
+    expect agency.payment(nena_payment, ["usd", "php", "status"]) == `800.00 44800.00 "due"`
+  })
+}
+
+test "a transfer that rounds to no pesos has a payment, and a relative who gets nothing has none" {
+  with_agency(agency => {
+    agency.ana.send_home("Luz", "BDO 111", `"percent":100`)
+    agency.ana.send_home("Ben", "BPI 222", `"percent":1`)
+    _ = agency.adjust(agency.ana, "2026-09", "extra_pay", 0.01)
+    _ = agency.set_rate("2026-09-30", 0.0001)
+    expect agency.close("2026-09").status() == 201
+    expect ids_in(agency.desk.get("/payments")) == [luz_payment]
+    expect agency.payment(luz_payment, ["usd", "php"]) == "0.01 0.00"
+  })
+}
+
+test "the pay desk filters and pages every payment, and a seafarer only their own" {
+  with_payments_due((agency, rey) => {
+    (desk, ana) = (agency.desk, agency.ana)
+    expect ids_in(ana.client.get("/payments")) == [luz_payment, ben_payment]
+    expect ids_in(rey.client.get("/payments")) == [nena_payment]
+    expect ids_in(rey.client.get("/payments?seafarer_id={ana.id}")).is_empty()
+
+    expect agency.close("2026-10").status() == 201
+    expect ids_in(desk.get("/payments?month=2026-10")) == [4, 5, 6]
+    expect ids_in(desk.get("/payments?seafarer_id={rey.id}")) == [nena_payment, 6]
+    expect ids_in(desk.get("/payments?month=2026-09&status=due&seafarer_id={rey.id}"))
+      == [nena_payment]
+    expect ids_in(desk.get("/payments?status=sent")).is_empty()
+    expect desk.get("/payments?status=lost").text_at("field") == "status"
+    expect desk.get("/payments?month=2026-13").text_at("field") == "month"
+
+    next = desk.get("/payments?limit=2").text_at("next")
+    expect ids_in(desk.get("/payments?limit=2&after={next}")) == [nena_payment, 4]
+  })
+}
+
+// The two families, as they were stored before there were payments.
+const old_families: Sql = """
+  insert into account (id, name, role)
+    values (100, 'ana', 'seafarer'), (101, 'rey', 'seafarer'), (102, 'reyes', 'captain');
+  insert into ship (name, captain_id) values ('Cebu', 102);
+  insert into contract (seafarer_id, ship_id, rank, monthly_wage, signed_on, joined_on) values
+    (100, 1, 'Oiler', 1500, '2026-01-01', '2026-09-11'),
+    (101, 1, 'Oiler', 1000, '2026-01-01', '2026-09-01');
+  insert into recipient (seafarer_id, name, bank_account)
+    values (100, 'Luz', 'BDO 111'), (100, 'Ben', 'BPI 222'), (101, 'Cruz, "Nena"', 'PNB 333');
+  insert into allotment (seafarer_id, recipient_id, amount, percent, priority, first_month) values
+    (100, 1, null, 60, 1, '2026-09'), (100, 2, 200, null, 1, '2026-09'), (101, 3, null, 80, 1, '2026-09');
+  insert into rate values ('2026-10-31', 58)
+  """
+
+// Nothing reads these payslips, so they're left empty.
+const paid_by_hand: Sql = """
+  with totals as (insert into closed_month values ('2026-09', 56, 1, now(), 2, 2000, 400, 1600, 89600)),
+    slips as (insert into payslip values ('2026-09', 100, '\{}'), ('2026-09', 101, '\{}'))
+  update books set closed_through = '2026-09'
+  """
+
+fn insert_payment(month: Str, recipient_id: Int) -> Text {
+  outcome("""
+    insert into payment (month, seafarer_id, recipient_id, name, bank_account, usd, php)
+    select {month}, seafarer_id, id, name, bank_account, 1, 56 from recipient where id = {recipient_id}
+    """)
+}
+
+test "a month that an older build closed gets no payments, and the next one does" {
+  test_db.run(main, database.Migrations.steps[..41], inserts: [old_families, paid_by_hand], () => {
+    desk = add_person("desk", "pay_desk").client
+    expect ids_in(desk.get("/payments")).is_empty()
+    expect desk.get("/months").json_at("items.0.family_php") == "89600.00"
+
+    expect desk.post("/months/2026-10/close", "").status() == 201
+    expect ids_in(desk.get("/payments")) == [1, 2, 3]
+    expect insert_payment("2026-09", 1) == "month_has_its_payments"
+  })
+}
+
+test "the database keeps a month's payments as they were made, and refuses a close without them" {
+  with_payments_due((agency, _) => {
+    jun = agency.ana.add_recipient("Jun")
+    expect insert_payment("2026-09", jun) == "month_has_its_payments"
+    for refusal in [
+      outcome("update payment set name = 'A thief'"),
+      outcome("update payment set recipient_id = {jun} where id = {luz_payment}"),
+      outcome("update payment set usd = 800 - usd where id <> {nena_payment}"),
+      outcome("update payment set php = 44800 - php where id <> {nena_payment}"),
+    ] {
+      expect refusal == "payment_is_final"
+    }
+
+    expect outcome("""
+      with removed as (delete from payment returning *) insert into payment select * from removed
+      """)
+      == "payment_is_kept"
+    expect outcome("""
+      with totals as (insert into closed_month values ('2026-10', 58, 2, now(), 0, 1, 0, 1, 58))
+      update books set closed_through = '2026-10'
+      """)
+      == "month_has_its_payments"
+  })
+}
+
 // ## Keeping seafarers apart
 
 // A seafarer with some of everything. The pay desk and the captain count as staff.
@@ -1483,6 +1644,7 @@ const routes_by_roles: List<(Text, Text)> = [
     "seafarer pay_desk",
     "GET /recipients, GET /allotments, GET /adjustments, GET /months/2027-01/payslips",
   ),
+  ("seafarer pay_desk", "GET /payments"),
   ("seafarer pay_desk captain", "GET /contracts, GET /contracts/9"),
   ("seafarer pay_desk captain admin", "GET /accounts, GET /rates"),
 ]

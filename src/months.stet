@@ -12,6 +12,7 @@ import ./adjustments
 import ./books { Books }
 import ./fields { Month, OfSeafarer, Paging }
 import ./money { Php, Rate, Usd }
+import ./payments
 import ./payroll { Payee }
 import ./payslip { Payslip }
 import ./rates
@@ -192,6 +193,7 @@ fn store(desk: PayDesk, edit tx: Tx, locked: Books, slips: [Payslip]) {
       document: AsText(slip),
     }),
   )
+  payments.add(desk, edit tx, locked, slips)
 }
 
 // Earlier months in which there's nothing to pay are closed along with this one.
