@@ -331,24 +331,29 @@ pub Migrations is db.Schema {
         create index payment_by_status on payment (status, month, seafarer_id, recipient_id)
         """,
     ).block_rollback(),
-    db.step(
-      "add_month_was_paid_by_hand",
-      """
-        alter table closed_month add column was_paid_by_hand boolean not null default true;
-        alter table closed_month alter column was_paid_by_hand set default false
-        """,
-    ),
     // This also refuses a close by an older build that's still running.
-    db_rules.always(
+    db_rules.on_insert(
       "month_has_its_payments",
       "closed_month",
       """
-        case when was_paid_by_hand
-          then not exists (select 1 from payment where payment.month = closed_month.month)
-          else (family_usd, family_php) = (
-            select coalesce(sum(usd), 0), coalesce(sum(php), 0)
-            from payment where payment.month = closed_month.month)
-        end
+        (new.family_usd, new.family_php) = (
+          select coalesce(sum(usd), 0), coalesce(sum(php), 0) from payment where month = new.month)
+        """,
+    ),
+    // A close adds its payments before it moves the books. A rule would do work for each of them,
+    // and make a large close several times slower, so this looks once for each statement.
+    db.step(
+      "payment_is_made_by_close",
+      """
+        create function check_new_payments() returns trigger language plpgsql set search_path from current
+        as 'begin
+          if (select closed_through from books for update) >= (select min(month) from added) then
+            raise check_violation using message = ''That month is closed.'';
+          end if;
+          return null;
+        end';
+        create trigger check_new_payments after insert on payment referencing new table as added
+        for each statement execute function check_new_payments()
         """,
     ),
     db_rules.on_update(
