@@ -9,6 +9,7 @@ import server/auth
 import server/db { Tx }
 import server/http { SignedIn }
 import server/rate
+import server/row
 import server/tables
 import server/verbs { NoDatabase }
 import ./books { Books }
@@ -337,6 +338,19 @@ pub fn visible_payslips(viewer: Viewer) -> sql.Rows<Payslips> {
 
 // ## Payments
 
+type BankLockRow {}
+BankLockRow is tables.Shared { name = "bank_lock" }
+
+// Whatever changes a payment needs one of these, so runs, returns and resends take turns. A close
+// only adds payments, so it doesn't wait for them.
+pub check BankLock {}
+
+// Call this before reading any payment that the write depends on.
+pub fn lock_bank(edit tx: Tx) -> BankLock {
+  _ = row.required(tx.one<Int>("select id from {BankLockRow.rows()} for update"))
+  BankLock {}
+}
+
 pub type Payments {}
 
 Payments is tables.Shared {
@@ -348,6 +362,41 @@ pub fn payments_to_add(_desk: PayDesk, _: Books) -> sql.Writable<Payments, sql.E
   Payments.rows()
 }
 
+pub fn payments_to_send(_desk: PayDesk, _: BankLock) -> sql.Writable<Payments, sql.Everyone> {
+  Payments.rows()
+}
+
 pub fn visible_payments(viewer: Viewer) -> sql.Rows<Payments> {
   private_to(viewer, Payments.rows().read_only())
+}
+
+// ## Bank runs
+
+pub type BankRuns {}
+BankRuns is tables.Shared { name = "bank_run" }
+
+pub fn runs_to_make(_desk: PayDesk, _: BankLock) -> sql.Writable<BankRuns, sql.Everyone> {
+  BankRuns.rows()
+}
+
+pub fn visible_runs(viewer: Viewer) -> sql.Rows<BankRuns> {
+  match viewer.role {
+    :pay_desk => BankRuns.rows().read_only()
+    :seafarer | :captain | :admin => fail error.forbidden()
+  }
+}
+
+pub type Sendings {}
+
+Sendings is tables.Shared {
+  name = "sending"
+  fixed = ["run_id", "payment_id", "bank_account"]
+}
+
+pub fn sendings_to_record(_desk: PayDesk, _: BankLock) -> sql.Writable<Sendings, sql.Everyone> {
+  Sendings.rows()
+}
+
+pub fn sendings_under(payments: sql.Rows<Payments>) -> sql.Rows<Sendings> {
+  Sendings.rows().where("payment_id in (select payment.id from {payments})").read_only()
 }

@@ -365,5 +365,62 @@ pub Migrations is db.Schema {
         """,
     ),
     db_rules.on_delete("payment_is_kept", "payment", "false"),
+    db.step(
+      "create_bank_run",
+      """
+        create table bank_lock (id integer primary key check (id = 1));
+        insert into bank_lock values (1);
+        create table bank_run (
+          id bigserial primary key,
+          made_by bigint not null references account,
+          made_at timestamptz not null,
+          payments bigint not null check (payments > 0),
+          usd numeric(19, 2) not null,
+          php numeric(19, 2) not null);
+        create table sending (
+          run_id bigint not null references bank_run,
+          payment_id bigint not null references payment,
+          bank_account text not null,
+          reason text,
+          primary key (payment_id, run_id));
+        create index sending_by_run on sending (run_id);
+        create unique index payment_is_out_once on sending (payment_id) where reason is null
+        """,
+    ),
+    db_rules.always(
+      "payment_is_accounted_for",
+      "payment",
+      """
+        (status = 'sent') = exists (
+          select 1 from sending where sending.payment_id = payment.id and reason is null)
+        and (status = 'due' or bank_account = (
+          select sending.bank_account from sending where sending.payment_id = payment.id
+          order by run_id desc limit 1))
+        """,
+    ),
+    db_rules.always(
+      "run_has_its_payments",
+      "bank_run",
+      "payments = (select count(*) from sending where sending.run_id = bank_run.id)",
+    ),
+    db_rules.on_update("run_is_final", "bank_run", "false"),
+    db_rules.on_update(
+      "sending_is_final",
+      "sending",
+      "(new.run_id, new.payment_id, new.bank_account) = (old.run_id, old.payment_id, old.bank_account)",
+    ),
+    db_rules.on_delete("sending_is_kept", "sending", "false"),
+    db_rules.on_insert(
+      "account_changes_only_after_return",
+      "sending",
+      """
+        new.bank_account = (
+          select bank_account from recipient
+          where recipient.id = (select recipient_id from payment where payment.id = new.payment_id))
+        or exists (
+          select 1 from sending
+          where payment_id = new.payment_id and run_id <> new.run_id and reason is not null)
+        """,
+    ),
   ]
 }

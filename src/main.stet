@@ -12,6 +12,7 @@ import ./access
 import ./accounts
 import ./adjustments
 import ./allotments
+import ./bank_runs
 import ./career
 import ./contracts
 import ./database
@@ -51,6 +52,7 @@ fn add_routes(edit router: http.Router<access.Login>) {
   adjustments.add_routes(edit router)
   months.add_routes(edit router)
   payments.add_routes(edit router)
+  bank_runs.add_routes(edit router)
   router.health("/healthz", () => true)
 }
 

@@ -1459,7 +1459,7 @@ test "a close makes a payment for each transfer, and an estimate makes none" {
     expect ids_in(page) == [luz_payment, ben_payment, nena_payment]
     expect page.json_at("items.0")
       == `{"id":1,"month":"2026-09","seafarer_id":4,"recipient_id":1,"name":"Luz",`
-        + `"bank_account":"BDO 111","usd":600.00,"php":33600.00,"status":"due"}`
+        + `"bank_account":"BDO 111","usd":600.00,"php":33600.00,"status":"due","sendings":[]}`
     expect agency.payment(ben_payment, ["usd", "php", "status"]) == `200.00 11200.00 "due"`
     expect agency.payment(nena_payment, ["usd", "php", "status"]) == `800.00 44800.00 "due"`
   })
@@ -1531,10 +1531,12 @@ test "a month that an older build closed gets no payments, and the next one does
   test_db.run(main, database.Migrations.steps[..41], inserts: [old_families, paid_by_hand], () => {
     desk = add_person("desk", "pay_desk").client
     expect ids_in(desk.get("/payments")).is_empty()
+    expect make_run(desk).text_at("code") == "nothing_due"
     expect desk.get("/months").json_at("items.0.family_php") == "89600.00"
 
     expect desk.post("/months/2026-10/close", "").status() == 201
     expect ids_in(desk.get("/payments")) == [1, 2, 3]
+    expect totals_of(make_run(desk)) == "3 1900.00 110200.00"
     expect insert_payment("2026-09", 1) == "constraint"
   })
 }
@@ -1558,6 +1560,103 @@ test "the database keeps a month's payments as they were made, and refuses a clo
       update books set closed_through = '2026-10'
       """)
       == "month_has_its_payments"
+  })
+}
+
+// ## Bank runs
+
+fn make_run(desk: TestClient) -> Reply { desk.post("/bank-runs", "") }
+
+// A run's count of payments, its dollars and its pesos.
+fn totals_of(run: Reply) -> Text {
+  ["payments", "usd", "php"].map(field => run.json_at(field)).join(" ")
+}
+
+// Run 1 has September's three payments.
+fn with_payments_sent(scene: fn(Agency, Person)) {
+  with_payments_due((agency, rey) => {
+    expect make_run(agency.desk).int_at("id") == 1
+    scene(agency, rey)
+  })
+}
+
+test "a run sends what's due, once" {
+  with_agency(agency => {
+    _ = agency.add_two_families()
+    expect make_run(agency.desk).text_at("code") == "nothing_due"
+    month = agency.close("2026-09")
+
+    keyed = agency.desk.with_header("idempotency-key", "send September")
+    run = make_run(keyed)
+    expect (run.status(), run.int_at("id"), run.int_at("made_by")) == (201, 1, 2)
+    expect run.text_at("made_at").starts_with("2027-03-01T09:")
+    expect totals_of(run) == "3 1600.00 89600.00"
+    expect totals_of(run) == "3 {month.json_at("family_usd")} {month.json_at("family_php")}"
+    expect ids_in(agency.desk.get("/payments?status=sent"))
+      == [luz_payment, ben_payment, nena_payment]
+    expect agency.payment(ben_payment, ["sendings"]) == `[{"run_id":1,"bank_account":"BPI 222"}]`
+
+    expect make_run(keyed).body == run.body
+    expect make_run(agency.desk).text_at("code") == "nothing_due"
+  })
+}
+
+test "runs are listed newest first, as they were made" {
+  with_payments_due((agency, _) => {
+    first = make_run(agency.desk).body
+    expect agency.close("2026-10").status() == 201
+    second = make_run(agency.desk).body
+    expect agency.desk.get("/bank-runs").json_at("items") == "[{second},{first}]"
+
+    next = agency.desk.get("/bank-runs?limit=1").text_at("next")
+    expect agency.desk.get("/bank-runs?after={next}").json_at("items") == "[{first}]"
+  })
+}
+
+// Puts a payment in a run of its own, as another program would.
+fn send_by_hand(id: Int, bank_account: Str) -> Text {
+  outcome("""
+    with sent as (
+      update payment set status = 'sent', bank_account = {bank_account} where id = {id} returning *),
+    run as (
+      insert into bank_run (made_by, made_at, payments, usd, php)
+      select 2, now(), 1, usd, php from sent returning id)
+    insert into sending select run.id, sent.id, sent.bank_account from run, sent
+    """)
+}
+
+test "the database lets no payment be lost, sent twice or sent elsewhere, and keeps each run" {
+  with_payments_sent((agency, _) => {
+    expect agency.close("2026-10").status() == 201  // Payment 4 is now due to Luz.
+    for refusal in [
+      outcome("update payment set status = 'due'"),
+      outcome("update payment set status = 'sent'"),
+      outcome("update payment set status = 'returned' where status = 'due'"),
+      outcome("update payment set status = 'returned' where status = 'sent'"),
+      outcome("update payment set bank_account = 'A thief' where status = 'sent'"),
+      outcome("update sending set reason = 'Closed'"),
+    ] {
+      expect refusal == "payment_is_accounted_for"
+    }
+
+    expect send_by_hand(luz_payment, "BDO 111") == "duplicate"
+    expect send_by_hand(4, "A thief") == "account_changes_only_after_return"
+    expect outcome("""
+      with sent as (update payment set status = 'sent' where id = 4)
+      insert into sending values (1, 4, 'BDO 111')
+      """)
+      == "run_has_its_payments"
+    expect outcome("""
+      with moved as (update sending set bank_account = 'A thief')
+      update payment set bank_account = 'A thief'
+      """)
+      == "sending_is_final"
+    expect outcome("""
+      with removed as (delete from sending returning *) insert into sending select * from removed
+      """)
+      == "sending_is_kept"
+    expect outcome("update bank_run set php = 1") == "run_is_final"
+    expect send_by_hand(4, "BDO 111") == "wrote 1"
   })
 }
 
@@ -1585,6 +1684,7 @@ fn set_up_seafarer(name: Str) -> Customer {
     staff: [desk, captain.client, admin()],
     staff_only: [
       "/ships/*",
+      "/bank-runs/*",
       "POST /accounts/*",
       "POST PUT DELETE /contracts/*",
       "POST DELETE /adjustments/*",
@@ -1634,6 +1734,7 @@ const routes_by_roles: List<(Text, Text)> = [
     "POST /adjustments, DELETE /adjustments/9, PUT /rates/2027-01-01, DELETE /rates/2027-01-01",
   ),
   ("pay_desk", "POST /months/2027-01/close, GET /months"),
+  ("pay_desk", "POST /bank-runs, GET /bank-runs"),
   ("pay_desk captain", "PUT /contracts/9/joining, PUT /contracts/9/departure"),
   ("pay_desk captain", "PUT /contracts/9/promotions/9/start, GET /ships"),
   ("seafarer", "POST /recipients, POST /allotments, PUT /allotments/9/end, DELETE /allotments/9"),

@@ -5,7 +5,7 @@ import time { YearMonth }
 import server/db { Page, Tx }
 import server/http
 import server/verbs { Verbs }
-import ./access { PayDesk, Viewer }
+import ./access { PayDesk, Payments, Viewer }
 import ./books { Books }
 import ./fields { Month, Paging }
 import ./money { Php, Usd }
@@ -18,7 +18,11 @@ pub fn add_routes(edit router: http.Router<access.Login>) {
 type Status = due | sent | returned
 Status is Row
 
-data Payment is Json, Row {
+// One run that a payment went out in. It has a reason only if the bank sent it back.
+data Sending is Row { run_id: Int, bank_account: Text, reason: Text? }
+
+// Its sendings are oldest first.
+data Payment is Json {
   id: Int,
   month: YearMonth,
   seafarer_id: Int,
@@ -28,7 +32,10 @@ data Payment is Json, Row {
   usd: Usd,
   php: Php,
   status: Status,
+  sendings: List<Sending> = [],
 }
+
+Payment is Row { skip sendings }
 
 // ## Making
 
@@ -68,5 +75,20 @@ fn list_payments(viewer: Viewer, edit tx: Tx, filter: Filter, paging: Paging) ->
   if filter.status is some(status) { rows = rows.where("status = {status}") }
   if filter.seafarer_id is some(id) { rows = rows.where("seafarer_id = {id}") }
 
-  tx.page<Payment>(rows, "month, seafarer_id, recipient_id", paging.page())
+  var page = tx.page<Payment>(rows, "month, seafarer_id, recipient_id", paging.page())
+  fill_in_sendings(edit tx, rows, edit page.items)
+  page
+}
+
+data SendingRow is Row { payment_id: Int, sending: Sending }
+
+fn fill_in_sendings(edit tx: Tx, rows: sql.Rows<Payments>, edit payments: List<Payment>) {
+  ids = payments.map(payment => payment.id)
+  found = tx.all<SendingRow>(
+    "select * from {access.sendings_under(rows.where("id = any({ids})"))} order by run_id"
+  )
+
+  for edit payment in payments {
+    payment.sendings = found.filter(own => own.payment_id == payment.id).map(own => own.sending)
+  }
 }

@@ -1,0 +1,69 @@
+// The pay desk sends due payments to the bank in runs. A run keeps the account that each of its
+// payments went to, so it reads the same whatever becomes of them.
+import error
+import json { Json }
+import sql { Row }
+import server/db { Page, Tx }
+import server/http { Created }
+import server/row
+import server/verbs { Verbs }
+import ./access { PayDesk, Viewer }
+import ./fields { Paging }
+import ./money { Php, Usd }
+
+pub fn add_routes(edit router: http.Router<access.Login>) {
+  router.read("GET /bank-runs", list_runs)
+
+  // A full run takes a few seconds, and may have to wait for others.
+  router.with(http.Options { cpu: 2s, time_limit: 5m }, large => {
+    large.change("POST /bank-runs", make_run)
+  })
+}
+
+const max_payments = 10_000
+
+data BankRun is Json, Row {
+  id: Int,
+  made_by: Int,
+  made_at: Moment,
+  payments: Int,
+  usd: Usd,
+  php: Php,
+}
+
+fn list_runs(viewer: Viewer, paging: Paging) -> Page<BankRun> {
+  db.page<BankRun>(access.visible_runs(viewer), "id desc", paging.page())
+}
+
+data Due is Row { id: Int, bank_account: Text, usd: Usd, php: Php }
+data NewSending is Row { run_id: Int, payment_id: Int, bank_account: Text }
+
+fn make_run(desk: PayDesk, edit tx: Tx) -> Created<BankRun> {
+  locked = access.lock_bank(edit tx)
+  payments = access.payments_to_send(desk, locked)
+  due = tx.all<Due>("""
+    select * from {payments} where status = 'due'
+    order by month, seafarer_id, recipient_id limit {max_payments}
+    """)
+  if due.is_empty() {
+    fail error.conflict("No payment is due.", code: "nothing_due")
+  }
+
+  (usd, php) = (due.sum(payment => payment.usd), due.sum(payment => payment.php))
+  run = row.required(tx.execute_one<BankRun>("""
+    insert into {access.runs_to_make(desk, locked)} (made_by, made_at, payments, usd, php)
+    values ({desk.id}, {Clock.now()}, {due.size}, {usd}, {php}) returning *
+    """))
+
+  sendings = due.map(payment => NewSending {
+    run_id: run.id,
+    payment_id: payment.id,
+    bank_account: payment.bank_account,
+  })
+
+  _ = tx.insert_all(access.sendings_to_record(desk, locked), sendings)
+
+  ids = due.map(payment => payment.id)
+  tx.execute("update {payments} set status = 'sent' where id = any({ids})")
+  Created(run)
+}
