@@ -17,6 +17,7 @@ pub fn add_routes(edit router: http.Router<access.Login>) {
   // A full run takes a few seconds, and may have to wait for others.
   router.with(http.Options { cpu: 2s, time_limit: 5m }, large => {
     large.change("POST /bank-runs", make_run)
+    large.query("GET /bank-runs/:id/file", show_file)
   })
 }
 
@@ -66,4 +67,31 @@ fn make_run(desk: PayDesk, edit tx: Tx) -> Created<BankRun> {
   ids = due.map(payment => payment.id)
   tx.execute("update {payments} set status = 'sent' where id = any({ids})")
   Created(run)
+}
+
+data FileLine is Row { payment_id: Int, name: Text, bank_account: Text, php: Php }
+
+fn show_file(viewer: Viewer, edit tx: Tx, id: Int) -> http.Response {
+  run = error.found(tx.find<BankRun>(access.visible_runs(viewer), id))
+  payments = access.visible_payments(viewer)
+  lines = tx.all<FileLine>("""
+    select sending.payment_id, payment.name, sending.bank_account, payment.php
+    from {access.sendings_under(payments)} join {payments} on payment.id = sending.payment_id
+    where sending.run_id = {run.id}
+    order by payment.month, payment.seafarer_id, payment.recipient_id
+    """)
+
+  var file = "payment_id,name,bank_account,php\r\n"
+  for line in lines {
+    file.add("{line.payment_id},{cell(line.name)},{cell(line.bank_account)},{line.php}\r\n")
+  }
+
+  http.bytes(200, "text/csv; charset=utf-8", file.into_bytes())
+}
+
+// The bank's program reads the file, so text that looks like a spreadsheet's formula is left alone.
+// csv.Writer would also quote a cell that begins with a byte-order mark, which doesn't need it.
+fn cell(text: Str) -> Text {
+  if not text.bytes.any(byte => byte is ',' | '"' | '\r' | '\n') { return text }
+  `"` + text.replace(`"`, `""`) + `"`
 }

@@ -1613,6 +1613,62 @@ test "runs are listed newest first, as they were made" {
   })
 }
 
+fn Agency.file(self, run_id: Int) -> Reply { @desk.get("/bank-runs/{run_id}/file") }
+
+fn file_of(lines: [Str]) -> Text {
+  "payment_id,name,bank_account,php\r\n{lines.join("\r\n")}\r\n"
+}
+
+test "a run's file has each of its payments" {
+  with_payments_sent((agency, _) => {
+    expect agency.file(1).header("content-type") == "text/csv; charset=utf-8"
+    expect agency.file(1).body == file_of([
+      "1,Luz,BDO 111,33600.00",
+      "2,Ben,BPI 222,11200.00",
+      `3,"Cruz, ""Nena""",PNB 333,44800.00`,
+    ])
+    expect agency.file(2).status() == 404
+  })
+}
+
+test "a file's text is exactly as it was entered, and quoted only where it has to be" {
+  with_agency(agency => {
+    for (name, bank_account) in [
+      ("=1+1", "+63 917,1"),
+      (" Niño\t", "0012; 'x' \\"),
+      ("Luz\r\n9,A thief,1,9.00", "a\nb"),
+      ("a\rb", `"`),
+      ("\u{feff}Luz", "\u{feff}1"),
+    ] {
+      agency.ana.send_home(name, bank_account, `"amount":20.01`)
+    }
+
+    _ = agency.adjust(agency.ana, "2026-09", "extra_pay", 500)
+    expect agency.close("2026-09").status() == 201
+    expect agency.file(make_run(agency.desk).int_at("id")).body == file_of([
+      `1,=1+1,"+63 917,1",1000.50`,
+      "2, Niño\t,0012; 'x' \\,1000.50",
+      "3,\"Luz\r\n9,A thief,1,9.00\",\"a\nb\",1000.50",
+      "4,\"a\rb\",\"\"\"\",1000.50",
+      "5,\u{feff}Luz,\u{feff}1,1000.50",
+    ])
+  })
+}
+
+test "payments go by recipient, whatever the order of a payslip's transfers" {
+  with_agency(agency => {
+    ana = agency.ana
+    (luz, ben) = (ana.add_recipient("Luz"), ana.add_recipient("Ben"))
+    for id in [ben, luz] { _ = ana.allot(id, `"amount":1`, 1, "2026-09") }
+    _ = agency.adjust(ana, "2026-09", "extra_pay", 2)
+    expect agency.close("2026-09").status() == 201
+
+    expect ids_in(agency.desk.get("/payments")) == [2, 1]
+    expect agency.file(make_run(agency.desk).int_at("id")).body
+      == file_of(["2,Luz,BDO account of Luz,50.00", "1,Ben,BDO account of Ben,50.00"])
+  })
+}
+
 // Puts a payment in a run of its own, as another program would.
 fn send_by_hand(id: Int, bank_account: Str) -> Text {
   outcome("""
@@ -1734,7 +1790,7 @@ const routes_by_roles: List<(Text, Text)> = [
     "POST /adjustments, DELETE /adjustments/9, PUT /rates/2027-01-01, DELETE /rates/2027-01-01",
   ),
   ("pay_desk", "POST /months/2027-01/close, GET /months"),
-  ("pay_desk", "POST /bank-runs, GET /bank-runs"),
+  ("pay_desk", "POST /bank-runs, GET /bank-runs, GET /bank-runs/9/file"),
   ("pay_desk captain", "PUT /contracts/9/joining, PUT /contracts/9/departure"),
   ("pay_desk captain", "PUT /contracts/9/promotions/9/start, GET /ships"),
   ("seafarer", "POST /recipients, POST /allotments, PUT /allotments/9/end, DELETE /allotments/9"),
