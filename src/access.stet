@@ -124,6 +124,20 @@ pub Officer is verbs.Caller<Login> {
 
 pub fn PayDesk.as_officer(self) -> Officer { Officer { id: @id, is_captain: false } }
 
+// A seafarer, or someone at the pay desk.
+pub check Resender { pub id: Int, pub is_seafarer: Bool }
+
+pub Resender is verbs.Caller<Login> {
+  checks = refused_roles([:seafarer, :pay_desk])
+  fn enter(by: SignedIn<Login>, _request: http.Request) { limit_crew_writes(by) }
+  fn admit(take by: SignedIn<Login>, _given: (), edit tx: Tx) -> Resender {
+    Resender {
+      id: admit_to_write(by, edit tx, [:seafarer, :pay_desk]),
+      is_seafarer: by.role == Int(Role.seafarer),
+    }
+  }
+}
+
 // Anyone who's signed in, on a route that only reads. Each `visible_` function says what their role
 // may see of a table.
 pub check Viewer { pub id: Int, pub role: Role }
@@ -364,6 +378,14 @@ pub fn payments_to_add(_desk: PayDesk, _: Books) -> sql.Writable<Payments, sql.E
 
 pub fn payments_to_send(_desk: PayDesk, _: BankLock) -> sql.Writable<Payments, sql.Everyone> {
   Payments.rows()
+}
+
+pub fn payments_to_resend(caller: Resender, _: BankLock) -> sql.Writable<Payments, sql.Everyone> {
+  if caller.is_seafarer {
+    Payments.rows().where("seafarer_id = {caller.id}")
+  } else {
+    Payments.rows()
+  }
 }
 
 pub fn visible_payments(viewer: Viewer) -> sql.Rows<Payments> {

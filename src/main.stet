@@ -20,6 +20,7 @@ import ./months
 import ./payments
 import ./rates
 import ./recipients
+import ./returns
 import ./service
 import ./ships
 
@@ -53,6 +54,7 @@ fn add_routes(edit router: http.Router<access.Login>) {
   months.add_routes(edit router)
   payments.add_routes(edit router)
   bank_runs.add_routes(edit router)
+  returns.add_routes(edit router)
   router.health("/healthz", () => true)
 }
 

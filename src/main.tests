@@ -1716,6 +1716,140 @@ test "the database lets no payment be lost, sent twice or sent elsewhere, and ke
   })
 }
 
+// ## Returns
+
+fn add_return(desk: TestClient, run_id: Int, id: Int, reason: Str = "No such account") -> Reply {
+  body = json.object().int("payment_id", id).text("reason", reason).finish()
+  desk.post("/bank-runs/{run_id}/returns", body)
+}
+
+fn resend(client: TestClient, id: Int) -> Reply { client.post("/payments/{id}/resend", "\{}") }
+
+fn resend_to(client: TestClient, id: Int, bank_account: Str) -> Reply {
+  client.post("/payments/{id}/resend", json.object().text("bank_account", bank_account).finish())
+}
+
+// Luz's payment has come back from run 1.
+fn with_payment_returned(scene: fn(Agency, Person)) {
+  with_payments_sent((agency, rey) => {
+    expect add_return(agency.desk, 1, luz_payment).status() == 204
+    scene(agency, rey)
+  })
+}
+
+// What no return or resend may change.
+fn Agency.september_records(self) -> List<Text> {
+  (runs, months) = (@desk.get("/bank-runs"), @desk.get("/months"))
+  [
+    runs.json_at("items.{runs.int_at("items.size") - 1}"),
+    months.json_at("items.{months.int_at("items.size") - 1}"),
+    @file(1).body,
+    payslips(@desk, "2026-09").body,
+    @desk.get("/recipients").body,
+    @desk.get("/allotments").body,
+  ]
+}
+
+test "a returned payment goes out again with its own pesos, to the account that's given for it" {
+  with_payments_sent((agency, _) => {
+    (desk, before) = (agency.desk, agency.september_records())
+    expect add_return(desk, 1, luz_payment).status() == 204
+    expect ids_in(desk.get("/payments?status=returned")) == [luz_payment]
+    expect make_run(desk).text_at("code") == "nothing_due"
+
+    expect agency.close("2026-10").status() == 201
+    expect resend_to(agency.ana.client, luz_payment, "BDO 999").status() == 204
+    expect agency.payment(luz_payment, ["status", "bank_account"]) == `"due" "BDO 999"`
+    expect resend_to(agency.ana.client, luz_payment, "BDO 0").text_at("code") == "not_returned"
+    expect resend_to(agency.ana.client, 4, "BDO 0").text_at("code") == "not_returned"
+
+    expect totals_of(make_run(desk)) == "4 2500.00 143800.00"
+    expect agency.file(2).body == file_of([
+      "1,Luz,BDO 999,33600.00",
+      "4,Luz,BDO 111,52200.00",
+      "5,Ben,BPI 222,11600.00",
+      `6,"Cruz, ""Nena""",PNB 333,46400.00`,
+    ])
+    expect agency.ana.client.get("/payments").json_at("items.0.sendings")
+      == `[{"run_id":1,"bank_account":"BDO 111","reason":"No such account"},`
+        + `{"run_id":2,"bank_account":"BDO 999"}]`
+    expect agency.september_records() == before
+  })
+}
+
+test "a payment comes back from each run once, and is resent to the account that it last went to" {
+  with_payment_returned((agency, _) => {
+    desk = agency.desk
+    expect add_return(desk, 1, luz_payment).text_at("code") == "already_returned"
+    expect agency.close("2026-10").status() == 201
+    expect resend_to(agency.ana.client, luz_payment, "BDO 999").status() == 204
+    expect add_return(desk, 1, luz_payment).text_at("code") == "already_returned"
+    expect make_run(desk).int_at("id") == 2
+
+    expect add_return(desk, 1, luz_payment).text_at("code") == "already_returned"
+    for (run_id, id) in [(2, ben_payment), (3, luz_payment), (1, 99)] {
+      expect add_return(desk, run_id, id).status() == 404
+    }
+
+    expect agency.payment(luz_payment, ["status"]) == `"sent"`
+    expect resend(desk, luz_payment).text_at("code") == "not_returned"
+
+    expect add_return(desk, 2, luz_payment).status() == 204
+    expect resend(desk, luz_payment).status() == 204
+    expect totals_of(make_run(desk)) == "1 600.00 33600.00"
+    expect agency.file(3).body == file_of(["1,Luz,BDO 999,33600.00"])
+  })
+}
+
+test "only its own seafarer gives a payment another account" {
+  with_payment_returned((agency, rey) => {
+    (desk, path) = (agency.desk, "/payments/{luz_payment}/resend")
+    expect resend(rey.client, luz_payment).status() == 404
+    expect resend(rey.client, ben_payment).status() == 404
+    expect resend_to(rey.client, luz_payment, "PNB 333").status() == 404
+    for given in [`"BDO 999"`, `"BDO 111"`, `" "`, "999"] {
+      expect desk.post(path, "\{\"bank_account\":{given}}").status() == 403
+    }
+
+    for twice in [
+      `{"bank_account":null,"bank_account":"BDO 999"}`,
+      `{"bank_account":null,"bank\u005faccount":"BDO 999","bank_account":null}`,
+    ] {
+      expect desk.post(path, twice).status() == 400
+    }
+
+    expect agency.payment(luz_payment, ["status", "bank_account"]) == `"returned" "BDO 111"`
+    expect desk.post(path, `{"bank_account":null}`).status() == 204
+    expect agency.payment(luz_payment, ["status", "bank_account"]) == `"due" "BDO 111"`
+  })
+}
+
+test "a reason and an account follow the rule for a recipient's name" {
+  with_payment_returned((agency, _) => {
+    before = agency.desk.get("/payments").body
+    for text in ["", " ", "a\u{0}", "ñ".repeat(101)[..]] {
+      expect resend_to(agency.ana.client, luz_payment, text).status() == 400
+      expect add_return(agency.desk, 1, ben_payment, text).status() == 400
+    }
+
+    expect agency.desk.get("/payments").body == before
+    expect resend_to(agency.ana.client, luz_payment, "ñ".repeat(100)).status() == 204
+    expect add_return(agency.desk, 1, ben_payment, "ñ".repeat(100)).status() == 204
+  })
+}
+
+test "back pay counts a returned payment as paid" {
+  with_payment_returned((agency, _) => {
+    agency.move_joining(1, "2026-09-01")
+    expect agency.close("2026-10").status() == 201
+    expect agency.ana.lines("2026-10")
+      == "Luz 300.00 for 2026-09, Ben 0.00 for 2026-09, Luz 900.00, Ben 200.00"
+    expect agency.payment(4, ["name", "usd", "php"]) == `"Luz" 1200.00 69600.00`
+    expect totals_of(make_run(agency.desk)) == "3 2200.00 127600.00"
+    expect ids_in(agency.desk.get("/payments?status=returned")) == [luz_payment]
+  })
+}
+
 // ## Keeping seafarers apart
 
 // A seafarer with some of everything. The pay desk and the captain count as staff.
@@ -1791,6 +1925,7 @@ const routes_by_roles: List<(Text, Text)> = [
   ),
   ("pay_desk", "POST /months/2027-01/close, GET /months"),
   ("pay_desk", "POST /bank-runs, GET /bank-runs, GET /bank-runs/9/file"),
+  ("pay_desk", "POST /bank-runs/9/returns"),
   ("pay_desk captain", "PUT /contracts/9/joining, PUT /contracts/9/departure"),
   ("pay_desk captain", "PUT /contracts/9/promotions/9/start, GET /ships"),
   ("seafarer", "POST /recipients, POST /allotments, PUT /allotments/9/end, DELETE /allotments/9"),
@@ -1798,7 +1933,7 @@ const routes_by_roles: List<(Text, Text)> = [
     "seafarer pay_desk",
     "GET /recipients, GET /allotments, GET /adjustments, GET /months/2027-01/payslips",
   ),
-  ("seafarer pay_desk", "GET /payments"),
+  ("seafarer pay_desk", "GET /payments, POST /payments/9/resend"),
   ("seafarer pay_desk captain", "GET /contracts, GET /contracts/9"),
   ("seafarer pay_desk captain admin", "GET /accounts, GET /rates"),
 ]

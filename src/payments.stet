@@ -1,4 +1,5 @@
 // A close makes a payment for each transfer on its payslips, which is then due to go to the bank.
+import error
 import json { Json }
 import sql { Row }
 import time { YearMonth }
@@ -15,14 +16,14 @@ pub fn add_routes(edit router: http.Router<access.Login>) {
   router.query("GET /payments", list_payments)
 }
 
-type Status = due | sent | returned
-Status is Row
+pub type Status = due | sent | returned
+pub Status is Row
 
 // One run that a payment went out in. It has a reason only if the bank sent it back.
-data Sending is Row { run_id: Int, bank_account: Text, reason: Text? }
+pub data Sending is Row { run_id: Int, bank_account: Text, reason: Text? }
 
 // Its sendings are oldest first.
-data Payment is Json {
+pub data Payment is Json {
   id: Int,
   month: YearMonth,
   seafarer_id: Int,
@@ -35,7 +36,7 @@ data Payment is Json {
   sendings: List<Sending> = [],
 }
 
-Payment is Row { skip sendings }
+pub Payment is Row { skip sendings }
 
 // ## Making
 
@@ -78,6 +79,13 @@ fn list_payments(viewer: Viewer, edit tx: Tx, filter: Filter, paging: Paging) ->
   var page = tx.page<Payment>(rows, "month, seafarer_id, recipient_id", paging.page())
   fill_in_sendings(edit tx, rows, edit page.items)
   page
+}
+
+// Fails with 404 if it isn't one of `rows`.
+pub fn find(edit tx: Tx, rows: sql.Rows<Payments>, id: Int) -> Payment {
+  var found = tx.all<Payment>("select * from {rows} where id = {id}")
+  fill_in_sendings(edit tx, rows, edit found)
+  error.found(found.pop())
 }
 
 data SendingRow is Row { payment_id: Int, sending: Sending }
