@@ -422,5 +422,10 @@ pub Migrations is db.Schema {
           where payment_id = new.payment_id and run_id <> new.run_id and reason is not null)
         """,
     ),
+    db_rules.on_update(
+      "return_is_kept_once_sent_again",
+      "sending",
+      "not exists (select 1 from sending where payment_id = new.payment_id and run_id > new.run_id)",
+    ),
   ]
 }

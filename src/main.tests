@@ -1850,6 +1850,53 @@ test "back pay counts a returned payment as paid" {
   })
 }
 
+fn withdraw(desk: TestClient, run_id: Int, id: Int) -> Reply {
+  desk.delete("/bank-runs/{run_id}/returns/{id}")
+}
+
+test "withdrawing a return leaves the payment as it was sent, even if it had been made due" {
+  with_payments_sent((agency, _) => {
+    (desk, before) = (agency.desk, agency.desk.get("/payments").body)
+    expect add_return(desk, 1, ben_payment).status() == 204
+    if each(false, true) {
+      expect resend_to(agency.ana.client, ben_payment, "BPI 777").status() == 204
+    }
+
+    for (run_id, id) in [(1, luz_payment), (2, ben_payment), (1, 99)] {
+      expect withdraw(desk, run_id, id).status() == 404
+    }
+
+    expect withdraw(desk, 1, ben_payment).status() == 204
+    expect agency.payment(ben_payment, ["status", "bank_account", "sendings"])
+      == `"sent" "BPI 222" [{"run_id":1,"bank_account":"BPI 222"}]`
+    expect desk.get("/payments").body == before
+    expect make_run(desk).text_at("code") == "nothing_due"
+    expect resend(agency.ana.client, ben_payment).text_at("code") == "not_returned"
+    expect withdraw(desk, 1, ben_payment).status() == 404
+    expect add_return(desk, 1, ben_payment).status() == 204
+  })
+}
+
+test "a return can't be withdrawn once a later run has the payment, even if that came back too" {
+  with_payment_returned((agency, _) => {
+    desk = agency.desk
+    expect resend_to(agency.ana.client, luz_payment, "BDO 999").status() == 204
+    expect make_run(desk).int_at("id") == 2
+    expect withdraw(desk, 1, luz_payment).text_at("code") == "sent_again"
+
+    expect add_return(desk, 2, luz_payment).status() == 204
+    expect withdraw(desk, 1, luz_payment).text_at("code") == "sent_again"
+    expect outcome("""
+      with sent as (update payment set status = 'sent')
+      update sending set reason = null where run_id = 1
+      """)
+      == "return_is_kept_once_sent_again"
+
+    expect withdraw(desk, 2, luz_payment).status() == 204
+    expect agency.payment(luz_payment, ["status", "bank_account"]) == `"sent" "BDO 999"`
+  })
+}
+
 // ## Keeping seafarers apart
 
 // A seafarer with some of everything. The pay desk and the captain count as staff.
@@ -1925,7 +1972,7 @@ const routes_by_roles: List<(Text, Text)> = [
   ),
   ("pay_desk", "POST /months/2027-01/close, GET /months"),
   ("pay_desk", "POST /bank-runs, GET /bank-runs, GET /bank-runs/9/file"),
-  ("pay_desk", "POST /bank-runs/9/returns"),
+  ("pay_desk", "POST /bank-runs/9/returns, DELETE /bank-runs/9/returns/9"),
   ("pay_desk captain", "PUT /contracts/9/joining, PUT /contracts/9/departure"),
   ("pay_desk captain", "PUT /contracts/9/promotions/9/start, GET /ships"),
   ("seafarer", "POST /recipients, POST /allotments, PUT /allotments/9/end, DELETE /allotments/9"),

@@ -11,6 +11,7 @@ import ./payments { Payment }
 
 pub fn add_routes(edit router: http.Router<access.Login>) {
   router.change("POST /bank-runs/:id/returns", add_return)
+  router.change("DELETE /bank-runs/:id/returns/:payment_id", withdraw_return)
   router.change("POST /payments/:id/resend", resend)
 }
 
@@ -33,6 +34,23 @@ fn mark_returned(edit payment: Payment, run_id: Int, reason: Text) {
 
   payment.sendings[at].reason = reason
   payment.status = :returned
+}
+
+fn withdraw_return(desk: PayDesk, edit tx: Tx, id: Int, payment_id: Int) {
+  revise(desk, edit tx, payment_id, payment => undo_return(edit payment, id))
+}
+
+fn undo_return(edit payment: Payment, run_id: Int) {
+  at = error.found(
+    payment.sendings.find_where(sending => sending.run_id == run_id and sending.reason is not none)
+  )
+  if at < payment.sendings.size - 1 {
+    fail error.conflict("A later run has that payment.", code: "sent_again")
+  }
+
+  payment.sendings[at].reason = none
+  payment.status = :sent
+  payment.bank_account = payment.sendings[at].bank_account
 }
 
 // Edits one payment, and saves it along with its sendings' reasons.
