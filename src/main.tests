@@ -652,6 +652,7 @@ test "whatever fails during a close, trying again pays the month exactly once" {
     expect desk.post("/months/2027-01/close", "").json_at("family_php") == "25000.00"
     expect payslips(agency.desk, "2027-01").int_at("items.size") == 2
     expect ben.client.get("/adjustments").int_at("items.size") == 2
+    expect test_db.rows("select 1 from payment").size == 1
   })
 }
 
@@ -1894,6 +1895,93 @@ test "a return can't be withdrawn once a later run has the payment, even if that
 
     expect withdraw(desk, 2, luz_payment).status() == 204
     expect agency.payment(luz_payment, ["status", "bank_account"]) == `"sent" "BDO 999"`
+  })
+}
+
+// ## Payments in races and crashes
+
+// Makes two calls at once, with each of several head starts, and returns their statuses.
+fn race(first: fn() -> Reply, second: fn() -> Reply) -> (Int, Int) {
+  (late, delay) = (each(0..2), each(0ms, 1ms, 3ms))
+  statuses = tasks.map_index(2, i => {
+    if i == late { wait(delay) }
+    if i == 0 { first().status() } else { second().status() }
+  })
+
+  (statuses[0], statuses[1])
+}
+
+// One account's writes take turns anyway, so each of these races has a second clerk.
+test "of two runs at once, one sends everything" {
+  with_payments_due((agency, _) => {
+    clerk = add_person("clerk", "pay_desk").client
+    expect race(() => make_run(agency.desk), () => make_run(clerk)) is (201, 409) | (409, 201)
+    expect agency.desk.get("/bank-runs").int_at("items.0.payments") == 3
+  })
+}
+
+test "a withdrawal that races a run never leaves the payment out twice" {
+  with_payment_returned((agency, _) => {
+    clerk = add_person("clerk", "pay_desk").client
+    _ = resend_to(agency.ana.client, luz_payment, "BDO 999")
+    statuses = race(() => make_run(agency.desk), () => withdraw(clerk, 1, luz_payment))
+    expect (statuses, agency.payment(luz_payment, ["status", "bank_account"])[..]) is (
+      (201, 409),
+      `"sent" "BDO 999"`,
+    ) | ((409, 204), `"sent" "BDO 111"`)
+  })
+}
+
+test "a withdrawal that races a resend leaves nothing due" {
+  with_payment_returned((agency, _) => {
+    expect race(
+      () => withdraw(agency.desk, 1, luz_payment),
+      () => resend_to(agency.ana.client, luz_payment, "BDO 999"),
+    ) is (204, 204 | 409)
+    expect agency.payment(luz_payment, ["status", "bank_account"]) == `"sent" "BDO 111"`
+  })
+}
+
+test "of two resends at once, the one that's accepted says where the payment goes" {
+  with_payment_returned((agency, _) => {
+    statuses = race(
+      () => resend(agency.desk, luz_payment),
+      () => resend_to(agency.ana.client, luz_payment, "BDO 999"),
+    )
+    expect (statuses, agency.payment(luz_payment, ["status", "bank_account"])[..]) is (
+      (204, 409),
+      `"due" "BDO 111"`,
+    ) | ((409, 204), `"due" "BDO 999"`)
+  })
+}
+
+test "whatever fails during a run, trying again sends each payment exactly once" {
+  set_time_limit(5m)
+  with_payments_due((agency, _) => {
+    desk = agency.desk.with_header("idempotency-key", "send September")
+    _ = simulate(() => make_run(desk))
+    run = make_run(desk)
+    expect totals_of(run) == "3 1600.00 89600.00"
+    expect agency.desk.get("/bank-runs").json_at("items") == "[{run.body}]"
+    expect agency.file(run.int_at("id")).body.lines().size == 4
+    expect ids_in(agency.desk.get("/payments?status=sent")).size == 3
+  })
+}
+
+test "whatever fails during a return and a resend, trying again sends the payment once more" {
+  set_time_limit(5m)
+  with_payments_sent((agency, _) => {
+    desk = agency.desk.with_header("idempotency-key", "return")
+    ana = agency.ana.client.with_header("idempotency-key", "resend")
+    simulate(() => {
+      _ = add_return(desk, 1, luz_payment)
+      _ = resend_to(ana, luz_payment, "BDO 999")
+    })
+
+    expect add_return(desk, 1, luz_payment).status() == 204
+    expect resend_to(ana, luz_payment, "BDO 999").status() == 204
+    expect agency.file(make_run(agency.desk).int_at("id")).body
+      == file_of(["1,Luz,BDO 999,33600.00"])
   })
 }
 

@@ -95,8 +95,20 @@ def check_each_write_by_hand():
         assert errors[statement].result() == "", errors[statement].result()
 
 
+def check_payments():
+    """Earlier months' payments don't wait for a close, and a run takes none of the closing month's."""
+    clerk = admin.add_account("pay_desk")
+    [march] = desk.items("/payments")
+    with closing("2024-04"):
+        run = clerk.call("POST", "/bank-runs")
+        clerk.call("POST", f"/bank-runs/{run['id']}/returns", payment_id=march["id"], reason="Closed")
+        assert clerk.send("POST", f"/payments/{march['id']}/resend", {})[0] == 204
+    assert (run["payments"], clerk.call("POST", "/bank-runs")["payments"]) == (1, 2)
+
+
 with harness.server() as admin, ThreadPoolExecutor(20) as pool:
     desk = admin.add_account("pay_desk")
     check_ended_token()
     check_extra_pay_by_hand()
     check_each_write_by_hand()
+    check_payments()

@@ -25,6 +25,7 @@ with harness.server() as admin:
     allotment = ana.add("/allotments", recipient_id=luz, percent=80, priority=1, first_month="2024-01")
 
     assert NEEDED <= flood(ana, f"/allotments/{allotment}/end", last_month="2024-06") < TOO_MANY
+    assert 429 in [ana.send("POST", "/payments/1/resend", {})[0] for _ in range(10)]
     assert NEEDED <= flood(captain, f"/contracts/{contract}/joining", on="2024-01-01") < TOO_MANY
     assert flood(desk, f"/contracts/{contract}/joining", on="2024-01-01") == TOO_MANY
     assert len(list(ana.items("/allotments"))) == 1

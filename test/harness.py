@@ -1,6 +1,8 @@
 """Starts the built server for the scripts in this folder, and calls it."""
 import contextlib
+import csv
 import http.client
+import io
 import json
 import os
 import subprocess
@@ -29,14 +31,16 @@ class Client:
         self.port, self.token, self.id = port, token, account_id
 
     def send(self, method, path, body=None, key=None):
-        """Returns the status and the body. A Decimal is sent and read as a JSON number."""
+        """Returns the status and the body, or a CSV file's rows. A Decimal is sent and read as a JSON number."""
         headers = {"Authorization": f"Bearer {self.token}", "Content-Type": "application/json"}
         if key:
             headers["Idempotency-Key"] = key
         with contextlib.closing(http.client.HTTPConnection("127.0.0.1", self.port, timeout=120)) as connection:
-            connection.request(method, path, body and json.dumps(body, default=float), headers)
+            connection.request(method, path, None if body is None else json.dumps(body, default=float), headers)
             reply = connection.getresponse()
             text = reply.read()
+        if reply.headers.get_content_type() == "text/csv":
+            return reply.status, list(csv.DictReader(io.StringIO(text.decode(), newline=""), strict=True))
         return reply.status, json.loads(text, parse_float=Decimal) if text else None
 
     def call(self, method, path, **body):

@@ -76,6 +76,9 @@ with harness.server() as admin, harness.server(1) as second:
     assert [slip["remainder"] for slip in slips[: len(racers)]] == [500 - count for count in counts]
     assert closes[0][1]["family_php"] == (Decimal(CREW) * 1_000_000 + sum(counts)) * 10_000
 
+    run = timed("a run", lambda: desk.call("POST", "/bank-runs"))
+    assert len(timed("its file", lambda: desk.call("GET", f"/bank-runs/{run['id']}/file"))) == run["payments"] == 10_000
+
     # A whole career is confirmed late: one voyage a year, since the earliest day that's allowed.
     veteran = admin.add_account("seafarer")
     for year in range(2000, 2024):

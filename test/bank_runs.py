@@ -1,0 +1,47 @@
+#!/usr/bin/env python3
+"""Closes a month with 25,000 payments to the longest names, and asks for four runs at once, across two
+copies of the server."""
+import os
+import subprocess
+from concurrent.futures import ThreadPoolExecutor
+from decimal import Decimal
+
+import harness
+
+CREW, RELATIVES = 5000, 5
+
+with harness.server() as admin, harness.server(1) as second:
+    desk, captain = admin.add_account("pay_desk"), admin.add_account("captain")
+    ship = desk.add("/ships", name="Luzon Star", captain_id=captain.id)
+    subprocess.run(["psql", "-q", "-v", "ON_ERROR_STOP=1", os.environ["DATABASE_URL"]], check=True, text=True, input=f"""
+        insert into account (id, name, role) select 1000 + n, 'Crew', 'seafarer' from generate_series(1, {CREW}) n;
+        insert into contract (seafarer_id, ship_id, rank, monthly_wage, signed_on, joined_on)
+          select id, {ship}, 'Oiler', id, '2024-01-01', '2024-01-01' from account where id > 1000;
+        insert into recipient (seafarer_id, name, bank_account)
+          select id, repeat(chr(128674), 99) || '"', repeat(chr(128674), 100)
+          from account, generate_series(1, {RELATIVES}) where id > 1000 order by id desc;
+        insert into allotment (seafarer_id, recipient_id, percent, priority, first_month)
+          select seafarer_id, id, 13.37, 1, '2024-01' from recipient order by id desc;
+        analyze account, contract, recipient, allotment""")
+    desk.call("PUT", "/rates/2024-01-31", php_per_usd=Decimal("56.1234"))
+    month = desk.call("POST", "/months/2024-01/close")
+
+    clerks = [copy.add_account("pay_desk") for copy in (admin, second) for _ in range(2)]
+    with ThreadPoolExecutor(4) as pool:
+        replies = list(pool.map(lambda clerk: clerk.send("POST", "/bank-runs"), clerks))
+
+    assert [(status, reply["code"]) for status, reply in replies if status != 201] == [(409, "nothing_due")], replies
+    runs = sorted((reply for status, reply in replies if status == 201), key=lambda run: run["id"])
+    assert [run["payments"] for run in runs] == [10_000, 10_000, 5000]
+    assert list(desk.items("/bank-runs")) == runs[::-1]
+
+    files = [desk.call("GET", f"/bank-runs/{run['id']}/file") for run in runs]
+    assert [sum(Decimal(line["php"]) for line in file) for file in files] == [run["php"] for run in runs]
+    for currency in ("usd", "php"):
+        assert sum(run[currency] for run in runs) == month[f"family_{currency}"]
+
+    # Each payment is in just one file, and the runs took them in the list's order.
+    assert [line for file in files for line in file] == [
+        {"payment_id": str(each["id"]), "name": each["name"], "bank_account": each["bank_account"], "php": str(each["php"])}
+        for each in desk.items("/payments")
+    ]
