@@ -1995,6 +1995,7 @@ fn set_up_seafarer(name: Str) -> Customer {
   seafarer = add_person(name, "seafarer")
   agency = Agency { desk, captain: captain.client, ship_id, ana: seafarer }
 
+  agency.leave_payments_returned(name)
   _ = agency.offer_promotion(agency.board(seafarer, 1000, "2027-01-01"), 1200)
   _ = agency.set_rate("2027-01-31", 50)
   for (relative, share) in [("{name}'s mother", `"amount":100`), ("{name}'s son", `"percent":10`)] {
@@ -2018,6 +2019,26 @@ fn set_up_seafarer(name: Str) -> Customer {
   }
 }
 
+// A month closes only once, so each seafarer has their own.
+fn Agency.leave_payments_returned(self, name: Str) {
+  month = if name == access_test.names[0] { "2026-09" } else { "2026-10" }
+  _ = @adjust(@ana, month, "extra_pay", 100)
+  for relative in ["aunt", "niece"] {
+    @ana.allot_once("{name}'s {relative}", `"percent":50`, 1, month)
+  }
+
+  expect @close(month).status() == 201
+
+  run_id = make_run(@desk).int_at("id")
+  ids = ids_in(@ana.client.get("/payments"))
+  for id in ids {
+    _ = add_return(@desk, run_id, id, "{name}'s account is closed")
+  }
+
+  _ = resend_to(@ana.client, ids[0], "{name}'s new account")
+  _ = make_run(@desk)  // Otherwise the next seafarer's run would take that payment.
+}
+
 // The access test would take one seafarer's allotment 4 for another's account 4, so here each table
 // has its own range of ids.
 fn with_distinct_ids(scene: fn()) {
@@ -2028,7 +2049,8 @@ fn with_distinct_ids(scene: fn()) {
       """
         select setval('recipient_id_seq', 1000), setval('allotment_id_seq', 2000),
           setval('contract_id_seq', 3000), setval('promotion_id_seq', 4000),
-          setval('adjustment_id_seq', 5000), setval('ship_id_seq', 6000)
+          setval('adjustment_id_seq', 5000), setval('ship_id_seq', 6000),
+          setval('payment_id_seq', 7000), setval('bank_run_id_seq', 8000)
         """,
     ],
     scene,
@@ -2136,6 +2158,11 @@ test "nothing that others are sent depends on a seafarer's pay or where it goes"
     )
     for outsider in outsiders { _ = outsider.delete("/allotments/{added.int_at("id")}") }
     _ = agency.close("2027-01")
+
+    payment_id = ana.client.get("/payments").int_at("items.0.id")
+    _ = add_return(agency.desk, make_run(agency.desk).int_at("id"), payment_id)
+    for outsider in outsiders { _ = resend(outsider, payment_id) }
+    worlds.also_get(["/payments?status=returned", "/payments?seafarer_id={ana.id}"])
     for month in ["2027-01", "2027-02"] {
       path = "/months/{month}/payslips"
       worlds.also_get([path, "{path}?limit=1", "{path}?seafarer_id={ana.id}"])

@@ -3,7 +3,7 @@
 
 The model is written from SPEC.md, README.md and NOTES.md. Captains often confirm a month or two
 late, and the pay desk mends the wages of old voyages, so a month can get back pay, a debt or restored
-pay many times.
+pay many times. Meanwhile payments are sent, returned and resent at random.
 """
 import calendar
 import math
@@ -245,11 +245,105 @@ class Seafarer:
         assert all(paid <= worth[month] for month, paid in by_month.items()), (by_month, worth)
 
 
+class Bank:
+    """Keeps only what has happened, and works out each payment's status and account from that."""
+
+    def __init__(self):
+        self.rng = random.Random(2)
+        self.made = {}  # Each payment as its payslip had it, by id.
+        self.runs = {}  # The account that each payment went to, by run.
+        self.reasons = {}  # Why each (run, payment) came back.
+        self.resent = {}  # The account that each of those was resent to.
+
+    def add_month(self, month, slips):
+        ids = [each["id"] for each in desk.items("/payments") if each["id"] not in self.made]
+        transfers = [(slip, each) for slip in slips for each in sorted(slip["transfers"], key=lambda each: each["recipient"]["id"])]
+        for payment, (slip, transfer) in zip(ids, transfers, strict=True):
+            recipient = transfer["recipient"]
+            self.made[payment] = {
+                **recipient, "id": payment, "month": month, "seafarer_id": slip["seafarer_id"],
+                "recipient_id": recipient["id"], "usd": transfer["usd"], "php": transfer["php"],
+            }
+
+    def runs_of(self, payment):
+        return [run for run, accounts in self.runs.items() if payment in accounts]
+
+    def shown(self, payment):
+        status, account, sendings = "due", self.made[payment]["bank_account"], []
+        for run in self.runs_of(payment):
+            status, account = "sent", self.runs[run][payment]
+            sendings.append({"run_id": run, "bank_account": account})
+            if (run, payment) in self.reasons:
+                status, sendings[-1]["reason"] = "returned", self.reasons[run, payment]
+            if (run, payment) in self.resent:
+                status, account = "due", self.resent[run, payment]
+        return {**self.made[payment], "status": status, "bank_account": account, "sendings": sendings}
+
+    def expect(self, outcome, client, method, path, body=None):
+        """Takes a status, or the code of a 409. Returns whether the write was accepted."""
+        status, reply = client.send(method, path, body)
+        assert (reply["code"] if status == 409 else status) == outcome, (path, body, outcome, reply)
+        seen[method, outcome] += 1
+        return status == 204
+
+    def make_run(self):
+        due = [each for each in map(self.shown, self.made) if each["status"] == "due"]
+        if not due:
+            return self.expect("nothing_due", desk, "POST", "/bank-runs")
+        run = desk.call("POST", "/bank-runs")
+        assert run["payments"] == len(due) and all(run[field] == sum(each[field] for each in due) for field in ("usd", "php"))
+        self.runs[run["id"]] = {each["id"]: each["bank_account"] for each in due}
+
+    def add_return(self, run, payment):
+        outcome = 404 if payment not in self.runs[run] else "already_returned" if (run, payment) in self.reasons else 204
+        reason = f"Code {self.rng.randrange(1000)}"
+        if self.expect(outcome, desk, "POST", f"/bank-runs/{run}/returns", {"payment_id": payment, "reason": reason}):
+            self.reasons[run, payment] = reason
+
+    def withdraw(self, run, payment):
+        outcome = 404 if (run, payment) not in self.reasons else "sent_again" if max(self.runs_of(payment)) > run else 204
+        if self.expect(outcome, desk, "DELETE", f"/bank-runs/{run}/returns/{payment}"):
+            del self.reasons[run, payment]
+            self.resent.pop((run, payment), None)
+
+    def resend(self, _run, payment):
+        now = self.shown(payment)
+        [owner] = (each.client for each in crew if each.client.id == now["seafarer_id"])
+        client = self.rng.choice([owner, owner, desk, self.rng.choice(crew).client])
+        body = self.rng.choice([{}, {"bank_account": f"BDO {self.rng.randrange(1000)}"}])
+        if client is desk and body:
+            outcome = 403
+        else:
+            outcome = 404 if client not in (owner, desk) else 204 if now["status"] == "returned" else "not_returned"
+        if self.expect(outcome, client, "POST", f"/payments/{payment}/resend", body):
+            last = now["sendings"][-1]
+            self.resent[last["run_id"], payment] = body.get("bank_account", last["bank_account"])
+
+    def act(self):
+        """Keeps to a few payments, so that each goes out and comes back many times."""
+        self.make_run()
+        for _ in range(60):
+            payment = self.rng.choice([*self.made][:4] + [*self.made][-1:])
+            runs = self.runs_of(payment)
+            run = self.rng.choice([runs[-1], runs[-1], runs[0], max(self.runs)])
+            self.rng.choice([self.add_return, self.resend, self.resend, self.withdraw])(run, payment)
+            if self.rng.random() < 0.1:
+                self.make_run()
+        assert list(desk.items("/payments")) == list(map(self.shown, self.made))
+
+    def check_files(self):
+        for run, accounts in self.runs.items():
+            assert desk.call("GET", f"/bank-runs/{run}/file") == [
+                {"payment_id": str(each), "name": self.made[each]["name"], "bank_account": account, "php": f"{self.made[each]['php']:.2f}"}
+                for each, account in accounts.items()
+            ]
+
+
 with harness.server() as admin:
     desk, captain = admin.add_account("pay_desk"), admin.add_account("captain")
     ship = desk.add("/ships", name="Luzon Star", captain_id=captain.id)
     crew = [Seafarer(admin.add_account("seafarer")) for _ in range(40)]
-    closed = {}
+    closed, bank = {}, Bank()
     for month in MONTHS:
         for seafarer in crew:
             if rng.random() < 0.7:
@@ -273,7 +367,10 @@ with harness.server() as admin:
             seafarer.check_nothing_is_sent_twice([slip for each in closed.values() for slip in each])
         for field in ("net", "remainder", "family_php"):
             assert totals[field] == sum(slip[field] for slip in closed[month])
+        bank.add_month(month, closed[month])
+        bank.act()
 
+    bank.check_files()
     for month in MONTHS:
         assert list(desk.items(f"/months/{month}/payslips")) == closed[month]
     for seafarer in crew:
@@ -281,3 +378,5 @@ with harness.server() as admin:
     assert all(seen[case] >= 10 for case in ("correction", "carried_over", "shrunk together")), seen
     assert all(seen[case] >= 10 for case in ("back pay", "back pay cut short", "back pay beside a debt", "fixed amount topped up")), seen
     assert all(seen[f"restored pay {case}"] >= 10 for case in ("kept", "beside a debt", "beside back pay")), seen
+    assert all(seen["POST", case] >= 10 for case in (204, 403, 404, "nothing_due", "already_returned", "not_returned")), seen
+    assert all(seen["DELETE", case] >= 10 for case in (204, 404, "sent_again")), seen
