@@ -175,6 +175,10 @@ fn store(desk: PayDesk, edit tx: Tx, locked: Books, slips: [Payslip]) {
   }
 
   claim if succeeds {
+    payments.add(_, _, _, slips) returned _ and payments.add.calls.size == 1
+  }
+
+  claim if succeeds {
     any Tx.insert_all<access.Payslips, sql.Everyone, StoredPayslip>(_, _, items, _) returned _ {
       items.size == slips.size and every i, item in items {
         item.document.value == slips[i]

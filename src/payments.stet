@@ -1,7 +1,7 @@
 // A close makes a payment for each transfer on its payslips, which is then due to go to the bank.
 import error
 import json { Json }
-import sql { Row }
+import sql { Everyone, Row }
 import time { YearMonth }
 import server/db { Page, Tx }
 import server/http
@@ -51,10 +51,31 @@ data NewPayment is Row {
 }
 
 pub fn add(desk: PayDesk, edit tx: Tx, locked: Books, slips: [Payslip]) {
+  claim before Tx.insert_all<Payments, Everyone, NewPayment>(_, _, items, _) {
+    items == slips.flat_map(slip => payments_of(slip))
+  }
+
+  claim if succeeds { Tx.insert_all returned _ and Tx.insert_all.calls.size == 1 }
+
   _ = tx.insert_all(access.payments_to_add(desk, locked), slips.flat_map(slip => payments_of(slip)))
 }
 
 fn payments_of(slip: Payslip) -> List<NewPayment> {
+  claim result.size == slip.transfers.size
+  claim every i, payment in result {
+    payment.month == slip.month
+      and payment.seafarer_id == slip.seafarer_id
+      and payment.recipient_id == slip.transfers[i].recipient.id
+      and payment.name == slip.transfers[i].recipient.name
+      and payment.bank_account == slip.transfers[i].recipient.bank_account
+      and payment.usd == slip.transfers[i].usd
+      and payment.php == slip.transfers[i].php
+  }
+
+  // The family is sent all of the net wages that the seafarer doesn't keep, and no more.
+  claim result.sum(payment => payment.usd.units) == slip.net.units - slip.remainder.units
+  claim result.sum(payment => payment.php.units) == slip.family_php.units
+
   slip.transfers.map(transfer => NewPayment {
     month: slip.month,
     seafarer_id: slip.seafarer_id,

@@ -2,10 +2,11 @@
 // it's resent, and only its seafarer can give it another account.
 import error
 import json { Json }
+import sql { Everyone }
 import server/db { Tx }
 import server/http
 import server/verbs { Verbs }
-import ./access { PayDesk, Resender }
+import ./access { PayDesk, Payments, Resender }
 import ./fields { Name }
 import ./payments { Payment }
 
@@ -13,6 +14,30 @@ pub fn add_routes(edit router: http.Router<access.Login>) {
   router.change("POST /bank-runs/:id/returns", add_return)
   router.change("DELETE /bank-runs/:id/returns/:payment_id", withdraw_return)
   router.change("POST /payments/:id/resend", resend)
+}
+
+// ## What every change keeps
+
+// A payment that's sent is out in its last run and no other. Any other payment is out in none.
+spec fn is_accounted_for(payment: Payment) -> Bool {
+  last = payment.sendings.last() else return payment.status == :due
+  if payment.status != :due and payment.bank_account != last.bank_account { return false }
+  every at, sending in payment.sendings {
+    (sending.reason is none) == (payment.status == :sent and at == payment.sendings.size - 1)
+  }
+}
+
+// Whether a change leaves a payment accounted for, and keeps all that its runs' files show.
+spec fn is_safe_change(before: Payment, after: Payment) -> Bool {
+  (after.id, after.month, after.usd, after.php) == (before.id, before.month, before.usd, before.php)
+    and (after.seafarer_id, after.recipient_id) == (before.seafarer_id, before.recipient_id)
+    and after.name == before.name
+    and (is_accounted_for(after) or not is_accounted_for(before))
+    and after.sendings.size == before.sendings.size
+    and every at, sending in after.sendings {
+      sending.run_id == before.sendings[at].run_id
+        and sending.bank_account == before.sendings[at].bank_account
+    }
 }
 
 // ## Returning
@@ -24,6 +49,17 @@ fn add_return(desk: PayDesk, edit tx: Tx, id: Int, new: NewReturn) {
 }
 
 fn mark_returned(edit payment: Payment, run_id: Int, reason: Text) {
+  claim is_safe_change(old payment, payment) and payment.bank_account == old payment.bank_account
+
+  // Only a payment that's out comes back, and only from the run that it's out in.
+  claim if succeeds and is_accounted_for(old payment) {
+    old payment.status == :sent
+      and payment.status == :returned
+      and payment.sendings.last() is some(last)
+      and last.run_id == run_id
+      and last.reason == reason
+  }
+
   at = error.found(payment.sendings.find_where(sending => sending.run_id == run_id))
   if payment.sendings[at].reason is not none {
     fail error.conflict(
@@ -41,6 +77,15 @@ fn withdraw_return(desk: PayDesk, edit tx: Tx, id: Int, payment_id: Int) {
 }
 
 fn undo_return(edit payment: Payment, run_id: Int) {
+  claim is_safe_change(old payment, payment)
+  claim if succeeds {
+    payment.status == :sent
+      and (old payment).sendings.last() is some(last)
+      and last.run_id == run_id
+      and last.reason is not none
+      and payment.bank_account == last.bank_account
+  }
+
   at = error.found(
     payment.sendings.find_where(sending => sending.run_id == run_id and sending.reason is not none)
   )
@@ -55,6 +100,10 @@ fn undo_return(edit payment: Payment, run_id: Int) {
 
 // Edits one payment, and saves it along with its sendings' reasons.
 fn revise(desk: PayDesk, edit tx: Tx, id: Int, change: fn(edit Payment) fails error.Error) {
+  claim before Tx.save<Payments, Everyone, Payment>(_, _, was, now) {
+    payments.find(_, _, id) returned was and is_safe_change(was, now)
+  }
+
   locked = access.lock_bank(edit tx)
   rows = access.payments_to_send(desk, locked)
   before = payments.find(edit tx, rows.read_only(), id)
@@ -83,6 +132,10 @@ fn resend(
   raw: http.Later<json.Doc>,
   body: http.Later<Resend>,
 ) {
+  claim before Tx.save<Payments, Everyone, Payment>(_, _, was, now) {
+    payments.find(_, _, id) returned was and is_safe_change(was, now)
+  }
+
   if not caller.is_seafarer and raw.read().at("bank_account").has_value() {
     fail error.forbidden("Only the seafarer can give another account.")
   }
@@ -96,7 +149,20 @@ fn resend(
 }
 
 fn make_due(edit payment: Payment, caller: Resender, bank_account: Name?) {
+  // The route refuses the pay desk's account, and finds a seafarer only their own payments.
   require bank_account is none or caller.id == payment.seafarer_id
+
+  claim is_safe_change(old payment, payment) and payment.sendings == old payment.sendings
+  claim succeeds == (old payment.status == :returned)
+  claim if succeeds { payment.status == :due }
+  claim if succeeds and bank_account is some(given) { payment.bank_account == given }
+
+  // Money goes elsewhere only after it has come back, and only where its seafarer says.
+  claim if payment.bank_account != old payment.bank_account {
+    old payment.status == :returned
+      and bank_account is not none
+      and caller.id == payment.seafarer_id
+  }
 
   if payment.status != :returned {
     fail error.conflict("Only a returned payment can be sent again.", code: "not_returned")
