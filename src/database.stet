@@ -325,23 +325,32 @@ pub Migrations is db.Schema {
           usd numeric(18, 2) not null check (usd > 0),
           php numeric(18, 2) not null check (php >= 0),
           status text not null default 'due' check (status in ('due', 'sent', 'returned')),
+          out_id bigint unique generated always as (case when status = 'sent' then id end) stored,
           unique (month, seafarer_id, recipient_id),
           foreign key (seafarer_id, recipient_id) references recipient (seafarer_id, id));
         create index payment_by_seafarer on payment (seafarer_id, month, recipient_id);
         create index payment_by_status on payment (status, month, seafarer_id, recipient_id)
         """,
     ).block_rollback(),
-    // This also refuses a close by an older build that's still running.
-    db_rules.on_insert(
+    // A db_rules rule that reads `payment` does work for each row that a close adds, which made
+    // large closes slow and the largest fail. So these two are triggers. The first also refuses a
+    // close by an older build that's still running.
+    db.step(
       "month_has_its_payments",
-      "closed_month",
       """
-        (new.family_usd, new.family_php) = (
-          select coalesce(sum(usd), 0), coalesce(sum(php), 0) from payment where month = new.month)
+        create function check_month_payments() returns trigger language plpgsql set search_path from current
+        as 'begin
+          if (new.family_usd, new.family_php) <> (
+            select coalesce(sum(usd), 0), coalesce(sum(php), 0) from payment where month = new.month)
+          then
+            raise check_violation using message = ''The payments differ from the totals.'';
+          end if;
+          return null;
+        end';
+        create constraint trigger check_month_payments after insert on closed_month
+        deferrable initially deferred for each row execute function check_month_payments()
         """,
     ),
-    // A close adds its payments before it moves the books. A rule would do work for each of them,
-    // and make a large close several times slower, so this looks once for each statement.
     db.step(
       "payment_is_made_by_close",
       """
@@ -382,20 +391,36 @@ pub Migrations is db.Schema {
           payment_id bigint not null references payment,
           bank_account text not null,
           reason text,
+          out_id bigint unique generated always as (case when reason is null then payment_id end) stored,
           primary key (payment_id, run_id));
-        create index sending_by_run on sending (run_id);
-        create unique index payment_is_out_once on sending (payment_id) where reason is null
+        create index sending_by_run on sending (run_id)
         """,
     ),
-    db_rules.always(
-      "payment_is_accounted_for",
+    // These two keys refer to each other. So a payment that's sent has exactly one sending that
+    // hasn't come back, and any other payment has none.
+    db.step(
+      "sent_payment_is_out_once",
+      """
+        alter table payment
+          add foreign key (out_id) references sending (out_id) deferrable initially deferred;
+        alter table sending
+          add foreign key (out_id) references payment (out_id) deferrable initially deferred
+        """,
+    ),
+    db_rules.on_update(
+      "payment_has_its_last_account",
       "payment",
       """
-        (status = 'sent') = exists (
-          select 1 from sending where sending.payment_id = payment.id and reason is null)
-        and (status = 'due' or bank_account = (
-          select sending.bank_account from sending where sending.payment_id = payment.id
-          order by run_id desc limit 1))
+        new.status = 'due' or new.bank_account = (
+          select bank_account from sending where payment_id = new.id order by run_id desc limit 1)
+        """,
+    ),
+    db_rules.on_update(
+      "account_changes_only_after_return",
+      "payment",
+      """
+        new.bank_account = (select bank_account from recipient where id = new.recipient_id)
+        or exists (select 1 from sending where payment_id = new.id and reason is not null)
         """,
     ),
     db_rules.always(
@@ -410,18 +435,6 @@ pub Migrations is db.Schema {
       "(new.run_id, new.payment_id, new.bank_account) = (old.run_id, old.payment_id, old.bank_account)",
     ),
     db_rules.on_delete("sending_is_kept", "sending", "false"),
-    db_rules.on_insert(
-      "account_changes_only_after_return",
-      "sending",
-      """
-        new.bank_account = (
-          select bank_account from recipient
-          where recipient.id = (select recipient_id from payment where payment.id = new.payment_id))
-        or exists (
-          select 1 from sending
-          where payment_id = new.payment_id and run_id <> new.run_id and reason is not null)
-        """,
-    ),
     db_rules.on_update(
       "return_is_kept_once_sent_again",
       "sending",

@@ -1560,7 +1560,7 @@ test "the database keeps a month's payments as they were made, and refuses a clo
       with totals as (insert into closed_month values ('2026-10', 58, 2, now(), 0, 1, 0, 1, 58))
       update books set closed_through = '2026-10'
       """)
-      == "month_has_its_payments"
+      == "constraint"
   })
 }
 
@@ -1687,15 +1687,27 @@ test "the database lets no payment be lost, sent twice or sent elsewhere, and ke
     expect agency.close("2026-10").status() == 201  // Payment 4 is now due to Luz.
     for refusal in [
       outcome("update payment set status = 'due'"),
-      outcome("update payment set status = 'sent'"),
-      outcome("update payment set status = 'returned' where status = 'due'"),
+      outcome("insert into sending values (1, 4, 'BDO 111')"),
       outcome("update payment set status = 'returned' where status = 'sent'"),
-      outcome("update payment set bank_account = 'A thief' where status = 'sent'"),
       outcome("update sending set reason = 'Closed'"),
     ] {
-      expect refusal == "payment_is_accounted_for"
+      expect refusal == "foreign_key"
     }
 
+    for refusal in [
+      outcome("update payment set status = 'sent'"),
+      outcome("update payment set status = 'returned' where status = 'due'"),
+      outcome("update payment set bank_account = 'A thief' where status = 'sent'"),
+      outcome("""
+        with returned as (update sending set reason = 'Closed')
+        update payment set status = 'returned', bank_account = 'A thief' where status = 'sent'
+        """),
+    ] {
+      expect refusal == "payment_has_its_last_account"
+    }
+
+    expect outcome("update payment set bank_account = 'A thief' where status = 'due'")
+      == "account_changes_only_after_return"
     expect send_by_hand(luz_payment, "BDO 111") == "duplicate"
     expect send_by_hand(4, "A thief") == "account_changes_only_after_return"
     expect outcome("""
@@ -1703,13 +1715,10 @@ test "the database lets no payment be lost, sent twice or sent elsewhere, and ke
       insert into sending values (1, 4, 'BDO 111')
       """)
       == "run_has_its_payments"
+    expect outcome("update sending set bank_account = 'A thief'") == "sending_is_final"
     expect outcome("""
-      with moved as (update sending set bank_account = 'A thief')
-      update payment set bank_account = 'A thief'
-      """)
-      == "sending_is_final"
-    expect outcome("""
-      with removed as (delete from sending returning *) insert into sending select * from removed
+      with removed as (delete from sending returning *)
+      insert into sending select run_id, payment_id, bank_account from removed
       """)
       == "sending_is_kept"
     expect outcome("update bank_run set php = 1") == "run_is_final"
