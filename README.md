@@ -2,7 +2,8 @@
 
 A crewing pay service. It works out each seafarer's monthly wages from the dates that captains
 confirm, divides them among relatives under the seafarer's allotments, and gives each family's
-amount in pesos with the seafarer's remainder in dollars. It's an HTTP API on Postgres 14 or later.
+amount in pesos with the seafarer's remainder in dollars. It then makes the bank's files, and sends
+again what the bank returns. It's an HTTP API on Postgres 14 or later.
 SPEC.md is the brief, and NOTES.md has the finer rules.
 
 ## Running it
@@ -32,6 +33,8 @@ call $ana POST /allotments '{"recipient_id":1,"percent":80,"priority":1,"first_m
 call $desk PUT /rates/2026-11-30 '{"php_per_usd":56.25}'
 call $desk POST /months/2026-11/close
 call $ana GET /months/2026-11/payslips  # 20 days earn $1,000. Luz gets 45,000 pesos, and Ana keeps $200.
+call $desk POST /bank-runs
+call $desk GET /bank-runs/1/file
 ```
 
 ## Routes
@@ -58,22 +61,57 @@ Amounts are JSON numbers, in US dollars unless their name has `php`. A `?` marks
 | `DELETE /adjustments/:id` | pay desk | |
 | `PUT /rates/:day`, `DELETE /rates/:day` | pay desk | `php_per_usd`, for a PUT |
 | `POST /months/:month/close` | pay desk | None. It replies with the month's totals |
+| `POST /bank-runs` | pay desk | None. It replies with the run's `id`, `made_by`, `made_at`, `payments`, `usd` and `php` |
+| `POST /bank-runs/:id/returns` | pay desk | `payment_id`, `reason` |
+| `DELETE /bank-runs/:id/returns/:payment_id` | pay desk | |
+| `POST /payments/:id/resend` | its seafarer, or pay desk | `{}`, or from the seafarer `bank_account` |
 
 | `GET` | Who sees what |
 |-|-|
 | `/months/:month/payslips` | The pay desk sees all, and a seafarer their own. `is_final` is false until the month closes |
-| `/recipients`, `/allotments`, `/adjustments` | The same |
+| `/recipients`, `/allotments`, `/adjustments`, `/payments` | The same |
 | `/contracts`, `/contracts/:id` | The same, and a captain sees their ships' |
 | `/ships` | The pay desk sees all, and a captain their own |
 | `/accounts` | The admin and the pay desk see all, and others their own |
 | `/months` | The pay desk sees each closed month's totals |
+| `/bank-runs`, `/bank-runs/:id/file` | The pay desk sees each run, newest first, and its file |
 | `/rates` | Everyone who's signed in |
 | `/healthz` | Anyone |
 
 A list has up to 100 `items`. Pass its `next` as `?after=` for more. The first three rows' lists also
-take `?seafarer_id=`. A refusal has an `error`, and often a `code` or a `field`. To retry a write
-safely within a day, send an `Idempotency-Key` header. Ids are given in sequence, so their gaps show
-how many rows others have added, though not anyone's pay.
+take `?seafarer_id=`, and `/payments` takes `?month=` and `?status=`. A refusal has an `error`, and
+often a `code` or a `field`. To retry a write safely within a day, send an `Idempotency-Key` header.
+Ids are given in sequence, so their gaps show how many rows others have, such as how many relatives
+were paid, though not any amount.
+
+## Payments and the bank
+
+A close makes one **payment** for each transfer on its payslips. They're listed, and sent, in order of
+month, seafarer id and recipient id. A payment's `sendings` are the runs that it has been in, oldest
+first, each with its `bank_account`, and a `reason` if it came back.
+
+| Step | From `status` | To | Otherwise 409 |
+|-|-|-|-|
+| A run, which takes the first 10,000 | `due` | `sent` | `nothing_due` |
+| A return | `sent`, in that run | `returned` | `already_returned` |
+| A resend | `returned` | `due`, to the account that it last went to unless the seafarer gives another | `not_returned` |
+| Withdrawing a return | `returned`, or `due` again | `sent`, with that run's account | `sent_again` |
+
+Returning a payment that isn't in that run is 404, and so is withdrawing a return that isn't there.
+Ask for runs until none is due. If a reply is lost, `/bank-runs` shows whether the run was made.
+
+A payment's name, dollars and pesos never change, and nor do a run's totals and file. The file is CSV,
+with the header `payment_id,name,bank_account,php`. Its text is exactly as seafarers entered it, so
+give it to the bank's program and don't open it in a spreadsheet, which could run a name as a formula.
+The service can't tell whether the bank got a file, or got it twice.
+
+An account that's given with a resend is for that payment alone.
+**The service can't tell whose account it is,** so the payment keeps the relative's name even if the
+account is someone else's. To mend a mistyped one before the next run, the pay desk withdraws the
+return and enters it again.
+
+Months that were closed before there were payments get none. Once this build has started on a database,
+an older one won't start on it, and one that's still running can't close a month that has transfers.
 
 ## Back pay and restored pay
 
@@ -161,6 +199,13 @@ goes on from payslips that an older build closed, which may already be over that
 - A close goes ahead only if its month is open and has ended, and it finds nobody to pay in an earlier
   open month. It sends a payslip for each payee that it finds, at the rate that it finds, along with
   their debts. Batching drops, repeats and reorders nobody. Telling the date in Manila is only tested.
+- With each payslip, a close sends the database one payment for each transfer, with just that transfer's
+  name, account, dollars and pesos.
+- Of the payment and sendings that it finds, a return, a withdrawal or a resend changes no name or
+  amount, and no account that a run had. If the payment was sent and out in its last run alone, or else
+  out in none, that's still so. A return keeps its account, and a withdrawal gives it its last run's.
+  A resend changes it only if the payment was returned, and to the account that was given. That it's
+  the payment's own seafarer who gave it is checked on every call.
 - The function that confirms a date lets only a captain be the first to give it, and only the pay
   desk change it. That the routes call it, for the right caller and ship, is only tested.
 
@@ -174,6 +219,12 @@ goes on from payslips that an older build closed, which may already be over that
   month than the one that pays it.
 - A new adjustment, allotment or rate has a kind, months and an amount that the server can read.
 - Nobody has two payslips for a month, or is on two ships on a day.
+- A close's payments add up to its month's totals. None is added later or deleted, and only a payment's
+  status and account can change.
+- A `sent` payment is out in exactly one run, and any other is out in none. Its account can't be changed
+  from its recipient's unless it has come back from a run.
+- A run's totals, its payments and the accounts that they went to never change. A return stays once a
+  later run has the payment.
 
 A write to an allotment, an adjustment or a rate locks the row in `books`, so a close can't miss it,
 and another program needs the right to update that table. It mustn't write a contract's or a
@@ -183,12 +234,15 @@ unpaid or be paid twice.
 **The rest is only tested:** finding a month's payees, contracts, allotments, recipients, earlier
 payslips and rate; that rows are stored as they were sent, and reach the calculation as they were
 stored; a month's totals; who gets a spare cent; who may see and do what; that a replaced token saves
-nothing more; the limit on writes; that a valid request is accepted; and closes that race other writes
-or meet a crash. One test gives a seafarer different pay in two runs, and compares all that a shipmate,
+nothing more; the limit on writes; that a valid request is accepted; which payments a bank run takes,
+and its totals and file; and closes, runs, returns and resends that race other writes or meet a crash.
+One test plays a scene twice, with different pay for one seafarer, and compares all that a shipmate,
 the captain and the admin are sent. It doesn't cover timing or ids.
-test/model.py compares two years of random payroll with an independent model.
-test/large.py closes a month for 20,000 seafarers, which takes a second or two, and
-test/large_back_pay.py closes one with 1.4 million lines of back pay.
+test/model.py compares two years of random payroll and payments with an independent model.
+test/large.py closes a month for 20,000 seafarers, which takes a few seconds. A full run takes one or
+two, and its file a tenth. test/bank_runs.py races four runs on two copies of the server.
+test/large_back_pay.py closes a month with 1.4 million lines of back pay, and slow/largest_close.py
+one with two million payments, which takes a minute and a half of the five that a close may have.
 
 One seafarer's back pay needs all of their earlier payslips for those months in memory. A close fails
 if they hold about 1.8 million lines, as when 20 years under 100 allotments have been corrected on 60
