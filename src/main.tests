@@ -1909,22 +1909,25 @@ test "a return can't be withdrawn once a later run has the payment, even if that
 
 // ## Payments in races and crashes
 
-// Makes two calls at once, with each of several head starts, and returns their statuses.
-fn race(first: fn() -> Reply, second: fn() -> Reply) -> (Int, Int) {
+// Makes two calls at once, with each of several head starts, and returns the status of each, or
+// the code of a 409. A write that skipped the lock could get a 409 from the database instead.
+fn race(first: fn() -> Reply, second: fn() -> Reply) -> Text {
   (late, delay) = (each(0..2), each(0ms, 1ms, 3ms))
-  statuses = tasks.map_index(2, i => {
+  ends = tasks.map_index(2, i => {
     if i == late { wait(delay) }
-    if i == 0 { first().status() } else { second().status() }
+    reply = if i == 0 { first() } else { second() }
+    if reply.status() == 409 { reply.text_at("code") } else { "{reply.status()}" }
   })
 
-  (statuses[0], statuses[1])
+  ends.join(" ")
 }
 
 // One account's writes take turns anyway, so each of these races has a second clerk.
 test "of two runs at once, one sends everything" {
   with_payments_due((agency, _) => {
     clerk = add_person("clerk", "pay_desk").client
-    expect race(() => make_run(agency.desk), () => make_run(clerk)) is (201, 409) | (409, 201)
+    expect race(() => make_run(agency.desk), () => make_run(clerk)) is "201 nothing_due"
+      | "nothing_due 201"
     expect agency.desk.get("/bank-runs").int_at("items.0.payments") == 3
   })
 }
@@ -1933,11 +1936,11 @@ test "a withdrawal that races a run never leaves the payment out twice" {
   with_payment_returned((agency, _) => {
     clerk = add_person("clerk", "pay_desk").client
     _ = resend_to(agency.ana.client, luz_payment, "BDO 999")
-    statuses = race(() => make_run(agency.desk), () => withdraw(clerk, 1, luz_payment))
-    expect (statuses, agency.payment(luz_payment, ["status", "bank_account"])[..]) is (
-      (201, 409),
+    ends = race(() => make_run(agency.desk), () => withdraw(clerk, 1, luz_payment))
+    expect (ends[..], agency.payment(luz_payment, ["status", "bank_account"])[..]) is (
+      "201 sent_again",
       `"sent" "BDO 999"`,
-    ) | ((409, 204), `"sent" "BDO 111"`)
+    ) | ("nothing_due 204", `"sent" "BDO 111"`)
   })
 }
 
@@ -1946,21 +1949,21 @@ test "a withdrawal that races a resend leaves nothing due" {
     expect race(
       () => withdraw(agency.desk, 1, luz_payment),
       () => resend_to(agency.ana.client, luz_payment, "BDO 999"),
-    ) is (204, 204 | 409)
+    ) is "204 204" | "204 not_returned"
     expect agency.payment(luz_payment, ["status", "bank_account"]) == `"sent" "BDO 111"`
   })
 }
 
 test "of two resends at once, the one that's accepted says where the payment goes" {
   with_payment_returned((agency, _) => {
-    statuses = race(
+    ends = race(
       () => resend(agency.desk, luz_payment),
       () => resend_to(agency.ana.client, luz_payment, "BDO 999"),
     )
-    expect (statuses, agency.payment(luz_payment, ["status", "bank_account"])[..]) is (
-      (204, 409),
+    expect (ends[..], agency.payment(luz_payment, ["status", "bank_account"])[..]) is (
+      "204 not_returned",
       `"due" "BDO 111"`,
-    ) | ((409, 204), `"due" "BDO 999"`)
+    ) | ("not_returned 204", `"due" "BDO 999"`)
   })
 }
 

@@ -1,5 +1,5 @@
 #!/usr/bin/env python3
-"""Holds a close up just before it ends, and sees what becomes of the writes that arrive meanwhile."""
+"""Holds a close or a run up just before it ends, and sees what becomes of the writes that arrive meanwhile."""
 import contextlib
 import os
 import subprocess
@@ -30,16 +30,21 @@ def begin(call, *arguments):
 
 
 @contextlib.contextmanager
+def held(client, path, table):
+    """Runs its block while a POST waits to write to that table."""
+    with subprocess.Popen(PSQL, stdin=subprocess.PIPE, stdout=subprocess.PIPE, text=True) as holder:
+        print(f"begin; lock table {table} in share mode; select 'held';", file=holder.stdin, flush=True)
+        assert holder.stdout.readline() == "held\n"
+        post = begin(client.call, "POST", path)
+        yield
+        assert not post.done()
+    post.result()
+
+
 def closing(month):
     """Runs its block when the close has stored every payslip, and has yet to move the books."""
     desk.call("PUT", f"/rates/{month}-01", php_per_usd=50)
-    with subprocess.Popen(PSQL, stdin=subprocess.PIPE, stdout=subprocess.PIPE, text=True) as holder:
-        print("begin; lock table closed_month in share mode; select 'held';", file=holder.stdin, flush=True)
-        assert holder.stdout.readline() == "held\n"
-        close = begin(desk.call, "POST", f"/months/{month}/close")
-        yield
-        assert not close.done()
-    close.result()
+    return held(desk, f"/months/{month}/close", "closed_month")
 
 
 def check_ended_token():
@@ -106,9 +111,26 @@ def check_payments():
     assert (run["payments"], clerk.call("POST", "/bank-runs")["payments"]) == (1, 2)
 
 
+def check_during_run():
+    """Once a run has read that a payment is due, its return can't be withdrawn. A close doesn't wait."""
+    payment = next(desk.items("/payments"))
+    returns = f"/bank-runs/{payment['sendings'][-1]['run_id']}/returns"
+    desk.call("POST", returns, payment_id=payment["id"], reason="Closed")
+    assert desk.send("POST", f"/payments/{payment['id']}/resend", {})[0] == 204
+    desk.add("/adjustments", seafarer_id=payment["seafarer_id"], month="2024-05", kind="extra_pay", amount=9, note="Bonus")
+    desk.call("PUT", "/rates/2024-05-01", php_per_usd=50)
+
+    with held(admin.add_account("pay_desk"), "/bank-runs", "bank_run"):
+        desk.call("POST", "/months/2024-05/close")
+        withdrawal = begin(desk.send, "DELETE", f"{returns}/{payment['id']}")
+    assert withdrawal.result()[1]["code"] == "sent_again"
+    assert [each["status"] for each in desk.items("/payments")] == ["sent", "sent", "due"]
+
+
 with harness.server() as admin, ThreadPoolExecutor(20) as pool:
     desk = admin.add_account("pay_desk")
     check_ended_token()
     check_extra_pay_by_hand()
     check_each_write_by_hand()
     check_payments()
+    check_during_run()
