@@ -2,7 +2,10 @@
 
 ## Open questions for the owner
 
-None.
+- Is it right that refusing a run leaves alone a payment that came back from it and is now `sent` in a
+  later run? The ticket makes every `sent` payment of the run due, but the later file still has that one,
+  so its family would be paid twice, against rules 3 and 11. For now it stays `sent` and isn't counted.
+  If the bank refuses the later file too, refusing that run makes it due.
 
 ## Rules that must always hold
 
@@ -11,7 +14,7 @@ None.
    equal priorities shrink in proportion. That holds within each month's money. Nobody gets more
    than I asked for them.
 3. Once a month is closed, nothing changes who got what from it, and it's never paid again. Only a
-   payment that the bank has returned goes out once more.
+   payment that the bank has returned, alone or by refusing its whole file, goes out once more.
 4. I'm paid once for each day aboard, at the rank that I held on that day.
 5. My family's pesos are their dollars at the paying month's rate, to the nearest centavo.
 6. Only I say where my wages go, only my ship's captain confirms my service, and only the pay desk
@@ -26,6 +29,8 @@ None.
 12. A closed month's money goes to another account only after the bank has returned it, and only on my
     word.
 13. A bank run's totals and file never change.
+14. A run's refusal is saved whole or not at all, even if the server crashes. It changes no payment's
+    name, account, dollars or pesos.
 
 ## Other rules that a user would notice
 
@@ -59,7 +64,8 @@ None.
 - A month can close once it has ended in Manila and has a rate. An earlier month with anything to pay
   has to close first, and earlier empty months close along with it. Other writes wait during a close,
   and once they've taken a server's connections, so do its reads of payslips, contracts and payments.
-- Runs, returns and resends wait for each other, but for a close only if the same account asked for it.
+- Runs, refusals, returns and resends wait for each other, but for a close only if the same account asked
+  for it.
 - A month is converted at the latest rate dated in it, and never at an earlier month's.
 - A rate can't be dated after today in Manila. A closed month's rates and adjustments can't change.
 - An open month's payslip is an estimate, and needs a rate. It assumes that whoever is aboard stays
@@ -73,6 +79,11 @@ None.
   recipient's own, until the seafarer ends the allotment and names a new recipient.
 - A `bank_account` of null is the same as none. The pay desk gets 403 for any other, even an invalid one.
 - Withdrawing a return forgets its reason, and any account that the seafarer has given since.
+- A refusal's `php` is any number of whole centavos, so a run of no pesos can be refused. A bad body
+  gets 400 even if there's no such run.
+- A refused payment is `due`, so its seafarer can't give it another account.
+- A run isn't marked as refused. Withdrawing any of its returns leaves that payment `sent` in it, and
+  the run can then be refused again.
 - An amount is $0.01 to $1,000,000, a rate is at most 10,000 with four places, and years are 2000 to
   2999. A seafarer can have 1,000 recipients, and 100 allotments that haven't ended in a closed month.
 - A seafarer or a captain can make 5,000 writes at once and then 1,000 an hour, on each copy of the
