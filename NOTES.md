@@ -79,8 +79,8 @@
   recipient's own, until the seafarer ends the allotment and names a new recipient.
 - A `bank_account` of null is the same as none. The pay desk gets 403 for any other, even an invalid one.
 - Withdrawing a return forgets its reason, and any account that the seafarer has given since.
-- A refusal's `php` is any number of whole centavos, so a run of no pesos can be refused. A bad body
-  gets 400 even if there's no such run.
+- A refusal's `php` is any number of whole centavos, so a run of no pesos can be refused. A missing
+  field or a blank reason gets 400 even if there's no such run.
 - A refused payment is `due`, so its seafarer can't give it another account.
 - A run isn't marked as refused. Withdrawing any of its returns leaves that payment `sent` in it, and
   the run can then be refused again.

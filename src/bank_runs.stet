@@ -1,5 +1,6 @@
 // The pay desk sends due payments to the bank in runs. A run keeps the account that each of its
-// payments went to, so it reads the same whatever becomes of them.
+// payments went to, so it reads the same whatever becomes of them. If the bank refuses a run's
+// file, the payments that are out in it become due again.
 import error
 import json { Json }
 import sql { Row }
@@ -8,7 +9,7 @@ import server/http { Created }
 import server/row
 import server/verbs { Verbs }
 import ./access { PayDesk, Viewer }
-import ./fields { Paging }
+import ./fields { Name, Paging }
 import ./money { Php, Usd }
 
 pub fn add_routes(edit router: http.Router<access.Login>) {
@@ -17,6 +18,7 @@ pub fn add_routes(edit router: http.Router<access.Login>) {
   // A full run takes a few seconds, and may have to wait for others.
   router.with(http.Options { cpu: 2s, time_limit: 5m }, large => {
     large.change("POST /bank-runs", make_run)
+    large.change("POST /bank-runs/:id/refusal", refuse_run)
     large.query("GET /bank-runs/:id/file", show_file)
   })
 }
@@ -67,6 +69,39 @@ fn make_run(desk: PayDesk, edit tx: Tx) -> Created<BankRun> {
   ids = due.map(payment => payment.id)
   tx.execute("update {payments} set status = 'sent' where id = any({ids})")
   Created(run)
+}
+
+// `php` repeats the run's total, as a check against a mistyped id.
+data Refusal is Json { reason: Name, php: Php }
+data MadeDue is Json { payments: Int, usd: Usd, php: Php }
+
+fn refuse_run(desk: PayDesk, edit tx: Tx, id: Int, refusal: Refusal) -> MadeDue {
+  run = error.found(tx.find<BankRun>(access.visible_runs(desk.as_viewer()), id))
+  if refusal.php != run.php {
+    fail error.conflict("That isn't the run's total in pesos.", code: "wrong_total")
+  }
+
+  // This goes by the sending and not by the payment's status. A payment that came back from this
+  // run may be `sent` in a later one, and would be paid twice if it became due.
+  locked = access.lock_bank(edit tx)
+  ids = tx.execute_all<Int>("""
+    update {access.sendings_to_record(desk, locked)} set reason = {refusal.reason}
+    where run_id = {run.id} and reason is null returning payment_id
+    """)
+  if ids.is_empty() {
+    fail error.conflict("No payment is out in that run.", code: "nothing_sent")
+  }
+
+  due = tx.execute_all<Due>("""
+    update {access.payments_to_send(desk, locked)} set status = 'due'
+    where id = any({ids}) returning *
+    """)
+
+  MadeDue {
+    payments: due.size,
+    usd: due.sum(payment => payment.usd),
+    php: due.sum(payment => payment.php),
+  }
 }
 
 data FileLine is Row { payment_id: Int, name: Text, bank_account: Text, php: Php }
