@@ -1,8 +1,9 @@
 #!/usr/bin/env python3
 """Closes a month with 25,000 payments to the longest names, and asks for four runs at once, across two
-copies of the server."""
+copies of the server. Then refuses the second run four times at once, and sends it again."""
 import os
 import subprocess
+import time
 from concurrent.futures import ThreadPoolExecutor
 from decimal import Decimal
 
@@ -41,7 +42,31 @@ with harness.server() as admin, harness.server(1) as second:
         assert sum(run[currency] for run in runs) == month[f"family_{currency}"]
 
     # Each payment is in just one file, and the runs took them in the list's order.
+    payments = list(desk.items("/payments"))
     assert [line for file in files for line in file] == [
         {"payment_id": str(each["id"]), "name": each["name"], "bank_account": each["bank_account"], "php": str(each["php"])}
-        for each in desk.items("/payments")
+        for each in payments
     ]
+
+    refused, reason = runs[1], chr(128674) * 100
+
+    def refuse(clerk):
+        return clerk.send("POST", f"/bank-runs/{refused['id']}/refusal", {"reason": reason, "php": refused["php"]})
+
+    start = time.monotonic()
+    with ThreadPoolExecutor(4) as pool:
+        accepted, *others = sorted(pool.map(refuse, clerks), key=lambda reply: reply[0])
+    seconds = time.monotonic() - start
+    assert seconds < 30, seconds  # It takes under two on an idle machine.
+
+    assert accepted == (200, {field: refused[field] for field in ("payments", "usd", "php")}), accepted
+    assert [(status, reply["code"]) for status, reply in others] == [(409, "nothing_sent")] * 3, others
+    for each in payments[10_000:20_000]:
+        each["status"], each["sendings"][0]["reason"] = "due", reason
+    assert list(desk.items("/payments")) == payments
+
+    fourth = desk.call("POST", "/bank-runs")
+    assert [desk.call("GET", f"/bank-runs/{run['id']}/file") for run in (refused, fourth)] == [files[1]] * 2
+    assert list(desk.items("/bank-runs")) == [fourth, *runs[::-1]]
+    assert refuse(desk)[1]["code"] == "nothing_sent"
+    assert desk.send("POST", "/bank-runs")[1]["code"] == "nothing_due"

@@ -78,6 +78,8 @@ with harness.server() as admin, harness.server(1) as second:
 
     run = timed("a run", lambda: desk.call("POST", "/bank-runs"))
     assert len(timed("its file", lambda: desk.call("GET", f"/bank-runs/{run['id']}/file"))) == run["payments"] == 10_000
+    due = timed("its refusal", lambda: desk.call("POST", f"/bank-runs/{run['id']}/refusal", reason="Short", php=run["php"]))
+    assert due == {field: run[field] for field in ("payments", "usd", "php")}
 
     # A whole career is confirmed late: one voyage a year, since the earliest day that's allowed.
     veteran = admin.add_account("seafarer")
