@@ -2145,6 +2145,37 @@ test "of two resends at once, the one that's accepted says where the payment goe
   })
 }
 
+test "a run that races a refusal takes all of its payments or none" {
+  with_payments_sent((agency, _) => {
+    clerk = add_person("clerk", "pay_desk").client
+    ends = race(() => refuse(agency.desk, 1), () => make_run(clerk))
+    expect (ends[..], agency.ids_with_status("due").size) is ("200 201", 0) | ("200 nothing_due", 3)
+  })
+}
+
+test "a return that races a refusal is either turned down or keeps its payment back" {
+  with_payments_sent((agency, _) => {
+    clerk = add_person("clerk", "pay_desk").client
+    ends = race(() => refuse(agency.desk, 1), () => add_return(clerk, 1, luz_payment))
+    expect (ends[..], agency.payment(luz_payment, ["status", "sendings.0.reason"])[..]) is (
+      "200 already_returned",
+      `"due" "Not enough funds"`,
+    ) | ("200 204", `"returned" "No such account"`)
+  })
+}
+
+test "a withdrawal that races a refusal forgets the new account, whichever comes first" {
+  with_payment_returned((agency, _) => {
+    clerk = add_person("clerk", "pay_desk").client
+    expect resend_to(agency.ana.client, luz_payment, "BDO 999").status() == 204
+    expect race(() => refuse(agency.desk, 1), () => withdraw(clerk, 1, luz_payment)) == "200 204"
+    expect agency.payment(luz_payment, [
+      "status", "bank_account", "sendings",
+    ]) is `"sent" "BDO 111" [{"run_id":1,"bank_account":"BDO 111"}]`
+      | `"due" "BDO 111" [{"run_id":1,"bank_account":"BDO 111","reason":"Not enough funds"}]`
+  })
+}
+
 test "whatever fails during a run, trying again sends each payment exactly once" {
   set_time_limit(5m)
   with_payments_due((agency, _) => {
@@ -2172,6 +2203,22 @@ test "whatever fails during a return and a resend, trying again sends the paymen
     expect resend_to(ana, luz_payment, "BDO 999").status() == 204
     expect agency.file(make_run(agency.desk).int_at("id")).body
       == file_of(["1,Luz,BDO 999,33600.00"])
+  })
+}
+
+test "whatever fails during a refusal, it's saved whole or not at all, and can be tried again" {
+  set_time_limit(5m)
+  with_payments_sent((agency, _) => {
+    desk = agency.desk.with_header("idempotency-key", "refuse run 1")
+    (before, file) = (agency.desk.get("/payments").body, agency.file(1).body)
+    first = simulate(() => refuse(desk, 1))
+    between = agency.desk.get("/payments").body
+
+    expect totals_of(refuse(desk, 1)) == "3 1600.00 89600.00"
+    after = agency.desk.get("/payments").body
+    expect (after.count(`"due"`), after.count("Not enough funds")) == (3, 3)
+    expect between == after or (between == before and first.end is not :status(200))
+    expect agency.file(make_run(agency.desk).int_at("id")).body == file
   })
 }
 

@@ -108,6 +108,8 @@ def check_payments():
         run = clerk.call("POST", "/bank-runs")
         clerk.call("POST", f"/bank-runs/{run['id']}/returns", payment_id=march["id"], reason="Closed")
         assert clerk.send("POST", f"/payments/{march['id']}/resend", {})[0] == 204
+        again = clerk.call("POST", "/bank-runs")
+        clerk.call("POST", f"/bank-runs/{again['id']}/refusal", reason="Short", php=march["php"])
     assert (run["payments"], clerk.call("POST", "/bank-runs")["payments"]) == (1, 2)
 
 
