@@ -3,7 +3,7 @@
 
 The model is written from SPEC.md, README.md and NOTES.md. Captains often confirm a month or two
 late, and the pay desk mends the wages of old voyages, so a month can get back pay, a debt or restored
-pay many times. Meanwhile payments are sent, returned and resent at random.
+pay many times. Meanwhile payments are sent, returned and resent at random, and runs are refused.
 """
 import calendar
 import math
@@ -319,6 +319,24 @@ class Bank:
             last = now["sendings"][-1]
             self.resent[last["run_id"], payment] = body.get("bank_account", last["bank_account"])
 
+    def refuse(self, run):
+        def totals(payments):
+            return {"payments": len(payments), **{field: sum(each[field] for each in payments) for field in ("usd", "php")}}
+
+        in_run = list(map(self.shown, self.runs[run]))
+        sent = [each for each in in_run if each["status"] == "sent"]
+        out = [each for each in sent if max(self.runs_of(each["id"])) == run]  # By rule 11 in NOTES.md.
+        slip = self.rng.choice([0, 0, 0, Decimal("0.01")])
+        path, body = f"/bank-runs/{run}/refusal", {"reason": f"File {self.rng.randrange(1000)}", "php": totals(in_run)["php"] + slip}
+        if slip or not out:
+            return self.expect("wrong_total" if slip else "nothing_sent", desk, "POST", path, body)
+        assert desk.send("POST", path, body) == (200, totals(out))
+        seen["refusal"] += 1
+        seen["refusal beside a later run"] += out != sent
+        seen["refusal beside a return"] += any(each["status"] == "returned" for each in in_run)
+        for each in out:
+            self.reasons[run, each["id"]], self.resent[run, each["id"]] = body["reason"], each["bank_account"]
+
     def act(self):
         """Keeps to a few payments, so that each goes out and comes back many times."""
         self.make_run()
@@ -327,6 +345,8 @@ class Bank:
             runs = self.runs_of(payment)
             run = self.rng.choice([runs[-1], runs[-1], runs[0], max(self.runs)])
             self.rng.choice([self.add_return, self.resend, self.resend, self.withdraw])(run, payment)
+            if self.rng.random() < 0.2:
+                self.refuse(self.rng.choice(runs[-3:]))
             if self.rng.random() < 0.1:
                 self.make_run()
         assert list(desk.items("/payments")) == list(map(self.shown, self.made))
@@ -380,3 +400,5 @@ with harness.server() as admin:
     assert all(seen[f"restored pay {case}"] >= 10 for case in ("kept", "beside a debt", "beside back pay")), seen
     assert all(seen["POST", case] >= 10 for case in (204, 403, 404, "nothing_due", "already_returned", "not_returned")), seen
     assert all(seen["DELETE", case] >= 10 for case in (204, 404, "sent_again")), seen
+    assert all(seen["POST", case] >= 10 for case in ("wrong_total", "nothing_sent")), seen
+    assert all(seen[case] >= 10 for case in ("refusal", "refusal beside a later run", "refusal beside a return")), seen
