@@ -38,6 +38,10 @@ fn list_runs(viewer: Viewer, paging: Paging) -> Page<BankRun> {
   db.page<BankRun>(access.visible_runs(viewer), "id desc", paging.page())
 }
 
+fn find_run(viewer: Viewer, edit tx: Tx, id: Int) -> BankRun {
+  error.found(tx.find<BankRun>(access.visible_runs(viewer), id))
+}
+
 data Due is Row { id: Int, bank_account: Text, usd: Usd, php: Php }
 data NewSending is Row { run_id: Int, payment_id: Int, bank_account: Text }
 
@@ -76,7 +80,12 @@ data Refusal is Json { reason: Name, php: Php }
 data MadeDue is Json { payments: Int, usd: Usd, php: Php }
 
 fn refuse_run(desk: PayDesk, edit tx: Tx, id: Int, refusal: Refusal) -> MadeDue {
-  run = error.found(tx.find<BankRun>(access.visible_runs(desk.as_viewer()), id))
+  // Its writes need the lock, so a mistyped id changes nothing unless that run has the same total.
+  claim before access.lock_bank(_) {
+    any find_run(_, _, found_id) returned run { found_id == id and run.php == refusal.php }
+  }
+
+  run = find_run(desk.as_viewer(), edit tx, id)
   if refusal.php != run.php {
     fail error.conflict("That isn't the run's total in pesos.", code: "wrong_total")
   }
@@ -107,7 +116,7 @@ fn refuse_run(desk: PayDesk, edit tx: Tx, id: Int, refusal: Refusal) -> MadeDue 
 data FileLine is Row { payment_id: Int, name: Text, bank_account: Text, php: Php }
 
 fn show_file(viewer: Viewer, edit tx: Tx, id: Int) -> http.Response {
-  run = error.found(tx.find<BankRun>(access.visible_runs(viewer), id))
+  run = find_run(viewer, edit tx, id)
   payments = access.visible_payments(viewer)
   lines = tx.all<FileLine>("""
     select sending.payment_id, payment.name, sending.bank_account, payment.php
