@@ -3,7 +3,7 @@
 A crewing pay service. It works out each seafarer's monthly wages from the dates that captains
 confirm, divides them among relatives under the seafarer's allotments, and gives each family's
 amount in pesos with the seafarer's remainder in dollars. It then makes the bank's files, and sends
-again what the bank returns. It's an HTTP API on Postgres 14 or later.
+again what the bank returns or refuses. It's an HTTP API on Postgres 14 or later.
 SPEC.md is the brief, and NOTES.md has the finer rules.
 
 ## Running it
@@ -62,6 +62,7 @@ Amounts are JSON numbers, in US dollars unless their name has `php`. A `?` marks
 | `PUT /rates/:day`, `DELETE /rates/:day` | pay desk | `php_per_usd`, for a PUT |
 | `POST /months/:month/close` | pay desk | None. It replies with the month's totals |
 | `POST /bank-runs` | pay desk | None. It replies with the run's `id`, `made_by`, `made_at`, `payments`, `usd` and `php` |
+| `POST /bank-runs/:id/refusal` | pay desk | `reason`, `php`. It replies with the `payments`, `usd` and `php` that it made due |
 | `POST /bank-runs/:id/returns` | pay desk | `payment_id`, `reason` |
 | `DELETE /bank-runs/:id/returns/:payment_id` | pay desk | |
 | `POST /payments/:id/resend` | its seafarer, or pay desk | `{}`, or from the seafarer `bank_account` |
@@ -79,7 +80,7 @@ Amounts are JSON numbers, in US dollars unless their name has `php`. A `?` marks
 | `/healthz` | Anyone |
 
 A list has up to 100 `items`. Pass its `next` as `?after=` for more. The first three rows' lists also
-take `?seafarer_id=`, and `/payments` takes `?month=` and `?status=`. A refusal has an `error`, and
+take `?seafarer_id=`, and `/payments` takes `?month=` and `?status=`. A failure has an `error`, and
 often a `code` or a `field`. To retry a write safely within a day, send an `Idempotency-Key` header.
 Ids are given in sequence, so their gaps show how many rows others have, such as how many relatives
 were paid, though not any amount.
@@ -95,6 +96,7 @@ first, each with its `bank_account`, and a `reason` if it came back.
 | A run, which takes the first 10,000 | `due` | `sent` | `nothing_due` |
 | A return | `sent`, in that run | `returned` | `already_returned` |
 | A resend | `returned` | `due`, to the account that it last went to unless the seafarer gives another | `not_returned` |
+| A refusal, of a whole run | `sent`, in that run | `due`, to the same account | `wrong_total`, then `nothing_sent` |
 | Withdrawing a return | `returned`, or `due` again | `sent`, with that run's account | `sent_again` |
 
 Returning a payment that isn't in that run is 404, and so is withdrawing a return that isn't there.
@@ -104,6 +106,14 @@ A payment's name, dollars and pesos never change, and nor do a run's totals and 
 with the header `payment_id,name,bank_account,php`. Its text is exactly as seafarers entered it, so
 give it to the bank's program and don't open it in a spreadsheet, which could run a name as a formula.
 The service can't tell whether the bank got a file, or got it twice.
+
+If the bank refuses a whole file, a **refusal** returns and resends every payment that's out in that run.
+Its `php` has to be the run's total in `/bank-runs`, even if some payments have come back, and a run
+that isn't there is 404. Each payment shows the `reason` on its sending, and that return can be
+withdrawn like any other. A payment that had already come back from the run is left as it is, whether
+it's `returned`, `due` or `sent` in a later run.
+**The service can't tell whether the bank really refused a file.** If the bank paid it, the next run
+pays those families again. A run that repeats a refused one has the same total, so check the id too.
 
 An account that's given with a resend is for that payment alone.
 **The service can't tell whose account it is,** so the payment keeps the relative's name even if the
@@ -206,6 +216,8 @@ goes on from payslips that an older build closed, which may already be over that
   out in none, that's still so. A return keeps its account, and a withdrawal gives it its last run's.
   A resend changes it only if the payment was returned, and to the account that was given. That it's
   the payment's own seafarer who gave it is checked on every call.
+- A refusal changes no payment unless its `php` is the total of the run that it finds. Which payments it
+  then makes due, and the totals in its reply, are only tested.
 - The function that confirms a date lets only a captain be the first to give it, and only the pay
   desk change it. That the routes call it, for the right caller and ship, is only tested.
 
@@ -235,12 +247,14 @@ unpaid or be paid twice.
 payslips and rate; that rows are stored as they were sent, and reach the calculation as they were
 stored; a month's totals; who gets a spare cent; who may see and do what; that a replaced token saves
 nothing more; the limit on writes; that a valid request is accepted; which payments a bank run takes,
-and its totals and file; and closes, runs, returns and resends that race other writes or meet a crash.
+and its totals and file; and closes, runs, refusals, returns and resends that race other writes or meet
+a crash.
 One test plays a scene twice, with different pay for one seafarer, and compares all that a shipmate,
 the captain and the admin are sent. It doesn't cover timing or ids.
 test/model.py compares two years of random payroll and payments with an independent model.
 test/large.py closes a month for 20,000 seafarers, which takes a few seconds. A full run takes one or
-two, and its file a tenth. test/bank_runs.py races four runs on two copies of the server.
+two, as does its refusal, and its file a tenth. test/bank_runs.py races four runs, and then four
+refusals, on two copies of the server.
 test/large_back_pay.py closes a month with 1.4 million lines of back pay, and slow/largest_close.py
 one with two million payments, which takes a minute and a half of the five that a close may have.
 

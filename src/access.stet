@@ -355,8 +355,8 @@ pub fn visible_payslips(viewer: Viewer) -> sql.Rows<Payslips> {
 type BankLockRow {}
 BankLockRow is tables.Shared { name = "bank_lock" }
 
-// Whatever changes a payment needs one of these, so runs, returns and resends take turns. A close
-// only adds payments, so it doesn't wait for them.
+// Whatever changes a payment needs one of these, so runs, refusals, returns and resends take turns.
+// A close only adds payments, so it doesn't wait for them.
 pub check BankLock {}
 
 // Call this before reading any payment that the write depends on.
