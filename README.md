@@ -170,19 +170,17 @@ it's given:
   with the difference owed.
 - It earns each day of the month from joining through departure once, at the wage of the latest
   promotion that has started, to the nearest cent. The days and wages that it shows add up to that.
-- Its `restored` has each month's positive total, up to what the earlier payslips took back of that
-  month and haven't given back. Allotments divide none of that, as back pay or as the paying month's
-  own wages, and it raises no month's total. It pays off the payslip's debts first, and deductions
-  reach it after the month's own wages and before any back pay.
+- Wages that earlier payslips took back count as restored pay when they're given back, and only once.
+  No allotment divides restored pay, and it raises no month's total. It pays off the payslip's debts
+  first. Deductions take the month's own wages, then restored pay, and then back pay.
 - Back pay is set aside oldest month first, as far as the net wages go, and none is left for the
   paying month to divide. Each month's money goes only to allotments that were in force in it, and
   each that's in force in the paying month has a line.
 - Counting the earlier payslips, a fixed allotment gets no more than its amount for one month, and a
   percent no more than its share of that month's total, to the nearest cent.
-- A line has its allotment's priority. Of one month's money, nobody is paid more than was asked for
-  them, or anything while a higher priority is short. None of it stays with the seafarer while one of
-  its lines is short. Each line is within a cent of its proportional share of what's left for its
-  priority.
+- Within one month's money, no allotment gets more than it asks, or anything while a higher priority is
+  short. The seafarer keeps none of that money while an allotment is short. Equal priorities shrink in
+  proportion, to within a cent.
 - A recipient who's paid has one transfer, with the name and bank account that an allotment gave for
   them. It's the sum of their allotments, converted to the nearest centavo.
 
@@ -190,36 +188,43 @@ Those rely on three things that are **checked on every call**, and stop the requ
 no allotment is listed twice, each correction is for an earlier month, and earlier payslips are in
 order and haven't overpaid an allotment. A stored payslip is also checked to add up whenever it's read.
 
-**Proved across months:** however often dates and wages are confirmed, corrected or removed, a closed
-month's earnings and corrections add up to just what the service now earns in it. A debt is carried to
-the next month, and is neither lost nor taken twice. Relatives together never get more for a month
-than its greatest worth, which is the most that its wages stood at, at any one close, plus its extra
-pay. Nor does a percent get more than its share of that, to the nearest cent. That measure doesn't
-depend on the rule of back pay, so a calculation that counts restored pay as back pay fails the proof.
+**Proved across months,** however often dates and wages are confirmed, corrected or removed:
 
-src/career.stet proves these by taking one seafarer through the server's own calculations, starting
-with no payslips, and with lists in place of the tables. So two parts of "restored pay is never divided
-again" are only tested: that the server finds every earlier payslip that corrected a month, and how it
-goes on from payslips that an older build closed, which may already be over that limit.
+- A closed month's earnings and corrections add up to just what its days aboard now earn.
+- A debt is carried to the next month, and is neither lost nor taken twice.
+- Relatives together never get more for a month than it was ever worth: its highest wages at any close,
+  plus its extra pay. A percent never gets more than its share of that, to the nearest cent. So a
+  calculation that divided restored pay again, as back pay, would fail the proof.
+
+src/career.stet proves these of the server's own calculations, for one seafarer who starts with no
+payslips, and without a database. It's only tested that the server finds every earlier payslip that
+corrected a month, and that it goes on correctly from an older build's payslips, which may already have
+sent home more than a month was worth.
 
 **Proved of the requests that write:**
 
-- A change to a contract's dates, or its removal, sends the database those corrections once, for the
-  first open month. No other route can write a contract, except to add one or a promotion.
+- A change to a contract's dates, or its removal, sends the database its corrections once, for the
+  first open month. Saving the new dates is only tested. No other route can write a contract, except to
+  add one or a promotion.
 - A close goes ahead only if its month is open and has ended, and it finds nobody to pay in an earlier
   open month. It sends a payslip for each payee that it finds, at the rate that it finds, along with
   their debts. Batching drops, repeats and reorders nobody. Telling the date in Manila is only tested.
 - With each payslip, a close sends the database one payment for each transfer, with just that transfer's
   name, account, dollars and pesos.
-- Of the payment and sendings that it finds, a return, a withdrawal or a resend changes no name or
-  amount, and no account that a run had. If the payment was sent and out in its last run alone, or else
-  out in none, that's still so. A return keeps its account, and a withdrawal gives it its last run's.
-  A resend changes it only if the payment was returned, and to the account that was given. That it's
-  the payment's own seafarer who gave it is checked on every call.
+- A return, a withdrawal or a resend never changes the payment's name, dollars or pesos.
 - A refusal changes no payment unless its `php` is the total of the run that it finds. Which payments it
-  then makes due, and the totals in its reply, are only tested.
-- The function that confirms a date lets only a captain be the first to give it, and only the pay
-  desk change it. That the routes call it, for the right caller and ship, is only tested.
+  then makes due, that they keep their accounts, and the totals in its reply are only tested.
+
+**Proved of one step in a request.** It's only tested that the route takes that step, with the right
+caller and what they sent, and saves its result:
+
+- After a return, a withdrawal or a resend, a `sent` payment is out in its last run alone, and any other
+  is out in none, if that held before. Each of its runs still shows the account that it went to.
+- A return keeps the payment's account, and a withdrawal puts back its last run's.
+- Only a returned payment can be resent, and it keeps its account unless another is given. That it's the
+  payment's own seafarer who gave it is checked on every call.
+- Only a captain can be the first to give a date, and only the pay desk can change it. That it's the
+  ship's own captain is only tested.
 
 **The database checks these at every commit,** whichever program writes:
 
