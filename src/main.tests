@@ -359,13 +359,21 @@ fn Agency.set_rate(self, day: Str, rate: PesosPerDollar) -> Reply {
   @desk.put("/rates/{day}", json.object().put("php_per_usd", rate).finish())
 }
 
-fn Agency.adjust(self, seafarer: Person, month: Str, kind: Str, amount: Usd) -> Reply {
-  body = json.object()
+fn Agency.adjust(
+  self,
+  seafarer: Person,
+  month: Str,
+  kind: Str,
+  amount: Usd,
+  for_month: Str? = none,
+) -> Reply {
+  var body = json.object()
     .int("seafarer_id", seafarer.id)
     .text("month", month)
     .text("kind", kind)
     .put("amount", amount)
     .text("note", "As on the ship's account")
+  if for_month is some(closed) { body = body.text("for_month", closed) }
   @desk.post("/adjustments", body.finish())
 }
 
@@ -1401,6 +1409,99 @@ test "what an older build divided twice has been given back, and stays in its mo
     expect ana.restored("2026-12") is none
     expect ana.lines("2026-12")
       == "Luz 80.00 for 2026-09, Ben 80.00 for 2026-10, Ben 80.00 for 2026-11, Ben 1280.00"
+  })
+}
+
+// ## Extra pay and deductions for a closed month
+
+// Enters one of Ana's in `month`, and returns its id.
+fn Agency.adjust_september(self, month: Str, kind: Str, amount: Usd) -> Int {
+  reply = @adjust(@ana, month, kind, amount, "2026-09")
+  expect reply.status() == 201
+  reply.int_at("id")
+}
+
+test "late overtime follows the instructions of the month that it names" {
+  with_agency(agency => {
+    (ana, _) = (agency.ana, agency.pay_september())
+    _ = agency.adjust_september("2026-10", "extra_pay", 500)
+    expect ana.client.get("/adjustments").text_at("items.0.for_month") == "2026-09"
+
+    estimate = payslips(ana.client, "2026-10").json_at("items")
+    expect agency.close("2026-10").status() == 201
+    expect payslips(ana.client, "2026-10").json_at("items") == estimate
+    expect ana.pay("2026-10", ["net", "remainder"]) == "2000.00 400.00"
+    expect ana.pay("2026-10", ["adjustments.0.kind", "adjustments.0.for_month"])
+      == `"extra_pay" "2026-09"`
+    expect ana.lines("2026-10") == "Luz 400.00 for 2026-09, Ben 1200.00"
+    expect ana.transfers("2026-10") == "Luz 400.00 22400.00, Ben 1200.00 67200.00"
+
+    _ = agency.adjust_september("2026-11", "extra_pay", 100)
+    expect agency.close("2026-11").json_at("remainder") == "320.00"
+    expect ana.lines("2026-11") == "Luz 80.00 for 2026-09, Ben 1200.00"
+  })
+}
+
+test "extra pay that names no month is the paying month's" {
+  with_agency(agency => {
+    _ = agency.pay_september()
+    rest = `"seafarer_id":4,"month":"2026-10","kind":"extra_pay","amount":500,"note":"Overtime"`
+    body = "\{{each("", `"for_month":null,`)}{rest}}"
+    expect agency.desk.post("/adjustments", body).status() == 201
+    expect not agency.desk.get("/adjustments").contains("for_month")
+    expect agency.close("2026-10").status() == 201
+    expect agency.ana.lines("2026-10") == "Ben 1600.00"
+  })
+}
+
+test "changing a date doesn't take back late overtime" {
+  with_agency(agency => {
+    (ana, id) = (agency.ana, agency.pay_september())
+    _ = agency.adjust_september("2026-10", "extra_pay", 500)
+    expect agency.close("2026-10").status() == 201
+
+    agency.move_joining(id, "2026-09-21")
+    expect agency.close("2026-11").status() == 201
+    expect ana.pay("2026-11", ["adjustments.0.amount", "net", "remainder"])
+      == "-1000.00 500.00 100.00"
+    expect ana.lines("2026-11") == "Ben 400.00"
+  })
+}
+
+test "for_month has to be a closed month, which is checked last" {
+  with_agency(agency => {
+    (ana, kind) = (agency.ana, each("extra_pay", "deduction"))
+    expect agency.adjust(ana, "2026-10", kind, 5, "2026-08").text_at("code") == "not_closed"
+
+    _ = agency.pay_september()
+    for open in ["2026-10", "2026-11", "2999-12"] {
+      reply = agency.adjust(ana, "2026-11", kind, 5, open)
+      expect (reply.status(), reply.text_at("code")) == (409, "not_closed")
+      expect agency.adjust(ana, "2026-09", kind, 5, open).text_at("code") == "month_closed"
+      expect agency.adjust(Person { ..ana, id: 99 }, "2026-11", kind, 5, open).text_at("field")
+        == "seafarer_id"
+    }
+
+    for invalid in ["2026-13", "1999-12", ""] {
+      reply = agency.adjust(ana, "2026-11", kind, 5, invalid)
+      expect (reply.status(), reply.text_at("field")) == (400, "for_month")
+    }
+
+    expect agency.desk.get("/adjustments").int_at("items.size") == 0
+  })
+}
+
+test "late overtime can be removed until it's paid, and is the seafarer's if its month had no allotment" {
+  with_agency(agency => {
+    (ana, _) = (agency.ana, agency.pay_september())
+    removed = agency.adjust_september("2026-10", "extra_pay", 500)
+    expect agency.desk.delete("/adjustments/{removed}").status() == 204
+
+    kept = agency.adjust(ana, "2026-10", "extra_pay", 100, "2026-08").int_at("id")
+    expect agency.close("2026-10").status() == 201
+    expect ana.pay("2026-10", ["net", "remainder"]) == "1600.00 400.00"
+    expect ana.lines("2026-10") == "Ben 1200.00"
+    expect agency.desk.delete("/adjustments/{kept}").text_at("code") == "month_closed"
   })
 }
 
