@@ -1505,6 +1505,44 @@ test "late overtime can be removed until it's paid, and is the seafarer's if its
   })
 }
 
+test "a deduction that offsets a correction moves no money between relatives" {
+  with_agency(agency => {
+    (deducted, net_and_remainder, lines) = each(
+      (Usd(1000), "1500.00 300.00", "Ben 1200.00"),
+      (Usd(400), "2100.00 420.00", "Luz 480.00 for 2026-09, Ben 1200.00"),
+    )
+    agency.move_joining(agency.pay_september("2026-09-21"), "2026-09-01")
+    _ = agency.adjust_september("2026-10", "deduction", deducted)
+    expect agency.close("2026-10").status() == 201
+    expect agency.ana.pay("2026-10", ["net", "remainder"]) == net_and_remainder
+    expect agency.ana.lines("2026-10") == lines
+  })
+}
+
+test "the advice to offset a correction says to name its month" {
+  with_agency(agency => {
+    agency.move_joining(agency.pay_september("2026-09-21"), "2026-09-01")
+    reply = agency.desk.delete("/adjustments/1")
+    expect reply.text_at("code") == "automatic" and reply.text_at("error").contains("for_month")
+  })
+}
+
+test "extra pay that offsets an earlier deduction for its month is restored pay" {
+  with_agency(agency => {
+    (ana, _) = (agency.ana, agency.pay_september())
+    _ = agency.adjust_september("2026-10", "deduction", 300)
+    expect agency.close("2026-10").status() == 201
+    expect ana.pay("2026-10", ["net", "remainder"]) == "1200.00 240.00"
+    expect ana.lines("2026-10") == "Ben 960.00"
+
+    _ = agency.adjust_september("2026-11", "extra_pay", 500)
+    expect agency.close("2026-11").status() == 201
+    expect ana.pay("2026-11", ["net", "remainder"]) == "2000.00 640.00"
+    expect ana.restored("2026-11") == for_september(300)
+    expect ana.lines("2026-11") == "Luz 160.00 for 2026-09, Ben 1200.00"
+  })
+}
+
 // ## Payments
 
 // The ids of September's payments.
