@@ -2,13 +2,14 @@
 """Runs two years of random payroll, and compares each payslip with a model in exact fractions.
 
 The model is written from SPEC.md, README.md and NOTES.md. Captains often confirm a month or two
-late, and the pay desk mends the wages of old voyages, so a month can get back pay, a debt or restored
-pay many times. Meanwhile payments are sent, returned and resent at random, and runs are refused.
+late, and the pay desk mends the wages of old voyages and enters adjustments for closed months, so a
+month can get back pay, a debt or restored pay many times.
+Meanwhile payments are sent, returned and resent at random, and runs are refused.
 """
 import calendar
 import math
 import random
-from collections import Counter
+from collections import Counter, defaultdict
 from datetime import date, timedelta
 from decimal import Decimal
 from fractions import Fraction
@@ -56,12 +57,14 @@ class Seafarer:
         self.wage_from = {}  # The monthly wage from each confirmed day on, which is 0 ashore.
         self.extra_pay = Counter()
         self.deducted = Counter()
+        self.late = defaultdict(Counter)  # By paying month, what the pay desk has entered for each closed month.
+        self.late_paid = Counter()  # All of that which payslips have had, for each closed month.
         self.paid = 0
         self.owed = 0
         self.taken_back = Counter()  # Each month's debts so far.
         self.given_back = Counter()
         self.settled = Counter()  # Each month's wages, as they were known at the last close.
-        self.most_earned = Counter()  # The most that they've been at any close.
+        self.most_earned = Counter()  # The most that they've been at any close, counting what names the month.
         self.divided = Counter()  # All that each month's allotments have divided.
         self.sent = Counter()  # What each (allotment, month) has been paid.
         self.voyages = []
@@ -123,6 +126,20 @@ class Seafarer:
         desk.add("/adjustments", seafarer_id=self.client.id, month=month, kind=kind, amount=hundredths(cents), note="x")
         by_month[month] += cents
 
+    def adjust_late(self, month):
+        """Enters extra pay or a deduction for a closed month, which may offset what the month has so far."""
+        at = MONTHS.index(month)
+        closed, paying = rng.choice(MONTHS[:at][-4:]), rng.choice([month, *MONTHS[at:][:3]])
+        so_far = self.earned(closed) - self.settled[closed] + self.late[paying][closed]
+        cents = rng.choice([-so_far, 0]) or rng.choice([1, -1]) * rng.randrange(1, 200_000)
+        fields = {"kind": "extra_pay" if cents > 0 else "deduction", "amount": hundredths(abs(cents)), "note": "x"}
+        new_id = desk.add("/adjustments", seafarer_id=self.client.id, month=paying, for_month=closed, **fields)
+        if rng.random() < 0.1:
+            return desk.call("DELETE", f"/adjustments/{new_id}")
+        self.late[paying][closed] += cents
+        seen[f"late {fields['kind']}"] += 1
+        seen["offset"] += paying == month and cents == -so_far
+
     def in_force(self, month):
         return [each for each in self.allotments if each["first_month"] <= month <= each.get("last_month", month)]
 
@@ -147,12 +164,13 @@ class Seafarer:
 
     def check(self, month, rate, slip):
         earnings = Counter({each: self.earned(each) for each in MONTHS if each <= month})
-        corrections = {each: earnings[each] - self.settled[each] for each in MONTHS if each < month}
+        corrections = {each: earnings[each] - self.settled[each] + self.late[month][each] for each in MONTHS if each < month}
         self.settled = earnings
-        self.most_earned |= earnings
+        self.late_paid.update(self.late[month])
+        self.most_earned |= earnings + self.late_paid
 
         # Whatever was confirmed when, they're due all that they've ever earned and not been paid.
-        due = sum(earnings.values()) + sum(self.extra_pay.values()) - sum(self.deducted.values()) - self.paid
+        due = earnings.total() + self.extra_pay.total() - self.deducted.total() + self.late_paid.total() - self.paid
         if slip is None:
             assert due == 0, (month, due)
             return
@@ -374,6 +392,8 @@ with harness.server() as admin:
                 seafarer.adjust(month)
             if seafarer.voyages and rng.random() < 0.3:
                 seafarer.mend_wage()
+            if closed and rng.random() < 0.4:
+                seafarer.adjust_late(month)
 
         rates = {day: Decimal(rng.randrange(500_000, 600_000)) / 10_000 for day in rng.sample(days_of(month), 3)}
         for day, rate in rates.items():
@@ -398,6 +418,7 @@ with harness.server() as admin:
     assert all(seen[case] >= 10 for case in ("correction", "carried_over", "shrunk together")), seen
     assert all(seen[case] >= 10 for case in ("back pay", "back pay cut short", "back pay beside a debt", "fixed amount topped up")), seen
     assert all(seen[f"restored pay {case}"] >= 10 for case in ("kept", "beside a debt", "beside back pay")), seen
+    assert all(seen[case] >= 10 for case in ("late extra_pay", "late deduction", "offset")), seen
     assert all(seen["POST", case] >= 10 for case in (204, 403, 404, "nothing_due", "already_returned", "not_returned")), seen
     assert all(seen["DELETE", case] >= 10 for case in (204, 404, "sent_again")), seen
     assert all(seen["POST", case] >= 10 for case in ("wrong_total", "nothing_sent")), seen
