@@ -2,10 +2,7 @@
 
 ## Open questions for the owner
 
-- Is it right that refusing a run leaves alone a payment that came back from it and is now `sent` in a
-  later run? The ticket makes every `sent` payment of the run due, but the later file still has that one,
-  so its family would be paid twice, against rules 3 and 11. For now it stays `sent` and isn't counted.
-  If the bank refuses the later file too, refusing that run makes it due.
+None.
 
 ## Rules that must always hold
 
@@ -31,6 +28,8 @@
 13. A bank run's totals and file never change.
 14. A run's refusal is saved whole or not at all, even if the server crashes. It changes no payment's
     name, account, dollars or pesos.
+15. Pay that names a closed month goes only to allotments that were in force in it, or to me. My
+    relatives never get more for a month than it was ever worth, counting what names it.
 
 ## Other rules that a user would notice
 
@@ -69,8 +68,10 @@
 - A month is converted at the latest rate dated in it, and never at an earlier month's.
 - A rate can't be dated after today in Manila. A closed month's rates and adjustments can't change.
 - An open month's payslip is an estimate, and needs a rate. It assumes that whoever is aboard stays
-  aboard, and leaves out any debt that an earlier open month will carry over.
-- A correction or a carried debt can't be removed. The pay desk offsets it with another adjustment.
+  aboard, and leaves out any debt that an earlier open month will carry over, and whatever that month
+  will pay or take back for a closed one.
+- A correction or a carried debt can't be removed. The pay desk offsets it with another adjustment, and
+  gives that the same `for_month` if it has one.
 - A close makes a payment for each transfer, even one that rounds to no pesos. Months that were closed
   before there were payments get none.
 - Payments hold up no close, and change no payslip or month's totals. Back pay counts a returned

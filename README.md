@@ -57,7 +57,7 @@ Amounts are JSON numbers, in US dollars unless their name has `php`. A `?` marks
 | `POST /allotments` | seafarer | `recipient_id`, `amount` or `percent`, `priority` (1, the highest, to 99), `first_month`, `last_month?` |
 | `PUT /allotments/:id/end` | seafarer | `last_month` |
 | `DELETE /allotments/:id` | seafarer | |
-| `POST /adjustments` | pay desk | `seafarer_id`, `month`, `kind` (`extra_pay` or `deduction`), `amount`, `note` |
+| `POST /adjustments` | pay desk | `seafarer_id`, `month`, `kind` (`extra_pay` or `deduction`), `amount`, `note`, `for_month?` |
 | `DELETE /adjustments/:id` | pay desk | |
 | `PUT /rates/:day`, `DELETE /rates/:day` | pay desk | `php_per_usd`, for a PUT |
 | `POST /months/:month/close` | pay desk | None. It replies with the month's totals |
@@ -126,8 +126,14 @@ an older one won't start on it, and one that's still running can't close a month
 ## Back pay and restored pay
 
 A closed payslip never changes. When a change of service alters a closed month's wages, the first
-open month gets a `correction` adjustment that names it as `for_month`. One month's corrections on a
-payslip are added together. A negative total is a debt, and no relative pays anything back. A
+open month gets a `correction` adjustment that names it as `for_month`.
+
+Extra pay or a deduction can name a closed month as `for_month` too, and then counts as one of that
+month's corrections. **Do that for late overtime, and to offset a correction,** or else the paying
+month's allotments gain or lose the money. If that month isn't closed, the reply is 409 `not_closed`.
+Such an adjustment can be removed until its own `month` closes, and changing a date never takes it back.
+
+One month's corrections on a payslip are added together. A negative total is a debt, and no relative pays anything back. A
 positive total first gives back that month's debts on earlier payslips, as far as they haven't been
 given back already. That part is **restored pay**, whether wages have covered the debt yet or not:
 
@@ -232,7 +238,7 @@ caller and what they sent, and saves its result:
   or deleted, and the row that says how far the books are closed can't be deleted.
 - No allotment is added to or taken out of a closed month. Once one has been in force in a closed
   month, only its last month can change. A recipient is never changed or deleted.
-- A correction or a carried debt is never changed or deleted. A correction can only name an earlier
+- A correction or a carried debt is never changed or deleted. An adjustment can only name an earlier
   month than the one that pays it.
 - A new adjustment, allotment or rate has a kind, months and an amount that the server can read.
 - Nobody has two payslips for a month, or is on two ships on a day.

@@ -46,20 +46,25 @@ data NewAdjustment is Json {
   kind: EnteredKind,
   amount: Amount,
   note: Name,
+  for_month: Month? = none,
 }
 
 fn add_adjustment(desk: PayDesk, edit tx: Tx, new: NewAdjustment) -> Created<Added> {
   locked = books.lock(edit tx)
   locked.check_open(new.month)
   accounts.check_role(desk, edit tx, "seafarer_id", new.seafarer_id, :seafarer)
+  if new.for_month is some(closed) { locked.check_closed(closed) }
+
   (kind, amount) = match new.kind {
     :extra_pay => (AdjustmentKind.extra_pay, Usd(new.amount))
     :deduction => (AdjustmentKind.deduction, -new.amount)
   }
 
   Created(row.required(tx.execute_one<Added>("""
-    insert into {access.adjustments_to_manage(desk, locked)} (seafarer_id, month, kind, amount, note)
-    values ({new.seafarer_id}, {new.month}, {kind}, {amount}, {new.note}) returning id
+    insert into {access.adjustments_to_manage(desk, locked)}
+      (seafarer_id, month, kind, amount, note, for_month)
+    values ({new.seafarer_id}, {new.month}, {kind}, {amount}, {new.note}, {new.for_month})
+    returning id
     """)))
 }
 
@@ -69,7 +74,10 @@ fn remove_adjustment(desk: PayDesk, edit tx: Tx, id: Int) {
   adjustment = error.found(tx.find<Adjustment>(rows, id))
   locked.check_open(adjustment.month)
   if adjustment.kind is :correction | :carried_over {
-    fail error.conflict("The service added that one. Offset it with another.", code: "automatic")
+    fail error.conflict(
+      "The service added that one. Offset it with another, and give that the same for_month if it has one.",
+      code: "automatic",
+    )
   }
 
   tx.delete(rows, adjustment)

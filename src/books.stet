@@ -39,6 +39,14 @@ pub fn Books.check_open(self, month: YearMonth) {
   }
 }
 
+pub fn Books.check_closed(self, month: YearMonth) {
+  claim succeeds == is_closed(@closed_through, month)
+
+  if not is_closed(@closed_through, month) {
+    fail error.conflict("That month isn't closed.", code: "not_closed")
+  }
+}
+
 pub fn Books.first_open(self) -> YearMonth {
   claim if @closed_through is some(last) { last.months_until(result) == 1 }
 

@@ -440,5 +440,14 @@ pub Migrations is db.Schema {
       "sending",
       "not exists (select 1 from sending where payment_id = new.payment_id and run_id > new.run_id)",
     ),
+    db.step(
+      "entered_adjustment_has_for_month",
+      """
+        alter table adjustment
+          drop constraint corrects_an_earlier_month,
+          add constraint corrects_an_earlier_month check (
+            for_month is null or (kind in ('correction', 'extra_pay', 'deduction') and for_month < month))
+        """,
+    ),
   ]
 }

@@ -620,6 +620,13 @@ test "the database itself refuses to rewrite a closed month, or to pay a day twi
         insert into adjustment (seafarer_id, month, kind, amount, note, for_month)
         select seafarer_id, '2027-03', 'correction', 1, 'Late', '2027-03' from recipient
         """) fails _
+      for (kind, named) in [("extra_pay", "2027-03"), ("carried_over", "2027-02")] {
+        expect db.execute("""
+          insert into adjustment (seafarer_id, month, kind, amount, note, for_month)
+          select seafarer_id, '2027-03', {kind}, 1, 'Late', {named} from recipient
+          """) fails _
+      }
+
       expect db.execute("""
         insert into allotment (seafarer_id, recipient_id, amount, priority, first_month)
         select seafarer_id, id, 1, 1, '2027-02' from recipient

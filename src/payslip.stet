@@ -16,7 +16,8 @@ pub AdjustmentKind is Json
 pub AdjustmentKind is Row
 
 // A negative amount is taken from the wages. A correction names the closed month that it's for,
-// unless it was stored before corrections did.
+// unless it was stored before corrections did. Extra pay or a deduction may name one too, and is
+// then divided as one of that month's corrections.
 pub data Adjustment {
   id: Int,
   kind: AdjustmentKind,

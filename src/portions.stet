@@ -1,4 +1,5 @@
-// Splits a payslip's net wages by the month whose money they are.
+// Splits a payslip's net wages by the month whose money they are. Here a month's corrections are
+// all the adjustments that name it, including extra pay and deductions.
 import json { Json }
 import time { YearMonth }
 import ./money { Dollars, Usd }

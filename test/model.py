@@ -175,7 +175,6 @@ class Seafarer:
             assert due == 0, (month, due)
             return
 
-        self.check_nothing_is_redirected(month, corrections, slip)
         net = max(due, 0)
         self.paid += net
         debts = -Counter(corrections)
@@ -198,6 +197,7 @@ class Seafarer:
         # Restored pay goes to the debts first. Deductions and the rest of them take the month's own wages.
         debt = self.owed + sum(debts.values())
         debt_left = max(debt - sum(restored.values()), 0)
+        self.check_nothing_is_redirected(month, corrections, debt - debt_left, slip)
         own = max(earnings[month] + self.extra_pay[month] - self.deducted[month] - debt_left, 0)
         lines += [(None, *line) for line in self.allot(month, own)]
         self.owed = net - due
@@ -226,10 +226,10 @@ class Seafarer:
 
     # These say what must never happen, whatever the rules for dividing are.
 
-    def check_nothing_is_redirected(self, month, corrections, slip):
+    def check_nothing_is_redirected(self, month, corrections, debt_paid_off, slip):
         """No allotment gets more than the payslip holds for the months in which it was in force."""
         money = {each: cents for each, cents in corrections.items() if cents > 0}
-        money[month] = max(slip["net"] * 100 - sum(money.values()), 0)
+        money[month] = max(slip["net"] * 100 - sum(money.values()) + debt_paid_off, 0)
         for allotment in self.allotments:
             paid = sum(line["paid"] * 100 for line in slip["allotments"] if line["allotment_id"] == allotment["id"])
             most = sum(cents for each, cents in money.items() if allotment in self.in_force(each))
