@@ -196,11 +196,13 @@ order and haven't overpaid an allotment. A stored payslip is also checked to add
 
 **Proved across months,** however often dates and wages are confirmed, corrected or removed:
 
-- A closed month's earnings and corrections add up to just what its days aboard now earn.
+- A closed month's earnings and corrections add up to just what its days aboard now earn, plus the extra
+  pay and less the deductions that name it. So no change of date takes those back.
 - A debt is carried to the next month, and is neither lost nor taken twice.
 - Relatives together never get more for a month than it was ever worth: its highest wages at any close,
-  plus its extra pay. A percent never gets more than its share of that, to the nearest cent. So a
-  calculation that divided restored pay again, as back pay, would fail the proof.
+  counting the adjustments that named it by then, plus its own extra pay. A percent never gets more than
+  its share of that, to the nearest cent. So a calculation that divided restored pay again, as back pay,
+  would fail the proof.
 
 src/career.stet proves these of the server's own calculations, for one seafarer who starts with no
 payslips, and without a database. It's only tested that the server finds every earlier payslip that

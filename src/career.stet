@@ -18,10 +18,19 @@ pub type Career {
   slips: List<Payslip>,
 }
   // Whatever was confirmed, corrected or removed, and whenever, a closed month is credited with
-  // just what the service as it now stands earns in it. An open month has been credited nothing.
+  // just what the service as it now stands earns in it, and what the pay desk has entered for it.
   claim every month: YearMonth {
     @slips.sum(slip => credited(slip, month)) + portions.corrected(@waiting, month)
-      == if month < @first_open { wages.earned(@service, month).units } else { 0 }
+      == @slips.sum(slip => entered_for(slip.adjustments, month))
+        + entered_for(@waiting, month)
+        + if month < @first_open { wages.earned(@service, month).units } else { 0 }
+  }
+
+  // An open month has been credited nothing.
+  claim every month: YearMonth {
+    if month >= @first_open {
+      @slips.sum(slip => credited(slip, month)) == 0 and portions.corrected(@waiting, month) == 0
+    }
   }
 
   // All net wages so far are all that's been credited or entered, and the debt that's still
@@ -46,10 +55,19 @@ pub type Career {
       and if month >= @first_open { portions.outstanding(@slips, month) == 0 }
   }
 
-// The cents of `month`'s wages that a payslip has, as earnings or as corrections.
+// The cents of `month`'s wages that a payslip has, as earnings or as adjustments that name it.
 spec fn credited(slip: Payslip, month: YearMonth) -> Int {
   portions.corrected(slip.adjustments, month)
     + if slip.month == month { slip.earned.units } else { 0 }
+}
+
+// The cents of extra pay, less deductions, that name `month`.
+spec fn entered_for(entries: [Adjustment], month: YearMonth) -> Int {
+  entries.sum(entry => if entry.for_month == month and entry.kind is :extra_pay | :deduction {
+    entry.amount.units
+  } else {
+    0
+  })
 }
 
 // The most that `month`'s wages have stood at, at any one close.
@@ -77,10 +95,13 @@ spec fn not_carried(entries: [Adjustment]) -> Int {
   entries.sum(entry => if entry.kind == :carried_over { 0 } else { entry.amount.units })
 }
 
-// Once nothing is waiting, the payslips hold just what a closed month earns.
+// Once nothing is waiting, the payslips hold just what a closed month earns, besides what the pay
+// desk has entered for it.
 pub proof fn is_paid_once(career: Career, month: YearMonth) {
   require month < career.first_open and career.waiting.is_empty()
-  claim career.slips.sum(slip => credited(slip, month)) == wages.earned(career.service, month).units
+  claim career.slips.sum(slip => credited(slip, month))
+    == wages.earned(career.service, month).units
+      + career.slips.sum(slip => entered_for(slip.adjustments, month))
 }
 
 pub fn Career.new(first_open: YearMonth) -> Career {
@@ -103,9 +124,11 @@ pub fn Career.revise(edit self, changed: contracts.Contract, take service: List<
 }
 
 // The pay desk enters extra pay, or a deduction if it's negative.
-pub fn Career.adjust(edit self, amount: Usd) {
+pub fn Career.adjust(edit self, amount: Usd, for_month: YearMonth? = none) {
+  require if for_month is some(closed) { closed < @first_open }
+
   kind: payslip.AdjustmentKind = if amount < 0 { :deduction } else { :extra_pay }
-  @waiting.push(Adjustment { id: 0, kind, amount, note: "" })
+  @waiting.push(Adjustment { id: 0, kind, amount, note: "", for_month })
 }
 
 pub fn Career.close(edit self, allotments: [Allotment], rate: Rate) {

@@ -32,3 +32,18 @@ test "a late voyage that's then cut short is paid once, through a debt that's ca
   expect career.slips.map(slip => (slip.net, slip.owed))
     == [(0, 0), (4100, 0), (0, 700), (0, 400), (100, 0)]
 }
+
+test "late overtime outlasts the removal of its month's voyage" {
+  january = YearMonth { year: 2027, month: 1 }
+  var career = Career.new(january)
+  only = voyage(3100, "2027-01-01", "2027-01-31")
+  career.revise(only, [only.service()])
+  career.close([], 50)
+
+  career.adjust(500, january)
+  career.close([], 50)
+
+  career.revise(only, [])
+  career.close([], 50)
+  expect career.slips.map(slip => (slip.net, slip.owed)) == [(3100, 0), (500, 0), (0, 3100)]
+}
