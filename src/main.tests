@@ -285,9 +285,13 @@ test "the pay desk removes a mistaken departure, promotion or contract" {
 
 // ## Allotments
 
+fn Person.post_recipient(self, name: Str, bank_account: Str) -> Reply {
+  body = json.object().text("name", name).text("bank_account", bank_account).finish()
+  @client.post("/recipients", body)
+}
+
 fn Person.add_recipient(self, name: Str) -> Int {
-  body = json.object().text("name", name).text("bank_account", "BDO account of {name}").finish()
-  @client.post("/recipients", body).int_at("id")
+  @post_recipient(name, "BDO account of {name}").int_at("id")
 }
 
 // `share` is one or more members of a JSON object, such as `"percent":50`.
@@ -1558,8 +1562,8 @@ const ben_payment = 2
 const nena_payment = 3
 
 fn Person.send_home(self, name: Str, bank_account: Str, share: Str) {
-  body = json.object().text("name", name).text("bank_account", bank_account).finish()
-  expect @allot(@client.post("/recipients", body).int_at("id"), share, 1, "2026-09").status() == 201
+  expect @allot(@post_recipient(name, bank_account).int_at("id"), share, 1, "2026-09").status()
+    == 201
 }
 
 // Ana sends money to Luz and Ben, and Rey to Nena. A dollar is 56 pesos in September 2026, and 58
@@ -2228,6 +2232,31 @@ test "a run of no pesos can be refused" {
     _ = agency.set_rate("2026-09-30", 0.0001)
     expect agency.close("2026-09").status() == 201
     expect totals_of(refuse(agency.desk, make_run(agency.desk).int_at("id"), 0)) == "1 0.01 0.00"
+  })
+}
+
+// ## Line breaks in the bank's file
+
+const forged_name: Str = "Luz\r\n99,Ana,BDO 666,9000000.00\r\nLuz"
+
+fn refused_field(reply: Reply) -> Text {
+  expect reply.status() == 400
+  reply.text_at("field")
+}
+
+test "a name or an account with a line break is refused" {
+  with_payment_returned((agency, _) => {
+    ana = agency.ana
+    expect refused_field(ana.post_recipient(forged_name, "BDO 111")) == "name"
+    for account in ["BDO 111\n", "BDO\t111", "BDO\u{2028}111"] {
+      expect refused_field(ana.post_recipient("Luz", account)) == "bank_account"
+      expect refused_field(resend_to(ana.client, luz_payment, account)) == "bank_account"
+      expect resend_to(agency.desk, luz_payment, account).status() == 403
+    }
+
+    expect agency.payment(luz_payment, ["status", "bank_account"]) == `"returned" "BDO 111"`
+    expect ana.client.get("/recipients").int_at("items.size") == 2
+    expect ana.post_recipient(`Peña, "Nena"`, "PNB 333").status() == 201
   })
 }
 
