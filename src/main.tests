@@ -2260,6 +2260,53 @@ test "a name or an account with a line break is refused" {
   })
 }
 
+// Whatever some program takes for the end of a line.
+fn ends_line(char: Char) -> Bool {
+  Int(char) is 0x0a..=0x0d | 0x1c..=0x1e | 0x85 | 0x2028 | 0x2029
+}
+
+// Makes a run, and returns its id. Its file's header and payments end in CR LF, and nothing else
+// may end a line.
+fn Agency.run_with_whole_lines(self) -> Int {
+  run = make_run(@desk)
+  expect @file(run.int_at("id")).body.char_list().count(char => ends_line(char))
+    == 2 * (run.int_at("payments") + 1)
+  run.int_at("id")
+}
+
+test "only control characters and separators are refused, and no other adds a line to the file" {
+  with_payment_returned((agency, _) => {
+    (ana, first) = (agency.ana, each(0x00, 0x30, 0x60, 0x90, 0x2000))
+    for code in first..first + 0x30 {
+      text = "a{Char.of(u32(code)) else panic("that's a character")}b"
+      replies = [
+        ana.post_recipient(text, "1"),
+        ana.post_recipient("Luz", text),
+        resend_to(ana.client, luz_payment, text),
+      ]
+
+      for reply in replies[..2] {
+        if reply.status() != 201 { continue }
+        expect ana.allot(reply.int_at("id"), `"amount":1`, 1, "2026-10").status() == 201
+      }
+
+      if replies[2].status() == 204 {
+        expect add_return(agency.desk, agency.run_with_whole_lines(), luz_payment).status() == 204
+      }
+
+      if code is 0x00..=0x1f | 0x7f..=0x9f | 0x2028 | 0x2029 {
+        expect replies.map(reply => refused_field(reply))
+          == ["name", "bank_account", "bank_account"]
+      } else {
+        expect replies.map(reply => reply.status()) == [201, 201, 204]
+      }
+    }
+
+    expect agency.close("2026-10").status() == 201
+    _ = agency.run_with_whole_lines()
+  })
+}
+
 // ## Payments in races and crashes
 
 // Makes two calls at once, with each of several head starts, and returns the status of each, or
