@@ -30,6 +30,8 @@ None.
     name, account, dollars or pesos.
 15. Pay that names a closed month goes only to allotments that were in force in it, or to me. My
     relatives never get more for a month than it was ever worth, counting what names it.
+16. No name or account that's entered can add a line to the bank's file. One that an older build stored
+    still can.
 
 ## Other rules that a user would notice
 

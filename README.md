@@ -107,6 +107,12 @@ with the header `payment_id,name,bank_account,php`. Its text is exactly as seafa
 give it to the bank's program and don't open it in a spreadsheet, which could run a name as a formula.
 The service can't tell whether the bank got a file, or got it twice.
 
+A recipient's `name` or `bank_account`, or a resend's `bank_account`, gets 400 if it has a character from
+U+0000 to U+001F or U+007F to U+009F, or U+2028 or U+2029. **Such text that an older build stored is
+still read and paid as it is,** so it can still put a line in a file that looks like another payment,
+to a bank that reads by lines. To stop that, the seafarer ends the allotment and names a new recipient.
+Back pay for that allotment's months still goes to the old one.
+
 If the bank refuses a whole file, a **refusal** returns and resends every payment that's out in that run.
 Its `php` has to be the run's total in `/bank-runs`, even if some payments have come back, and a run
 that isn't there is 404. Each payment shows the `reason` on its sending, and that return can be

@@ -8,6 +8,13 @@ import server/owned
 pub type Name = Text
   where not it.is_blank() and it.char_count() <= 100, "must have 1 to 100 characters"
 
+// A name or an account that's entered for the bank's file, which the bank may read by lines. One
+// that's already stored may not fit, so read that as a Text.
+pub type BankText = Name
+  where not it.chars.any(char => is_control(char)), "can't have a line break or a control character"
+
+fn is_control(char: Char) -> Bool { Int(char) is 0x00..=0x1f | 0x7f..=0x9f | 0x2028 | 0x2029 }
+
 // The reply to a request that adds a row.
 pub data Added { id: Int }
 pub Added is Json

@@ -1782,7 +1782,14 @@ test "a run's file has each of its payments" {
   })
 }
 
-test "a file's text is exactly as it was entered, and quoted only where it has to be" {
+// Stores a recipient as an older build could, which took any characters. Returns its id.
+fn Person.store_recipient(self, name: Str, bank_account: Str) -> Int {
+  expect outcome("insert into recipient values (default, {@id}, {name}, {bank_account})")
+    == "wrote 1"
+  ids_in(@client.get("/recipients")).last() else panic("it was just added")
+}
+
+test "a file's text is exactly as it was stored, and quoted only where it has to be" {
   with_agency(agency => {
     for (name, bank_account) in [
       ("=1+1", "+63 917,1"),
@@ -1791,7 +1798,8 @@ test "a file's text is exactly as it was entered, and quoted only where it has t
       ("a\rb", `"`),
       ("\u{feff}Luz", "\u{feff}1"),
     ] {
-      agency.ana.send_home(name, bank_account, `"amount":20.01`)
+      id = agency.ana.store_recipient(name, bank_account)
+      expect agency.ana.allot(id, `"amount":20.01`, 1, "2026-09").status() == 201
     }
 
     _ = agency.adjust(agency.ana, "2026-09", "extra_pay", 500)
@@ -2257,6 +2265,26 @@ test "a name or an account with a line break is refused" {
     expect agency.payment(luz_payment, ["status", "bank_account"]) == `"returned" "BDO 111"`
     expect ana.client.get("/recipients").int_at("items.size") == 2
     expect ana.post_recipient(`Peña, "Nena"`, "PNB 333").status() == 201
+  })
+}
+
+test "a line break that's already stored is still read and paid" {
+  with_agency(agency => {
+    (ana, shown) = (agency.ana, json.quote(forged_name))
+    _ = ana.allot(ana.store_recipient(forged_name, "BDO\n111"), `"percent":80`, 1, "2026-09")
+    _ = agency.board(ana, 1500, "2026-09-01")
+    expect agency.close("2026-09").status() == 201
+    first = agency.file(make_run(agency.desk).int_at("id")).body
+    expect ana.client.get("/recipients").json_at("items.0.name") == shown
+    expect ana.pay("2026-09", ["transfers.0.recipient.name"]) == shown
+    expect agency.payment(1, ["name"]) == shown
+
+    expect add_return(agency.desk, 1, 1).status() == 204
+    expect resend(ana.client, 1).status() == 204
+    expect agency.close("2026-10").status() == 201
+    lines = [1, 2].map(id => "{id},\"{forged_name}\",\"BDO\n111\",60000.00")
+    expect agency.file(make_run(agency.desk).int_at("id")).body == file_of([lines[0], lines[1]])
+    expect agency.file(1).body == first and first == file_of([lines[0]])
   })
 }
 

@@ -9,7 +9,7 @@ import server/row
 import server/verbs { Verbs }
 import ./access { Seafarer, Viewer }
 import ./books
-import ./fields { Added, Name, OfSeafarer, Paging }
+import ./fields { Added, BankText, OfSeafarer, Paging }
 
 pub fn add_routes(edit router: http.Router<access.Login>) {
   router.read("GET /recipients", list_recipients)
@@ -26,7 +26,7 @@ fn list_recipients(viewer: Viewer, filter: OfSeafarer, paging: Paging) -> Page<R
   db.page<Recipient>(rows, "id", paging.page())
 }
 
-data NewRecipient is Json { name: Name, bank_account: Name }
+data NewRecipient is Json { name: BankText, bank_account: BankText }
 
 fn add_recipient(seafarer: Seafarer, edit tx: Tx, new: NewRecipient) -> Created<Added> {
   rows = access.own_recipients(seafarer, books.lock(edit tx))

@@ -7,7 +7,7 @@ import server/db { Tx }
 import server/http
 import server/verbs { Verbs }
 import ./access { PayDesk, Payments, Resender }
-import ./fields { Name }
+import ./fields { BankText, Name }
 import ./payments { Payment }
 
 pub fn add_routes(edit router: http.Router<access.Login>) {
@@ -122,7 +122,7 @@ fn revise(desk: PayDesk, edit tx: Tx, id: Int, change: fn(edit Payment) fails er
 
 // ## Resending
 
-data Resend is Json { bank_account: Name? = none }
+data Resend is Json { bank_account: BankText? = none }
 
 // The body is read twice, so that the pay desk gets 403 even for an account that isn't valid.
 fn resend(
@@ -148,7 +148,7 @@ fn resend(
   tx.save(rows, before, after)
 }
 
-fn make_due(edit payment: Payment, caller: Resender, bank_account: Name?) {
+fn make_due(edit payment: Payment, caller: Resender, bank_account: BankText?) {
   // The route refuses the pay desk's account, and finds a seafarer only their own payments.
   require bank_account is none or caller.id == payment.seafarer_id
 
