@@ -1,44 +1,7 @@
 #!/usr/bin/env python3
 """Holds a close or a run up just before it ends, and sees what becomes of the writes that arrive meanwhile."""
-import contextlib
-import os
-import subprocess
-import time
-from concurrent.futures import ThreadPoolExecutor
-
 import harness
-
-PSQL = ["psql", "-qAt", "-v", "ON_ERROR_STOP=1", os.environ["DATABASE_URL"]]
-
-
-def by_hand(statement):
-    """Sends a statement as another program would, and returns its rows or its error."""
-    return subprocess.run([*PSQL, "-c", statement], stdout=subprocess.PIPE, stderr=subprocess.STDOUT, text=True).stdout
-
-
-def count_waiting():
-    return int(by_hand("select count(*) from pg_stat_activity where datname = current_database() and wait_event_type = 'Lock'"))
-
-
-def begin(call, *arguments):
-    """Returns the call's future, once it has either finished or come to wait for a lock."""
-    waiting = count_waiting()
-    future = pool.submit(call, *arguments)
-    while not future.done() and count_waiting() == waiting:
-        time.sleep(0.01)
-    return future
-
-
-@contextlib.contextmanager
-def held(client, path, table):
-    """Runs its block while a POST waits to write to that table."""
-    with subprocess.Popen(PSQL, stdin=subprocess.PIPE, stdout=subprocess.PIPE, text=True) as holder:
-        print(f"begin; lock table {table} in share mode; select 'held';", file=holder.stdin, flush=True)
-        assert holder.stdout.readline() == "held\n"
-        post = begin(client.call, "POST", path)
-        yield
-        assert not post.done()
-    post.result()
+from holding import begin, by_hand, held
 
 
 def closing(month):
@@ -129,7 +92,7 @@ def check_during_run():
     assert [each["status"] for each in desk.items("/payments")] == ["sent", "sent", "due"]
 
 
-with harness.server() as admin, ThreadPoolExecutor(20) as pool:
+with harness.server() as admin:
     desk = admin.add_account("pay_desk")
     check_ended_token()
     check_extra_pay_by_hand()
