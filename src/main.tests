@@ -79,6 +79,16 @@ test "each account has just one token that works, even if an older build gave th
   })
 }
 
+test "of two admins who replace each other's tokens at once, one succeeds" {
+  with_server(() => {
+    (a, b) = (add_person("a", "admin"), add_person("b", "admin"))
+    expect race(
+      () => a.client.post("/accounts/{b.id}/token", ""),
+      () => b.client.post("/accounts/{a.id}/token", ""),
+    ) is "201 401" | "401 201"
+  })
+}
+
 test "a write that's still arriving when its token is ended isn't saved" {
   with_server(() => {
     ana = add_person("ana", "seafarer")

@@ -1,7 +1,7 @@
 #!/usr/bin/env python3
 """Holds a close up, and checks what has to go ahead meanwhile, whatever else is waiting for it."""
 import harness
-from holding import begin, by_hand, held, pool
+from holding import begin, by_hand, held, locked, pool
 
 MONTHS = (f"{year}-{month:02}" for year in range(2010, 2026) for month in range(1, 13))
 RECIPIENT = {"name": "Mia", "bank_account": "1"}
@@ -54,7 +54,117 @@ def check_stolen_token():
     assert [line["bank_account"] for line in desk.call("GET", f"/bank-runs/{desk.add('/bank-runs')}/file")] == ["BDO 111"]
 
 
+def every_waiting_write():
+    """Returns a valid request for each route that waits for a close, from each role that may send it."""
+    ana, clerk, mate = map(admin.add_account, ["seafarer", "pay_desk", "captain"])
+    terms = {"rank": "Oiler", "monthly_wage": 1500}
+    offer = {"seafarer_id": ana.id, "ship_id": desk.add("/ships", name="Cebu", captain_id=mate.id), "signed_on": "2026-01-01", **terms}
+    contract = f"/contracts/{desk.add('/contracts', **offer)}"
+    promotion = f"{contract}/promotions/{desk.add(f'{contract}/promotions', **terms)}"
+    mate.call("PUT", f"{contract}/joining", on="2026-02-01")
+    allotment = {"recipient_id": ana.add("/recipients", **RECIPIENT), "amount": 1, "priority": 1, "first_month": "2026-02"}
+    adjustment = {"seafarer_id": ana.id, "month": "2026-02", "kind": "extra_pay", "amount": 1, "note": "x"}
+    desk.call("PUT", "/rates/2026-02-01", php_per_usd=56)
+    return [
+        (ana, "POST", "/recipients", RECIPIENT),
+        (ana, "POST", "/allotments", allotment),
+        (ana, "PUT", f"/allotments/{ana.add('/allotments', **allotment)}/end", {"last_month": "2026-03"}),
+        (ana, "DELETE", f"/allotments/{ana.add('/allotments', **allotment)}"),
+        (mate, "PUT", f"{promotion}/start", {"on": "2026-02-02"}),
+        (mate, "PUT", f"{contract}/departure", {"on": "2026-02-03"}),
+        (clerk, "PUT", f"{contract}/joining", {"on": "2026-01-31"}),
+        (clerk, "POST", "/contracts", offer),
+        (clerk, "POST", f"{contract}/promotions", terms),
+        (clerk, "DELETE", f"{contract}/departure"),
+        (clerk, "DELETE", promotion),
+        (clerk, "DELETE", contract),
+        (clerk, "POST", "/adjustments", adjustment),
+        (clerk, "DELETE", f"/adjustments/{desk.add('/adjustments', **adjustment)}"),
+        (clerk, "PUT", "/rates/2026-02-02", {"php_per_usd": 57}),
+        (clerk, "DELETE", "/rates/2026-02-01"),
+        (clerk, "POST", "/months/2026-01/close"),
+    ]
+
+
+def entered():
+    """Returns all that those writes could change, apart from a close."""
+    tables = ["recipient", "allotment", "contract", "promotion", "adjustment", "rate"]
+    return [by_hand(f"select * from {table} order by 1") for table in tables]
+
+
+def check_every_waiting_write():
+    """Whichever write a token has waiting, it's replaced at once, and that write saves nothing."""
+    for account, *request in every_waiting_write():
+        stolen = replace_token(admin, account)
+        with closing(desk):
+            before = entered()
+            waiting = begin(stolen.send, *request)
+            assert not waiting.done(), request
+            ahead(replace_token, admin, stolen)
+        assert waiting.result()[0] == 401, (request, waiting.result())
+        assert entered() == before, request
+
+
+def check_closer_token():
+    """Only the closer's own token waits for the close. An admin who's waiting for that holds up nothing."""
+    clerk, ana, deputy = map(admin.add_account, ["pay_desk", "seafarer", "admin"])
+    with closing(clerk):
+        by_deputy = begin(deputy.send, "POST", f"/accounts/{clerk.id}/token")
+        ahead(replace_token, deputy, ana)
+        ahead(replace_token, admin, deputy)
+    assert by_deputy.result()[0] == 401
+
+    with closing(clerk):
+        by_admin = begin(replace_token, admin, clerk)
+        behind = begin(clerk.send, "POST", "/ships", {"name": "A thief's", "captain_id": captain.id})
+        assert not by_admin.done()
+    by_admin.result()
+    assert behind.result()[0] == 401
+
+
+def check_writes_under_way():
+    """A write that isn't waiting for a close is saved before its token is replaced."""
+    pay_luz()
+    for role, table, *request in [
+        ("pay_desk", "bank_run", "POST", "/bank-runs"),
+        ("pay_desk", "ship", "POST", "/ships", {"name": "Cebu", "captain_id": captain.id}),
+        ("pay_desk", "ship", "PUT", f"/ships/{ship}/captain", {"captain_id": captain.id}),
+        ("seafarer", "recipient", "POST", "/recipients", RECIPIENT),
+    ]:
+        client = admin.add_account(role)
+        with locked(table):
+            write, replacement = begin(client.send, *request), begin(replace_token, admin, client)
+            assert not replacement.done(), request
+        replacement.result()
+        assert write.result()[0] < 300, (request, write.result())
+
+
+def check_busy_thief():
+    """A token's writes can't keep it from being replaced, however they overlap."""
+    stolen = admin.add_account("pay_desk")
+    count = "select count(*) from ship where name = 'Stolen'"
+
+    def flood():
+        for added in range(2000):
+            status, reply = stolen.send("POST", "/ships", {"name": "Stolen", "captain_id": captain.id})
+            if status != 201:
+                assert status == 401, reply
+                return added
+        raise AssertionError("the token went on working")
+
+    floods = [pool.submit(flood) for _ in range(12)]
+    while int(by_hand(count)) < 100 and not any(each.done() for each in floods):
+        pass
+    ahead(replace_token, admin, stolen)
+    saved_by_then = int(by_hand(count))
+    assert sum(each.result() for each in floods) == saved_by_then == int(by_hand(count))
+
+
 with harness.server() as admin:
     desk, captain = admin.add_account("pay_desk"), admin.add_account("captain")
     ship = desk.add("/ships", name="Luzon Star", captain_id=captain.id)
+    check_every_waiting_write()
     check_stolen_token()
+    check_closer_token()
+    check_writes_under_way()
+    check_busy_thief()
