@@ -27,6 +27,16 @@ def begin(call, *arguments):
     return future
 
 
+def crowd(requests):
+    """Sends each (client, method, path, body) at once. Returns their futures, once no more of them get anywhere."""
+    futures = [pool.submit(client.send, *request) for client, *request in requests]
+    before, now = None, ()
+    while now != before:
+        time.sleep(0.5)
+        before, now = now, (count_waiting(), sum(future.done() for future in futures))
+    return futures
+
+
 @contextlib.contextmanager
 def locked(table):
     """Runs its block while nobody can write to that table."""

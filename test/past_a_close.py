@@ -1,7 +1,7 @@
 #!/usr/bin/env python3
 """Holds a close up, and checks what has to go ahead meanwhile, whatever else is waiting for it."""
 import harness
-from holding import begin, by_hand, held, locked, pool
+from holding import begin, by_hand, crowd, held, locked, pool
 
 MONTHS = (f"{year}-{month:02}" for year in range(2010, 2026) for month in range(1, 13))
 RECIPIENT = {"name": "Mia", "bank_account": "1"}
@@ -160,9 +160,30 @@ def check_busy_thief():
     assert sum(each.result() for each in floods) == saved_by_then == int(by_hand(count))
 
 
+def check_run_during_close():
+    """A run goes ahead of its own clerk's waiting write, and of 40 seafarers'."""
+    ana, payment = pay_luz()
+    clerk, mate = admin.add_account("pay_desk"), admin.add_account("captain")
+    crew = [admin.add_account("seafarer") for _ in range(40)]
+    with closing(desk):
+        rate = begin(clerk.send, "PUT", "/rates/2026-11-01", {"php_per_usd": 56})
+        writes = crowd((each, "POST", "/recipients", RECIPIENT) for each in crew)
+        run = ahead(clerk.call, "POST", "/bank-runs")
+        assert (run["payments"], run["php"]) == (1, 67_200)
+        assert [line["name"] for line in ahead(clerk.call, "GET", f"/bank-runs/{run['id']}/file")] == ["Luz"]
+        ahead(clerk.call, "POST", f"/bank-runs/{run['id']}/returns", payment_id=payment, reason="Closed")
+        assert ahead(ana.send, "POST", f"/payments/{payment}/resend", {})[0] == 204
+        ahead(replace_token, admin, mate)
+    assert rate.result()[0] == 204 and next(desk.items("/rates"))["day"] == "2026-11-01"
+    for each, write in zip(crew, writes):
+        assert (write.result()[0], len(list(each.items("/recipients")))) in [(201, 1), (503, 0)]
+    desk.call("POST", "/bank-runs")
+
+
 with harness.server() as admin:
     desk, captain = admin.add_account("pay_desk"), admin.add_account("captain")
     ship = desk.add("/ships", name="Luzon Star", captain_id=captain.id)
+    check_run_during_close()
     check_every_waiting_write()
     check_stolen_token()
     check_closer_token()
