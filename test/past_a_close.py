@@ -180,9 +180,79 @@ def check_run_during_close():
     desk.call("POST", "/bank-runs")
 
 
-with harness.server() as admin:
+def go_ahead(clerk, ana, payment):
+    """Uses each route that mustn't wait for a close, on a payment that's due, and leaves it due."""
+    run = clerk.call("POST", "/bank-runs")
+    path = f"/bank-runs/{run['id']}"
+    assert len(clerk.call("GET", f"{path}/file")) == 1
+    clerk.call("POST", f"{path}/returns", payment_id=payment, reason="Closed")
+    for client in (ana, clerk):
+        assert client.send("POST", f"/payments/{payment}/resend", {})[0] == 204
+        clerk.call("DELETE", f"{path}/returns/{payment}")
+        clerk.call("POST", f"{path}/returns", payment_id=payment, reason="Closed")
+    clerk.call("DELETE", f"{path}/returns/{payment}")
+    clerk.call("POST", f"{path}/refusal", reason="Short", php=run["php"])
+    replace_token(admin, admin.add_account("captain"))
+
+
+def check_every_crowd():
+    """The bank's work goes ahead, whoever is waiting for the close, and on whichever copy of the server it runs."""
+    ana, payment = pay_luz()
+    clerk = admin.add_account("pay_desk")
+    for copy in (admin, second):
+        closer = copy.add_account("pay_desk")
+        closer_here = harness.Client(admin.port, closer.token, closer.id)
+        for request, status in [
+            ((ana, "POST", "/recipients", RECIPIENT), 201),
+            ((clerk, "PUT", "/rates/2026-11-01", {"php_per_usd": 56}), 204),
+            ((clerk, "POST", "/months/2000-01/close"), 409),
+            ((closer_here, "POST", "/ships", {"name": "Cebu", "captain_id": captain.id}), 201),
+        ]:
+            with closing(closer):
+                writes = crowd([request] * 40)
+                ahead(go_ahead, clerk, ana, payment)
+            statuses = {write.result()[0] for write in writes}
+            assert statuses in [{status}, {status, 503}], (request, statuses)
+
+        # Three crowds at once, of which the last waits behind the replacement of the closer's token.
+        with closing(closer):
+            writes = crowd([(ana, "POST", "/recipients", RECIPIENT)] * 20)
+            replacements = crowd([(admin, "POST", f"/accounts/{closer.id}/token")] * 20)
+            runs = crowd([(closer_here, "POST", "/bank-runs")] * 20)
+            ahead(go_ahead, clerk, ana, payment)
+            twins = ahead(crowd, [(admin, "POST", f"/accounts/{admin.add_account('seafarer').id}/token")] * 20)
+            assert [twin.result(timeout=20)[0] for twin in twins] == [201] * 20
+        assert {each.result()[0] for each in writes} == {each.result()[0] for each in replacements} == {201, 503}
+        assert {each.result()[0] for each in runs} <= {401, 503}
+    desk.call("POST", "/bank-runs")
+
+
+def check_earlier_crowd():
+    """With no close under way, any number of writes take their turns. Nor do they crowd a close that comes later."""
+    ana, payment = pay_luz()
+    clerk, month = admin.add_account("pay_desk"), next_month()
+    with locked("recipient"):
+        writes = crowd([(ana, "POST", "/recipients", RECIPIENT)] * 40)
+    assert [write.result()[0] for write in writes] == [201] * 40
+
+    with locked("closed_month"):
+        with locked("recipient"):
+            writes = crowd([(ana, "POST", "/recipients", RECIPIENT)] * 2)
+            close = begin(desk.call, "POST", f"/months/{month}/close")
+            writes += crowd([(ana, "POST", "/recipients", RECIPIENT)] * 40)
+        ahead(go_ahead, clerk, ana, payment)
+        assert not close.done()
+    close.result()
+    statuses = [write.result()[0] for write in writes]
+    assert set(statuses) == {201, 503} and len(list(ana.items("/recipients"))) == 41 + statuses.count(201)
+    desk.call("POST", "/bank-runs")
+
+
+with harness.server() as admin, harness.server(1) as second:
     desk, captain = admin.add_account("pay_desk"), admin.add_account("captain")
     ship = desk.add("/ships", name="Luzon Star", captain_id=captain.id)
+    check_every_crowd()
+    check_earlier_crowd()
     check_run_during_close()
     check_every_waiting_write()
     check_stolen_token()
