@@ -37,7 +37,8 @@ None.
 
 - The admin issues every token, so has to be trusted not to act as someone else. An account has one
   role, so a captain whom the agency also pays needs a second account.
-- Replacing a token waits for the writes that are already under way with it, and those are saved.
+- Replacing a token waits for the writes that are already under way with it, and those are saved. One
+  that's still waiting for a close isn't under way, and gets 401 when the close ends.
 - A captain can confirm a day once it has begun anywhere on earth, and can't change it afterward.
   The pay desk can correct a confirmed day, but can't be the first to confirm one.
 - A contract's dates run from signing to joining, promotions and departure. Two promotions can't

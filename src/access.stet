@@ -13,6 +13,7 @@ import server/row
 import server/tables
 import server/verbs { NoDatabase }
 import ./books { Books }
+import ./turns
 
 // ## Callers
 
@@ -54,17 +55,35 @@ pub fn sign_in(request: http.SignInRequest, admin_token: keys.Key) -> auth.SignI
   )
 }
 
-// Returns the caller's account id, or fails with 403 if their role isn't one of `allowed`.
-//
-// A write can wait a long time after it signs in. So this looks its token up again, and locks the
-// account, which keeps that token from being replaced until the write is over. `for update` would
-// deadlock with a close that's storing this account's payslip.
-fn admit_to_write(caller: SignedIn<Login>, edit tx: Tx, allowed: [Role]) -> Int {
+// Fails with 403 if the caller's role isn't one of `allowed`, and with 401 if their token has ended
+// since they signed in. It may still end later, until the write has called `hold_token`.
+fn admit_to_write(caller: SignedIn<Login>, edit tx: Tx, allowed: [Role]) -> Login {
   if not allowed.any(role => Int(role) == caller.role) { fail error.forbidden() }
-  hash = caller.id.token_hash else return caller.id.account_id
-  tx.one<Int>("select id from {Accounts.rows()} where token_hash = {hash} for no key update")
-    else fail error.new(401, code: "token_ended")
+  if caller.id.token_hash is some(hash) {
+    _ = tx.one<Int>("select id from {Accounts.rows()} where token_hash = {hash}")
+      else fail token_ended()
+  }
+
+  caller.id
 }
+
+// Nothing can be written without one of these, or a `Books` or a `BankLock`, which each take one.
+pub check HeldToken {}
+
+// Keeps the caller's token from being replaced until this write is over, or fails with 401 if it
+// has been. Don't wait for a close after this, or replacing the token would wait too.
+//
+// The row's lock is what makes that safe, whichever program replaces the token. But alone it would
+// let a stream of overlapping writes put the replacement off for ever.
+pub fn hold_token(login: Login, edit tx: Tx) -> HeldToken {
+  hash = login.token_hash else return HeldToken {}
+  turns.share_token(edit tx, login.account_id)
+  _ = tx.one<Int>("select id from {Accounts.rows()} where token_hash = {hash} for share")
+    else fail token_ended()
+  HeldToken {}
+}
+
+fn token_ended() -> error.Error { error.new(401, code: "token_ended") }
 
 // Any write can store an idempotency key for a day, so callers outside the agency's office have a
 // limit. The burst lets a captain change the whole crew of the largest ship.
@@ -80,59 +99,61 @@ fn refused_roles(allowed: [Role]) -> List<Str> {
   Role.all.filter(role => not allowed.has(role)).map(role => role.name)
 }
 
-pub check Admin { pub id: Int }
+pub check Admin { pub id: Int, pub login: Login }
 
 pub Admin is verbs.Caller<Login> {
   checks = refused_roles([:admin])
   fn admit(take by: SignedIn<Login>, _given: (), edit tx: Tx) -> Admin {
-    Admin { id: admit_to_write(by, edit tx, [:admin]) }
+    Admin { id: by.id.account_id, login: admit_to_write(by, edit tx, [:admin]) }
   }
 }
 
-pub check PayDesk { pub id: Int }
+pub check PayDesk { pub id: Int, pub login: Login }
 
 pub PayDesk is verbs.Caller<Login> {
   checks = refused_roles([:pay_desk])
   fn admit(take by: SignedIn<Login>, _given: (), edit tx: Tx) -> PayDesk {
-    PayDesk { id: admit_to_write(by, edit tx, [:pay_desk]) }
+    PayDesk { id: by.id.account_id, login: admit_to_write(by, edit tx, [:pay_desk]) }
   }
 }
 
-pub check Seafarer { pub id: Int }
+pub check Seafarer { pub id: Int, pub login: Login }
 
 pub Seafarer is verbs.Caller<Login> {
   checks = refused_roles([:seafarer])
   fn enter(by: SignedIn<Login>, _request: http.Request) { limit_crew_writes(by) }
   fn admit(take by: SignedIn<Login>, _given: (), edit tx: Tx) -> Seafarer {
-    Seafarer { id: admit_to_write(by, edit tx, [:seafarer]) }
+    Seafarer { id: by.id.account_id, login: admit_to_write(by, edit tx, [:seafarer]) }
   }
 }
 
 // A captain, or someone at the pay desk.
-pub check Officer { pub id: Int, pub is_captain: Bool }
+pub check Officer { pub id: Int, pub login: Login, pub is_captain: Bool }
 
 pub Officer is verbs.Caller<Login> {
   checks = refused_roles([:captain, :pay_desk])
   fn enter(by: SignedIn<Login>, _request: http.Request) { limit_crew_writes(by) }
   fn admit(take by: SignedIn<Login>, _given: (), edit tx: Tx) -> Officer {
     Officer {
-      id: admit_to_write(by, edit tx, [:captain, :pay_desk]),
+      id: by.id.account_id,
+      login: admit_to_write(by, edit tx, [:captain, :pay_desk]),
       is_captain: by.role == Int(Role.captain),
     }
   }
 }
 
-pub fn PayDesk.as_officer(self) -> Officer { Officer { id: @id, is_captain: false } }
+pub fn PayDesk.as_officer(self) -> Officer { Officer { id: @id, login: @login, is_captain: false } }
 
 // A seafarer, or someone at the pay desk.
-pub check Resender { pub id: Int, pub is_seafarer: Bool }
+pub check Resender { pub id: Int, pub login: Login, pub is_seafarer: Bool }
 
 pub Resender is verbs.Caller<Login> {
   checks = refused_roles([:seafarer, :pay_desk])
   fn enter(by: SignedIn<Login>, _request: http.Request) { limit_crew_writes(by) }
   fn admit(take by: SignedIn<Login>, _given: (), edit tx: Tx) -> Resender {
     Resender {
-      id: admit_to_write(by, edit tx, [:seafarer, :pay_desk]),
+      id: by.id.account_id,
+      login: admit_to_write(by, edit tx, [:seafarer, :pay_desk]),
       is_seafarer: by.role == Int(Role.seafarer),
     }
   }
@@ -161,7 +182,9 @@ Accounts is tables.Shared {
   fixed = ["role"]
 }
 
-pub fn accounts_to_manage(_: Admin) -> sql.Writable<Accounts, sql.Everyone> { Accounts.rows() }
+pub fn accounts_to_manage(_admin: Admin, _: HeldToken) -> sql.Writable<Accounts, sql.Everyone> {
+  Accounts.rows()
+}
 
 pub fn all_accounts(_: PayDesk) -> sql.Rows<Accounts> { Accounts.rows().read_only() }
 
@@ -177,7 +200,9 @@ pub fn visible_accounts(viewer: Viewer) -> sql.Rows<Accounts> {
 pub type Ships {}
 Ships is tables.Shared { name = "ship" }
 
-pub fn ships_to_manage(_: PayDesk) -> sql.Writable<Ships, sql.Everyone> { Ships.rows() }
+pub fn ships_to_manage(_desk: PayDesk, _: HeldToken) -> sql.Writable<Ships, sql.Everyone> {
+  Ships.rows()
+}
 
 pub fn visible_ships(viewer: Viewer) -> sql.Rows<Ships> {
   match viewer.role {
@@ -360,7 +385,8 @@ BankLockRow is tables.Shared { name = "bank_lock" }
 pub check BankLock {}
 
 // Call this before reading any payment that the write depends on.
-pub fn lock_bank(edit tx: Tx) -> BankLock {
+pub fn lock_bank(login: Login, edit tx: Tx) -> BankLock {
+  _ = hold_token(login, edit tx)
   _ = row.required(tx.one<Int>("select id from {BankLockRow.rows()} for update"))
   BankLock {}
 }

@@ -9,6 +9,7 @@ import server/row
 import server/verbs { Verbs }
 import ./access { Admin, PayDesk, Role, Viewer }
 import ./fields { Added, Name, Paging }
+import ./turns
 
 pub fn add_routes(edit router: http.Router<access.Login>) {
   router.read("GET /accounts", list_accounts)
@@ -27,9 +28,9 @@ fn list_accounts(viewer: Viewer, paging: Paging) -> Page<Account> {
 data NewAccount is Json { name: Name, role: Role }
 
 fn add_account(admin: Admin, edit tx: Tx, new: NewAccount) -> Created<Added> {
+  accounts = access.accounts_to_manage(admin, access.hold_token(admin.login, edit tx))
   Created(row.required(tx.execute_one<Added>("""
-    insert into {access.accounts_to_manage(admin)} (name, role) values ({new.name}, {new.role})
-    returning id
+    insert into {accounts} (name, role) values ({new.name}, {new.role}) returning id
     """)))
 }
 
@@ -39,10 +40,11 @@ fn replace_token(admin: Admin, edit tx: Tx, id: Int) -> http.Response {
     fail error.conflict("Change ADMIN_TOKEN to replace this account's token.", code: "admin_token")
   }
 
+  // This waits for a close if that account asked for it, so the admin's own token is held after.
+  turns.lock_token(edit tx, id)
+  accounts = access.accounts_to_manage(admin, access.hold_token(admin.login, edit tx))
   token = auth.new_token()
-  tx.must_change(
-    "update {access.accounts_to_manage(admin)} set token_hash = {token.hash} where id = {id}"
-  )
+  tx.must_change("update {accounts} set token_hash = {token.hash} where id = {id}")
   http.json_with_token(201, "token", token)
 }
 

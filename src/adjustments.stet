@@ -50,7 +50,7 @@ data NewAdjustment is Json {
 }
 
 fn add_adjustment(desk: PayDesk, edit tx: Tx, new: NewAdjustment) -> Created<Added> {
-  locked = books.lock(edit tx)
+  locked = books.lock(desk.login, edit tx)
   locked.check_open(new.month)
   accounts.check_role(desk, edit tx, "seafarer_id", new.seafarer_id, :seafarer)
   if new.for_month is some(closed) { locked.check_closed(closed) }
@@ -69,7 +69,7 @@ fn add_adjustment(desk: PayDesk, edit tx: Tx, new: NewAdjustment) -> Created<Add
 }
 
 fn remove_adjustment(desk: PayDesk, edit tx: Tx, id: Int) {
-  locked = books.lock(edit tx)
+  locked = books.lock(desk.login, edit tx)
   rows = access.adjustments_to_manage(desk, locked)
   adjustment = error.found(tx.find<Adjustment>(rows, id))
   locked.check_open(adjustment.month)

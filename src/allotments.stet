@@ -55,7 +55,7 @@ fn add_allotment(seafarer: Seafarer, edit tx: Tx, new: NewAllotment) -> Created<
   error.check((new.amount is none) != (new.percent is none), "Give either an amount or a percent.")
   if new.last_month is some(last) { check_order(new.first_month, last) }
 
-  locked = books.lock(edit tx)
+  locked = books.lock(seafarer.login, edit tx)
   locked.check_open(new.first_month)
   recipients = access.own_recipients(seafarer, locked)
   recipient = tx.one<Int>("select id from {recipients} where id = {new.recipient_id}")
@@ -92,7 +92,7 @@ fn check_room(seafarer: Seafarer, edit tx: Tx, locked: Books) {
 data End is Json { last_month: Month }
 
 fn end_allotment(seafarer: Seafarer, edit tx: Tx, id: Int, end: End) {
-  locked = books.lock(edit tx)
+  locked = books.lock(seafarer.login, edit tx)
   rows = access.own_allotments(seafarer, locked)
   allotment = error.found(tx.find<Allotment>(rows, id))
   if allotment.last_month == end.last_month { return }
@@ -105,7 +105,7 @@ fn end_allotment(seafarer: Seafarer, edit tx: Tx, id: Int, end: End) {
 }
 
 fn remove_allotment(seafarer: Seafarer, edit tx: Tx, id: Int) {
-  locked = books.lock(edit tx)
+  locked = books.lock(seafarer.login, edit tx)
   rows = access.own_allotments(seafarer, locked)
   allotment = error.found(tx.find<Allotment>(rows, id))
   locked.check_open(allotment.first_month)

@@ -4,17 +4,30 @@ import sql { Row }
 import time { Date, YearMonth }
 import server/db { Tx }
 import server/row
-import ./access
+import ./access { Login }
 import ./fields
+import ./turns
 
-// Only `lock` makes one, and access.stet asks for it before it lets anything be written that pay
+// Only this file makes one, and access.stet asks for it before it lets anything be written that pay
 // depends on. So those writes take turns, and what one has checked is still true when it commits.
 pub check Books { pub closed_through: YearMonth? }
 
 data Stored is Row { closed_through: YearMonth? }
 
 // Call this before reading anything that the write depends on.
-pub fn lock(edit tx: Tx) -> Books {
+pub fn lock(login: Login, edit tx: Tx) -> Books {
+  turns.wait_for_close(edit tx)
+  lock_row(login, edit tx)
+}
+
+// The same, for the close itself.
+pub fn lock_to_close(login: Login, edit tx: Tx) -> Books {
+  turns.begin_close(edit tx)
+  lock_row(login, edit tx)
+}
+
+fn lock_row(login: Login, edit tx: Tx) -> Books {
+  _ = access.hold_token(login, edit tx)
   stored =
     row.required(tx.one<Stored>("select closed_through from {access.books_row()} for update"))
   Books { closed_through: stored.closed_through }

@@ -100,9 +100,10 @@ data NewContract is Json {
 }
 
 fn add_contract(desk: PayDesk, edit tx: Tx, new: NewContract) -> Created<Added> {
-  locked = books.lock(edit tx)
+  locked = books.lock(desk.login, edit tx)
   accounts.check_role(desk, edit tx, "seafarer_id", new.seafarer_id, :seafarer)
-  ship = tx.one<Int>("select id from {access.ships_to_manage(desk)} where id = {new.ship_id}")
+  ships = access.visible_ships(desk.as_viewer())
+  ship = tx.one<Int>("select id from {ships} where id = {new.ship_id}")
   ship_id = error.check_field("ship_id", ship, "must be a ship")
 
   Created(row.required(tx.execute_one<Added>("""
@@ -116,7 +117,7 @@ fn add_contract(desk: PayDesk, edit tx: Tx, new: NewContract) -> Created<Added> 
 data NewPromotion is Json { rank: Name, monthly_wage: Amount }
 
 fn add_promotion(desk: PayDesk, edit tx: Tx, id: Int, new: NewPromotion) -> Created<Added> {
-  locked = books.lock(edit tx)
+  locked = books.lock(desk.login, edit tx)
   contract = find(edit tx, access.contracts_to_manage(desk, locked).read_only(), id)
   Created(row.required(tx.execute_one<Added>("""
     insert into {access.promotions_to_manage(desk, locked)} (contract_id, rank, monthly_wage)

@@ -449,5 +449,14 @@ pub Migrations is db.Schema {
             for_month is null or (kind in ('correction', 'extra_pay', 'deduction') and for_month < month))
         """,
     ),
+    // Postgres takes a column with a whole unique index for a key. So changing a token waited for
+    // any close that had stored a row which refers to its account. A partial index doesn't count.
+    db.step(
+      "token_is_not_a_key",
+      """
+        create unique index account_by_token on account (token_hash) where token_hash is not null;
+        alter table account drop constraint account_token_hash_key
+        """,
+    ),
   ]
 }

@@ -2360,7 +2360,6 @@ fn race(first: fn() -> Reply, second: fn() -> Reply) -> Text {
   ends.join(" ")
 }
 
-// One account's writes take turns anyway, so each of these races has a second clerk.
 test "of two runs at once, one sends everything" {
   with_payments_due((agency, _) => {
     clerk = add_person("clerk", "pay_desk").client

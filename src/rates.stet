@@ -30,7 +30,7 @@ fn set_rate(desk: PayDesk, edit tx: Tx, day: Day, new: NewRate) {
     fail error.bad_request("That day hasn't come yet.", code: "in_the_future")
   }
 
-  locked = books.lock(edit tx)
+  locked = books.lock(desk.login, edit tx)
   locked.check_open(day.year_month())
   tx.execute("""
     insert into {access.rates_to_manage(desk, locked)} (day, php_per_usd)
@@ -40,7 +40,7 @@ fn set_rate(desk: PayDesk, edit tx: Tx, day: Day, new: NewRate) {
 }
 
 fn remove_rate(desk: PayDesk, edit tx: Tx, day: Day) {
-  locked = books.lock(edit tx)
+  locked = books.lock(desk.login, edit tx)
   locked.check_open(day.year_month())
   tx.must_change("delete from {access.rates_to_manage(desk, locked)} where day = {day}")
 }

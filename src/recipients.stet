@@ -29,7 +29,7 @@ fn list_recipients(viewer: Viewer, filter: OfSeafarer, paging: Paging) -> Page<R
 data NewRecipient is Json { name: BankText, bank_account: BankText }
 
 fn add_recipient(seafarer: Seafarer, edit tx: Tx, new: NewRecipient) -> Created<Added> {
-  rows = access.own_recipients(seafarer, books.lock(edit tx))
+  rows = access.own_recipients(seafarer, books.lock(seafarer.login, edit tx))
   if row.required(tx.one<Int>("select count(*) from {rows}")) >= max_recipients {
     fail error.conflict("You can have {max_recipients} recipients at most.", code: "too_many")
   }

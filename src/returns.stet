@@ -104,7 +104,7 @@ fn revise(desk: PayDesk, edit tx: Tx, id: Int, change: fn(edit Payment) fails er
     payments.find(_, _, id) returned was and is_safe_change(was, now)
   }
 
-  locked = access.lock_bank(edit tx)
+  locked = access.lock_bank(desk.login, edit tx)
   rows = access.payments_to_send(desk, locked)
   before = payments.find(edit tx, rows.read_only(), id)
   var after = copy before
@@ -141,7 +141,7 @@ fn resend(
   }
 
   given = body.read().bank_account
-  rows = access.payments_to_resend(caller, access.lock_bank(edit tx))
+  rows = access.payments_to_resend(caller, access.lock_bank(caller.login, edit tx))
   before = payments.find(edit tx, rows.read_only(), id)
   var after = copy before
   make_due(edit after, caller, given)

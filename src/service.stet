@@ -108,7 +108,7 @@ fn remove_contract(desk: PayDesk, edit tx: Tx, id: Int) {
     }
   }
 
-  locked = books.lock(edit tx)
+  locked = books.lock(desk.login, edit tx)
   rows = access.contracts_to_manage(desk, locked)
   contract = contracts.find(edit tx, rows.read_only(), id)
   others = other_contracts(edit tx, locked, contract)
@@ -136,7 +136,7 @@ fn revise(officer: Officer, edit tx: Tx, id: Int, change: fn(edit Contract) fail
     }
   }
 
-  locked = books.lock(edit tx)
+  locked = books.lock(officer.login, edit tx)
   before = contracts.find(edit tx, access.contracts_to_confirm(officer, locked).read_only(), id)
   var after = copy before
   change(edit after)
