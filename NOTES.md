@@ -64,10 +64,8 @@ None.
 - An allotment can start in any month that isn't closed, even one that has ended. Only its last month
   can be changed, and not once that month is closed. A recipient can't be edited or removed.
 - A month can close once it has ended in Manila and has a rate. An earlier month with anything to pay
-  has to close first, and earlier empty months close along with it. Other writes wait during a close,
-  and once they've taken a server's connections, so do its reads of payslips, contracts and payments.
-- Runs, refusals, returns and resends wait for each other, but for a close only if the same account asked
-  for it.
+  has to close first, and earlier empty months close along with it.
+- Runs, refusals, returns and resends wait for each other.
 - A month is converted at the latest rate dated in it, and never at an earlier month's.
 - A rate can't be dated after today in Manila. A closed month's rates and adjustments can't change.
 - An open month's payslip is an estimate, and needs a rate. It assumes that whoever is aboard stays

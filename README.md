@@ -85,6 +85,24 @@ often a `code` or a `field`. To retry a write safely within a day, send an `Idem
 Ids are given in sequence, so their gaps show how many rows others have, such as how many relatives
 were paid, though not any amount.
 
+## During a close
+
+Reads, runs, files, refusals, returns, resends and new tokens go ahead during a close, whatever else is
+waiting, and so do writes to accounts and ships. Any other write waits for it to end, and gets 401 if
+its token was replaced meanwhile. With no close under way, any number of writes take their turns.
+
+These limits are left. A request that gets 503 for one of them has saved nothing:
+
+- **Eight writes can wait for a close,** on all copies of the server together, counting other closes. More
+  get 503 `closing` at once, with a `Retry-After`. One that has waited 30 s gets 503 too, or 5 minutes
+  if it's a close or a run.
+- **Replacing the token of the account that asked for the close waits for it,** for up to 30 s. One such
+  request can wait, besides those eight. All of that account's later writes wait behind it, among the eight.
+- A repeat of an `Idempotency-Key` waits 10 s for a request that's still running, and then gets 503.
+- The close and those who wait for it use ten connections, so `SQL_POOL` has to be at least 13. It's 16
+  unless you set it.
+- A close by an older build that's still running holds up requests as it did in that build.
+
 ## Payments and the bank
 
 A close makes one **payment** for each transfer on its payslips. They're listed, and sent, in order of
@@ -266,14 +284,15 @@ unpaid or be paid twice.
 payslips and rate; that rows are stored as they were sent, and reach the calculation as they were
 stored; a month's totals; who gets a spare cent; who may see and do what; that a replaced token saves
 nothing more; the limit on writes; that a valid request is accepted; which payments a bank run takes,
-and its totals and file; and closes, runs, refusals, returns and resends that race other writes or meet
-a crash.
+and its totals and file; that no name or account that's entered adds a line to a file; what goes ahead
+during a close; and closes, runs, refusals, returns and resends that race other writes or meet a crash.
 One test plays a scene twice, with different pay for one seafarer, and compares all that a shipmate,
 the captain and the admin are sent. It doesn't cover timing or ids.
 test/model.py compares two years of random payroll and payments with an independent model.
 test/large.py closes a month for 20,000 seafarers, which takes a few seconds. A full run takes one or
 two, as does its refusal, and its file a tenth. test/bank_runs.py races four runs, and then four
 refusals, on two copies of the server.
+test/past_a_close.py holds a close up, with each kind of write waiting for it.
 test/large_back_pay.py closes a month with 1.4 million lines of back pay, and slow/largest_close.py
 one with two million payments, which takes a minute and a half of the five that a close may have.
 

@@ -4,7 +4,7 @@ import sql { Row }
 import time { Date, YearMonth }
 import server/db { Tx }
 import server/row
-import ./access { Login }
+import ./access { Login, PayDesk }
 import ./fields
 import ./turns
 
@@ -21,9 +21,9 @@ pub fn lock(login: Login, edit tx: Tx) -> Books {
 }
 
 // The same, for the close itself.
-pub fn lock_to_close(login: Login, edit tx: Tx) -> Books {
-  turns.begin_close(edit tx)
-  lock_row(login, edit tx)
+pub fn lock_to_close(desk: PayDesk, edit tx: Tx) -> Books {
+  turns.begin_close(edit tx, desk.id)
+  lock_row(desk.login, edit tx)
 }
 
 fn lock_row(login: Login, edit tx: Tx) -> Books {

@@ -115,7 +115,7 @@ fn close_month(desk: PayDesk, edit tx: Tx, month: Month) -> Created<ClosedMonth>
   claim if succeeds { pay_everyone returned _ and pay_everyone.calls.size == 1 }
   claim if succeeds { Books.close_through(_, _, month) returned _ }
 
-  locked = books.lock_to_close(desk.login, edit tx)
+  locked = books.lock_to_close(desk, edit tx)
   check_can_close(desk, edit tx, locked, month)
 
   rate = rates.for_month(edit tx, month)

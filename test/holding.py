@@ -28,12 +28,12 @@ def begin(call, *arguments):
 
 
 def crowd(requests):
-    """Sends each (client, method, path, body) at once. Returns their futures, once no more of them get anywhere."""
+    """Sends each (client, method, path, body) at once. Returns their futures, once each has finished or come to
+    wait for a lock. Those that wait for a connection can't be seen, so that takes 5 s at most."""
+    waiting, deadline = count_waiting(), time.monotonic() + 5
     futures = [pool.submit(client.send, *request) for client, *request in requests]
-    before, now = None, ()
-    while now != before:
-        time.sleep(0.5)
-        before, now = now, (count_waiting(), sum(future.done() for future in futures))
+    while sum(not future.done() for future in futures) > count_waiting() - waiting and time.monotonic() < deadline:
+        time.sleep(0.01)
     return futures
 
 
