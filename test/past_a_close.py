@@ -204,6 +204,7 @@ def check_every_crowd():
         closer_here = harness.Client(admin.port, closer.token, closer.id)
         for request, status in [
             ((ana, "POST", "/recipients", RECIPIENT), 201),
+            ((ana, "POST", "/recipients", RECIPIENT, f"key-{closer.id}"), 201),
             ((clerk, "PUT", "/rates/2026-11-01", {"php_per_usd": 56}), 204),
             ((clerk, "POST", "/months/2000-01/close"), 409),
             ((closer_here, "POST", "/ships", {"name": "Cebu", "captain_id": captain.id}), 201),
