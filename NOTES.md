@@ -71,8 +71,8 @@ None.
 - An open month's payslip is an estimate, and needs a rate. It assumes that whoever is aboard stays
   aboard, and leaves out any debt that an earlier open month will carry over, and whatever that month
   will pay or take back for a closed one.
-- A correction or a carried debt can't be removed. The pay desk offsets it with another adjustment, and
-  gives that the same `for_month` if it has one.
+- A correction or a carried debt can't be removed. The pay desk offsets it with another adjustment that
+  has the same `month` and `for_month`. Once a correction has been paid, no relative pays it back.
 - A close makes a payment for each transfer, even one that rounds to no pesos. Months that were closed
   before there were payments get none.
 - Payments hold up no close, and change no payslip or month's totals. Back pay counts a returned

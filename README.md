@@ -283,7 +283,7 @@ unpaid or be paid twice.
 **The rest is only tested:** finding a month's payees, contracts, allotments, recipients, earlier
 payslips and rate; that rows are stored as they were sent, and reach the calculation as they were
 stored; a month's totals; who gets a spare cent; who may see and do what; that a replaced token saves
-nothing more; the limit on writes; that a valid request is accepted; which payments a bank run takes,
+nothing more; the limit on writes; that a valid request is accepted; that an entered `for_month` is closed; which payments a bank run takes,
 and its totals and file; that no name or account that's entered adds a line to a file; what goes ahead
 during a close; and closes, runs, refusals, returns and resends that race other writes or meet a crash.
 One test plays a scene twice, with different pay for one seafarer, and compares all that a shipmate,

@@ -75,7 +75,7 @@ fn remove_adjustment(desk: PayDesk, edit tx: Tx, id: Int) {
   locked.check_open(adjustment.month)
   if adjustment.kind is :correction | :carried_over {
     fail error.conflict(
-      "The service added that one. Offset it with another, and give that the same for_month if it has one.",
+      "The service added that one. Offset it with another that has the same month and for_month.",
       code: "automatic",
     )
   }
