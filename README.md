@@ -95,7 +95,7 @@ These limits are left. A request that gets 503 for one of them has saved nothing
 
 - **Eight writes can wait for a close,** on all copies of the server together, counting other closes. More
   get 503 `closing` at once, with a `Retry-After`. One that has waited 30 s gets 503 too, or 5 minutes
-  if it's a close or a run.
+  if it's a close, a run or a refusal.
 - **Replacing the token of the account that asked for the close waits for it,** for up to 30 s. One such
   request can wait, besides those eight. All of that account's later writes wait behind it, among the eight.
 - A repeat of an `Idempotency-Key` waits 10 s for a request that's still running, and then gets 503.
@@ -283,9 +283,10 @@ unpaid or be paid twice.
 **The rest is only tested:** finding a month's payees, contracts, allotments, recipients, earlier
 payslips and rate; that rows are stored as they were sent, and reach the calculation as they were
 stored; a month's totals; who gets a spare cent; who may see and do what; that a replaced token saves
-nothing more; the limit on writes; that a valid request is accepted; that an entered `for_month` is closed; which payments a bank run takes,
-and its totals and file; that no name or account that's entered adds a line to a file; what goes ahead
-during a close; and closes, runs, refusals, returns and resends that race other writes or meet a crash.
+nothing more; the limit on writes; that a valid request is accepted; that an entered `for_month` is
+closed; which payments a bank run takes, and its totals and file; that no name or account that's entered
+adds a line to a file; what goes ahead during a close; and closes, runs, refusals, returns and resends
+that race other writes or meet a crash.
 One test plays a scene twice, with different pay for one seafarer, and compares all that a shipmate,
 the captain and the admin are sent. It doesn't cover timing or ids.
 test/model.py compares two years of random payroll and payments with an independent model.
