@@ -1,46 +1,36 @@
 # Notes
 
-## Open questions for the owner
-
-None.
-
 ## Rules that must always hold
 
 1. My allotments and my remainder add up to my net wages, to the cent.
 2. When my wages fall short, a higher priority is filled before a lower one gets anything, and
-   equal priorities shrink in proportion. That holds within each month's money. Nobody gets more
-   than I asked for them.
-3. Once a month is closed, nothing changes who got what from it, and it's never paid again. Only a
-   payment that the bank has returned, alone or by refusing its whole file, goes out once more.
+   equal priorities shrink in proportion. That holds within each month's money.
+3. Nobody gets more than I asked for them. Over all payslips, a fixed allotment never gets more than
+   its amount for one month.
 4. I'm paid once for each day aboard, at the rank that I held on that day.
 5. My family's pesos are their dollars at the paying month's rate, to the nearest centavo.
-6. Only I say where my wages go, only my ship's captain confirms my service, and only the pay desk
-   and I see my payslips and payments.
-7. An instruction that wasn't in force in a month never gets any of that month's back pay.
-8. Over all payslips, a fixed allotment never gets more than its amount for one month.
-9. Once the admin is told that my token is replaced, nothing more is saved with the old one.
-10. However often a month is corrected, wages that were taken back from me and restored are never
-    divided among my relatives a second time.
-11. Each payment to my family has just its payslip's pesos, and is due, returned or out in exactly one
-    run. It's never lost or out twice, even if requests race or the server crashes.
-12. A closed month's money goes to another account only after the bank has returned it, and only on my
-    word.
-13. A bank run's totals and file never change.
-14. A run's refusal is saved whole or not at all, even if the server crashes. It changes no payment's
-    name, account, dollars or pesos.
-15. Pay that names a closed month goes only to allotments that were in force in it, or to me. My
-    relatives never get more for a month than it was ever worth, counting what names it.
-16. No name or account that's entered can add a line to the bank's file. One that an older build stored
-    still can.
+6. Once a month is closed, nothing changes who got what from it, and it's paid once. Each payment
+   keeps its payslip's name, dollars and pesos, and is due, returned or out in exactly one run, even if
+   requests race or the server crashes. It goes out again only if the bank has returned it, alone or
+   by refusing its whole file.
+7. Pay that comes later for a closed month goes only to allotments that were in force in it, or to me.
+8. However often a month is corrected, my relatives never get more for it than it was ever worth,
+   counting the adjustments that name it. Wages that were taken back from me and restored are never
+   divided a second time.
+9. Only I say where my wages go. A closed month's money goes to another account only after the bank
+   has returned it, and only on my word.
+10. Only my ship's captain confirms my service, and only the pay desk and I see my payslips and payments.
+11. Once the admin is told that my token is replaced, nothing more is saved with the old one.
+12. A bank run's totals and file never change.
+13. A run's refusal is saved whole or not at all, even if the server crashes.
+14. No name or account that's entered can add a line to the bank's file.
 
 ## Other rules that a user would notice
 
 - The admin issues every token, so has to be trusted not to act as someone else. An account has one
   role, so a captain whom the agency also pays needs a second account.
-- Replacing a token waits for the writes that are already under way with it, and those are saved. One
-  that's still waiting for a close isn't under way, and gets 401 when the close ends.
-- A captain can confirm a day once it has begun anywhere on earth, and can't change it afterward.
-  The pay desk can correct a confirmed day, but can't be the first to confirm one.
+- Replacing a token waits for the writes that are already under way with it, and those are saved.
+- A captain can confirm a day once it has begun anywhere on earth.
 - A contract's dates run from signing to joining, promotions and departure. Two promotions can't
   start on one day, and nobody can leave one ship and join another on the same day.
 - A wrong wage or rank is mended by removing the contract or promotion and entering it again. Each
@@ -62,23 +52,19 @@ None.
   gives nothing back, and a negative one is never restored, or paid off by restored pay as a debt.
 - An allotment is dated by month, and a fixed amount asks for its whole sum even in a partial month.
 - An allotment can start in any month that isn't closed, even one that has ended. Only its last month
-  can be changed, and not once that month is closed. A recipient can't be edited or removed.
+  can be changed, and not once that month is closed.
 - A month can close once it has ended in Manila and has a rate. An earlier month with anything to pay
   has to close first, and earlier empty months close along with it.
 - Runs, refusals, returns and resends wait for each other.
 - A month is converted at the latest rate dated in it, and never at an earlier month's.
-- A rate can't be dated after today in Manila. A closed month's rates and adjustments can't change.
+- A rate can't be dated after today in Manila.
 - An open month's payslip is an estimate, and needs a rate. It assumes that whoever is aboard stays
   aboard, and leaves out any debt that an earlier open month will carry over, and whatever that month
   will pay or take back for a closed one.
 - A correction or a carried debt can't be removed. The pay desk offsets it with another adjustment that
   has the same `month` and `for_month`. Once a correction has been paid, no relative pays it back.
-- A close makes a payment for each transfer, even one that rounds to no pesos. Months that were closed
-  before there were payments get none.
-- Payments hold up no close, and change no payslip or month's totals. Back pay counts a returned
-  payment as paid.
-- An account that's given with a resend is for that payment alone. Later months still go to the
-  recipient's own, until the seafarer ends the allotment and names a new recipient.
+- A transfer that rounds to no pesos still has a payment.
+- A payment that's still due, or has been returned, counts as paid for later closes and their back pay.
 - A `bank_account` of null is the same as none. The pay desk gets 403 for any other, even an invalid one.
 - Withdrawing a return forgets its reason, and any account that the seafarer has given since.
 - A refusal's `php` is any number of whole centavos, so a run of no pesos can be refused. A missing

@@ -343,7 +343,7 @@ class Bank:
 
         in_run = list(map(self.shown, self.runs[run]))
         sent = [each for each in in_run if each["status"] == "sent"]
-        out = [each for each in sent if max(self.runs_of(each["id"])) == run]  # By rule 11 in NOTES.md.
+        out = [each for each in sent if max(self.runs_of(each["id"])) == run]  # Any other would be out in two runs.
         slip = self.rng.choice([0, 0, 0, Decimal("0.01")])
         path, body = f"/bank-runs/{run}/refusal", {"reason": f"File {self.rng.randrange(1000)}", "php": totals(in_run)["php"] + slip}
         if slip or not out:
