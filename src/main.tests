@@ -23,7 +23,23 @@ const admin_token: Str = "the admin's token for tests"
 with Keys, KeyChecks =
   FakeKeys.with_keys([("DATABASE_URL", "".bytes), ("ADMIN_TOKEN", admin_token.bytes)])
 
-fn with_server(scene: fn()) { test_db.run(main, database.Migrations.steps, scene) }
+fn with_server(scene: fn()) { with_rows([], scene) }
+
+fn with_rows(inserts: [Sql], scene: fn()) {
+  test_db.run(main, database.Migrations.steps, inserts: inserts, scene)
+}
+
+// Builds whose data has to go on working, and how many of the migrations each of them had.
+table OlderBuild      | steps: Size {
+  before_back_pay     | 18  // Corrections named no month, and the admin could have a stored token.
+  before_restored_pay | 19  // Corrections had `for_month`, but payslips had no `restored`.
+  before_payments     | 41  // The next step is create_payment.
+}
+
+// Starts the server on a database that an older build left, so that it runs the other migrations.
+fn with_rows_of(build: OlderBuild, inserts: [Sql], scene: fn()) {
+  test_db.run(main, database.Migrations.steps[..build.steps], inserts: inserts, scene)
+}
 
 // ## Accounts
 
@@ -65,7 +81,7 @@ test "the first admin's token can't be replaced, since that wouldn't end ADMIN_T
 
 test "each account has just one token that works, even if an older build gave the admin a second" {
   inserts: List<Sql> = ["update account set token_hash = sha256('issued by an older build')"]
-  test_db.run(main, database.Migrations.steps[..18], inserts: inserts, () => {
+  with_rows_of(:before_back_pay, inserts, () => {
     var holders: List<TestClient> = [admin(), with_token("older", "issued by an older build")]
     for role in Role.all { holders.push(add_person(role.name, role.name).client) }
     count = admin().get("/accounts").int_at("items.size")
@@ -620,32 +636,32 @@ test "the database itself refuses to rewrite a closed month, or to pay a day twi
     _ = agency.offer(agency.ana, 1000)
     for month in ["2027-01", "2027-02"] { expect agency.close(month).status() == 201 }
 
-    with db.Pool = db.new_pool(), Db = test_db.of_scene() {
-      expect db.execute("update rate set php_per_usd = php_per_usd") == 2
-      expect db.execute("update payslip set document = '1'") fails _
-      expect db.execute("delete from payslip") fails _
-      expect db.execute("update closed_month set php_per_usd = 1") fails _
-      expect db.execute("update books set closed_through = '2027-01'") fails _
-      expect db.execute("update books set closed_through = null") fails _
-      expect db.execute("update allotment set last_month = '2027-01'") fails _
-      expect db.execute("delete from allotment") fails _
-      expect db.execute("update contract set joined_on = '2027-02-01'") fails _
-      expect db.execute("""
+    expect outcome("update rate set php_per_usd = php_per_usd") == "wrote 2"
+    expect outcome("update payslip set document = '1'") == "payslip_is_final"
+    expect outcome("delete from payslip") == "payslip_is_kept"
+    expect outcome("update closed_month set php_per_usd = 1") == "closed_month_is_final"
+    expect outcome("update books set closed_through = '2027-01'") == "months_never_reopen"
+    expect outcome("update books set closed_through = null") == "months_never_reopen"
+    expect outcome("update allotment set last_month = '2027-01'") == "allotment_keeps_closed_months"
+    expect outcome("delete from allotment") == "used_allotment_is_kept"
+    expect outcome("update contract set joined_on = '2027-02-01'") == "duplicate"
+    for (kind, named) in [
+      ("correction", "2027-03"),
+      ("extra_pay", "2027-03"),
+      ("carried_over", "2027-02"),
+    ] {
+      expect outcome("""
         insert into adjustment (seafarer_id, month, kind, amount, note, for_month)
-        select seafarer_id, '2027-03', 'correction', 1, 'Late', '2027-03' from recipient
-        """) fails _
-      for (kind, named) in [("extra_pay", "2027-03"), ("carried_over", "2027-02")] {
-        expect db.execute("""
-          insert into adjustment (seafarer_id, month, kind, amount, note, for_month)
-          select seafarer_id, '2027-03', {kind}, 1, 'Late', {named} from recipient
-          """) fails _
-      }
-
-      expect db.execute("""
-        insert into allotment (seafarer_id, recipient_id, amount, priority, first_month)
-        select seafarer_id, id, 1, 1, '2027-02' from recipient
-        """) fails _
+        select seafarer_id, '2027-03', {kind}, 1, 'Late', {named} from recipient
+        """)
+        == "constraint"
     }
+
+    expect outcome("""
+      insert into allotment (seafarer_id, recipient_id, amount, priority, first_month)
+      select seafarer_id, id, 1, 1, '2027-02' from recipient
+      """)
+      == "allotment_starts_in_open_month"
   })
 }
 
@@ -1045,9 +1061,9 @@ test "back pay goes on filling its month's priorities from where earlier payslip
   })
 }
 
-// Luz has 80% for September, and Ben 80% from October.
-fn Person.allot_to_luz_then_ben(self) {
-  @allot_once("Luz", `"percent":80`, 1, "2026-09")
+// Luz has `share` for September, and Ben 80% from October.
+fn Person.allot_to_luz_then_ben(self, share: Str = `"percent":80`) {
+  @allot_once("Luz", share, 1, "2026-09")
   expect @allot(@add_recipient("Ben"), `"percent":80`, 1, "2026-10").status() == 201
 }
 
@@ -1128,7 +1144,7 @@ test "a month's total leaves out what its payslip set aside for another month" {
 }
 
 // September's payslip, as it was stored before corrections named a month.
-const old_payslip: Sql = """
+const oldest_payslip: Sql = """
   '\{"seafarer_id":100,"month":"2026-09","service":[\{"contract_id":1,"rank":"Oiler",
   "monthly_wage":1500.00,"first_day":"2026-09-01","days":30}],"earned":1500.00,
   "adjustments":[\{"id":1,"kind":"correction","amount":1500.00,"note":"Late"}],
@@ -1138,7 +1154,7 @@ const old_payslip: Sql = """
   "bank_account":"1"},"usd":2400.00,"php":134400.00}],"family_php":134400.00}'
   """
 
-const old_rows: Sql = """
+const oldest_september: Sql = """
   insert into account (id, name, role) values (100, 'ana', 'seafarer'), (101, 'reyes', 'captain');
   insert into ship (name, captain_id) values ('Cebu', 101);
   insert into contract (seafarer_id, ship_id, rank, monthly_wage, signed_on, joined_on)
@@ -1151,23 +1167,17 @@ const old_rows: Sql = """
   insert into adjustment (seafarer_id, month, kind, amount, note)
     values (100, '2026-09', 'correction', 1500, 'Late'), (100, '2026-10', 'correction', 1500, 'Late');
   insert into closed_month values ('2026-09', 56, 1, now(), 1, 3000, 600, 2400, 134400);
-  insert into payslip values ('2026-09', 100, {old_payslip});
+  insert into payslip values ('2026-09', 100, {oldest_payslip});
   update books set closed_through = '2026-09'
   """
 
 test "an old payslip reads as it did, and a correction that names no month is the paying month's" {
-  test_db.run(main, database.Migrations.steps[..18], inserts: [old_rows], () => {
-    ana = issue_token("ana", 100)
-    desk = add_person("desk", "pay_desk").client
-    _ = desk.put("/rates/2026-10-31", `{"php_per_usd":58}`)
-    expect ana.lines("2026-10") == "Ben 2480.00"
+  with_old_closes(:before_back_pay, [oldest_september], agency => {
+    expect agency.ana.lines("2026-10") == "Ben 2480.00"
 
-    _ = confirm(desk, 1, "promotions/1/start", "2026-09-01")
-    expect desk.post("/months/2026-10/close", "").json_at("net") == "3200.00"
-    expect ana.lines("2026-10") == "Luz 80.00 for 2026-09, Ben 2480.00"
-
-    shown = payslips(ana.client, "2026-09").json_at("items.0")
-    expect test_db.rows("select 1 from payslip where document = {shown}::text::jsonb").size == 1
+    _ = confirm(agency.desk, 1, "promotions/1/start", "2026-09-01")
+    expect agency.close("2026-10").json_at("net") == "3200.00"
+    expect agency.ana.lines("2026-10") == "Luz 80.00 for 2026-09, Ben 2480.00"
   })
 }
 
@@ -1183,8 +1193,7 @@ fn set_steady_rates(desk: TestClient) {
 // October. Returns the contract's id.
 fn Agency.pay_september(self, joined: Str = "2026-09-01", share: Str = `"percent":80`) -> Int {
   set_steady_rates(@desk)
-  @ana.allot_once("Luz", share, 1, "2026-09")
-  expect @ana.allot(@ana.add_recipient("Ben"), `"percent":80`, 1, "2026-10").status() == 201
+  @ana.allot_to_luz_then_ben(share)
   id = @board(@ana, 1500, joined)
   expect @close("2026-09").status() == 201
   id
@@ -1391,8 +1400,8 @@ const old_november: Sql = """
   """
 
 // Runs a scene on what those closes stored, and checks that their payslips then read as stored.
-fn with_old_closes(closes: [Sql], scene: fn(Agency)) {
-  test_db.run(main, database.Migrations.steps[..19], inserts: closes, () => {
+fn with_old_closes(build: OlderBuild, closes: [Sql], scene: fn(Agency)) {
+  with_rows_of(build, closes, () => {
     desk = add_person("desk", "pay_desk").client
     set_steady_rates(desk)
     scene(Agency {
@@ -1410,7 +1419,7 @@ fn with_old_closes(closes: [Sql], scene: fn(Agency)) {
 }
 
 test "wages that an older build took back are restored" {
-  with_old_closes([old_september, old_october], agency => {
+  with_old_closes(:before_restored_pay, [old_september, old_october], agency => {
     ana = agency.ana
     agency.move_joining(1, "2026-09-01")
     expect agency.close("2026-11").status() == 201
@@ -1421,7 +1430,7 @@ test "wages that an older build took back are restored" {
 }
 
 test "what an older build divided twice has been given back, and stays in its month's total" {
-  with_old_closes([old_september, old_october, old_november], agency => {
+  with_old_closes(:before_restored_pay, [old_september, old_october, old_november], agency => {
     ana = agency.ana
     _ = agency.desk.delete("/contracts/1")
     _ = agency.board(ana, 1600, "2026-09-01")
@@ -1689,7 +1698,7 @@ fn insert_payment(month: Str, recipient_id: Int) -> Text {
 }
 
 test "a month that an older build closed gets no payments, and the next one does" {
-  test_db.run(main, database.Migrations.steps[..41], inserts: [old_families, paid_by_hand], () => {
+  with_rows_of(:before_payments, [old_families, paid_by_hand], () => {
     desk = add_person("desk", "pay_desk").client
     expect ids_in(desk.get("/payments")).is_empty()
     expect make_run(desk).text_at("code") == "nothing_due"
@@ -2002,7 +2011,7 @@ test "only its own seafarer gives a payment another account" {
   })
 }
 
-test "a reason and an account follow the rule for a recipient's name" {
+test "a return's reason and a resend's account can't be blank, have a NUL or pass 100 characters" {
   with_payment_returned((agency, _) => {
     before = agency.desk.get("/payments").body
     for text in ["", " ", "a\u{0}", "ñ".repeat(101)[..]] {
@@ -2539,10 +2548,8 @@ fn Agency.leave_payments_returned(self, name: Str) {
 // The access test would take one seafarer's allotment 4 for another's account 4, so here each table
 // has its own range of ids.
 fn with_distinct_ids(scene: fn()) {
-  test_db.run(
-    main,
-    database.Migrations.steps,
-    inserts: [
+  with_rows(
+    [
       """
         select setval('recipient_id_seq', 1000), setval('allotment_id_seq', 2000),
           setval('contract_id_seq', 3000), setval('promotion_id_seq', 4000),
