@@ -510,10 +510,12 @@ test "the pay desk pages through every payslip, and a seafarer sees only their o
 
 // ## Closing
 
-// Enters a rate of 50, and closes the month.
-fn Agency.close(self, month: Str) -> Reply {
-  _ = @set_rate("{month}-01", 50)
-  @desk.post("/months/{month}/close", "")
+fn Agency.close(self, month: Str) -> Reply { @desk.post("/months/{month}/close", "") }
+
+// For a month that has no rate yet. This enters one for its first day.
+fn Agency.close_at(self, month: Str, rate: PesosPerDollar) -> Reply {
+  _ = @set_rate("{month}-01", rate)
+  @close(month)
 }
 
 test "closing stores the payslips that were shown, and their totals" {
@@ -531,6 +533,7 @@ test "closing stores the payslips that were shown, and their totals" {
       expect client.get("/months").status() == 403
     }
 
+    _ = agency.set_rate("2027-01-01", 50)  // This is entered last, but dated earlier.
     totals = agency.close("2027-01")
     expect ["payslips", "net", "remainder", "family_usd", "family_php"].map(
       field => totals.json_at(field)
@@ -551,14 +554,14 @@ test "months close once and in order, though an empty one can be skipped" {
   with_agency(agency => {
     id = agency.board(agency.ana, 1000, "2026-10-31")
     _ = confirm(agency.captain, id, "departure", "2026-11-01")
-    expect agency.desk.post("/months/2026-10/close", "").text_at("code") == "no_rate"
-    expect agency.close("2026-11").text_at("code") == "earlier_month_open"
-    expect agency.close("2026-10").status() == 201
-    expect agency.close("2026-10").text_at("code") == "month_closed"
-    expect agency.close("2027-01").text_at("code") == "earlier_month_open"
-    expect agency.close("2026-11").status() == 201
-    expect agency.close("2027-01").status() == 201
-    expect agency.close("2026-12").text_at("code") == "month_closed"
+    expect agency.close("2026-10").text_at("code") == "no_rate"
+    expect agency.close_at("2026-11", 50).text_at("code") == "earlier_month_open"
+    expect agency.close_at("2026-10", 50).status() == 201
+    expect agency.close_at("2026-10", 50).text_at("code") == "month_closed"
+    expect agency.close_at("2027-01", 50).text_at("code") == "earlier_month_open"
+    expect agency.close_at("2026-11", 50).status() == 201
+    expect agency.close_at("2027-01", 50).status() == 201
+    expect agency.close_at("2026-12", 50).text_at("code") == "month_closed"
   })
 }
 
@@ -572,9 +575,9 @@ fn skip(duration: Duration) {
 test "a month can't close until it has ended in Manila" {
   with_agency(agency => {
     skip(24h * 30 + 6h + 50m)  // to 23:50 on March 31
-    expect agency.close("2027-03").text_at("code") == "not_ended"
+    expect agency.close_at("2027-03", 50).text_at("code") == "not_ended"
     skip(10m)
-    expect agency.close("2027-03").status() == 201
+    expect agency.close_at("2027-03", 50).status() == 201
   })
 }
 
@@ -582,12 +585,12 @@ test "what the wages can't cover is taken from the next month's" {
   with_agency(agency => {
     _ = agency.board(agency.ana, 3100, "2027-01-31")
     _ = agency.adjust(agency.ana, "2027-01", "deduction", 250)
-    expect agency.close("2027-01").status() == 201
+    expect agency.close_at("2027-01", 50).status() == 201
     expect agency.ana.pay("2027-01", ["net", "owed"]) == "0.00 150.00"
 
     carried = agency.desk.get("/adjustments").int_at("items.1.id")
     expect agency.desk.delete("/adjustments/{carried}").text_at("code") == "automatic"
-    expect agency.close("2027-02").status() == 201
+    expect agency.close_at("2027-02", 50).status() == 201
     expect agency.ana.pay("2027-02", ["net", "owed"]) == "2950.00 0.00"
   })
 }
@@ -607,7 +610,7 @@ test "no instruction, rate or adjustment reaches into a closed month" {
     (mother, id) = agency.start_sending()
     ended = ana.allot(mother, `"amount":5,"last_month":"2027-01"`, 1, "2027-01").int_at("id")
     deduction = agency.adjust(ana, "2027-02", "deduction", 10).int_at("id")
-    for month in ["2027-01", "2027-02"] { expect agency.close(month).status() == 201 }
+    for month in ["2027-01", "2027-02"] { expect agency.close_at(month, 50).status() == 201 }
     before = ["2027-01", "2027-02"].map(month => payslips(agency.desk, month).body)
 
     for reply in [
@@ -634,7 +637,7 @@ test "the database itself refuses to rewrite a closed month, or to pay a day twi
   with_agency(agency => {
     _ = agency.start_sending()
     _ = agency.offer(agency.ana, 1000)
-    for month in ["2027-01", "2027-02"] { expect agency.close(month).status() == 201 }
+    for month in ["2027-01", "2027-02"] { expect agency.close_at(month, 50).status() == 201 }
 
     expect outcome("update rate set php_per_usd = php_per_usd") == "wrote 2"
     expect outcome("update payslip set document = '1'") == "payslip_is_final"
@@ -718,7 +721,7 @@ fn with_two_closed_months(scene: fn(Agency)) {
     (mother, _) = agency.start_sending()
     _ = agency.ana.allot(mother, `"amount":100`, 1, "2027-03")
     _ = agency.ana.add_recipient("Jun")
-    for month in ["2027-01", "2027-02"] { expect agency.close(month).status() == 201 }
+    for month in ["2027-01", "2027-02"] { expect agency.close_at(month, 50).status() == 201 }
     scene(agency)
   })
 }
@@ -752,7 +755,7 @@ test "the database keeps a used allotment's amount" {
   with_agency(agency => {
     _ = agency.ana.allot(agency.ana.add_recipient("Luz"), `"amount":100`, 1, "2027-01")
     expect outcome("update allotment set amount = 200") == "wrote 1"
-    expect agency.close("2027-01").status() == 201
+    expect agency.close_at("2027-01", 50).status() == 201
     expect outcome("update allotment set amount = 300") == "used_allotment_is_final"
   })
 }
@@ -767,7 +770,7 @@ fn insert_adjustment(month: Str, kind: Str) -> Text {
 test "the database keeps a closed month's adjustments, and those that the service added" {
   with_agency(agency => {
     expect insert_adjustment("2027-01", "deduction") == "wrote 1"
-    expect agency.close("2027-01").status() == 201  // This carries a debt over, as adjustment 2.
+    expect agency.close_at("2027-01", 50).status() == 201  // Its debt becomes adjustment 2.
     expect insert_adjustment("2027-02", "deduction") == "wrote 1"
     expect insert_adjustment("2027-02", "correction") == "wrote 1"
 
@@ -792,7 +795,7 @@ test "an adjustment of an unknown kind can't keep a month from closing" {
   with_agency(agency => {
     _ = insert_adjustment("2027-01", "bonus")
     _ = outcome("delete from adjustment")
-    expect agency.close("2027-01").status() == 201
+    expect agency.close_at("2027-01", 50).status() == 201
   })
 }
 
@@ -904,12 +907,12 @@ test "a joining and a promotion that are confirmed after the close bring back pa
     ana = agency.ana
     id = agency.offer(ana, 3100).int_at("id")
     promotion = "promotions/{agency.offer_promotion(id, 6200)}/start"
-    expect agency.close("2027-01").status() == 201
+    expect agency.close_at("2027-01", 50).status() == 201
 
     _ = tasks.map_index(2, _ => confirm(agency.captain, id, "joining", "2026-12-31"))
     _ = confirm(agency.captain, id, promotion, "2027-01-30")
     expect payslips(ana.client, "2027-01").int_at("items.size") == 0
-    expect agency.close("2027-02").status() == 201
+    expect agency.close_at("2027-02", 50).status() == 201
     expect ana.pay("2027-02", ["earned", "net"]) == "6200.00 9600.00"
     for i, correction in [`"2026-12" 100.00`, `"2027-01" 3100.00`, `"2027-01" 200.00`] {
       expect ana.pay("2027-02", ["adjustments.{i}.for_month", "adjustments.{i}.amount"])
@@ -925,7 +928,7 @@ test "a late departure or a removed contract takes back what was overpaid" {
   with_agency(agency => {
     ana = agency.ana
     id = agency.board(ana, 3100, "2027-01-01")
-    expect agency.close("2027-01").status() == 201
+    expect agency.close_at("2027-01", 50).status() == 201
     _ = agency.set_rate("2027-02-01", 50)
 
     _ = confirm(agency.captain, id, "departure", "2027-01-28")
@@ -949,7 +952,7 @@ test "a joining that races a close is paid in that month or the next, and not in
     first = each(0..2)
     _ = tasks.map_index(2, i => {
       if i == first {
-        agency.desk.post("/months/2027-01/close", "")
+        agency.close("2027-01")
       } else {
         confirm(agency.captain, id, "joining", "2027-01-31")
       }
@@ -1822,7 +1825,7 @@ test "a file's text is exactly as it was stored, and quoted only where it has to
     }
 
     _ = agency.adjust(agency.ana, "2026-09", "extra_pay", 500)
-    expect agency.close("2026-09").status() == 201
+    expect agency.close_at("2026-09", 50).status() == 201
     expect agency.file(make_run(agency.desk).int_at("id")).body == file_of([
       `1,=1+1,"+63 917,1",1000.50`,
       "2, Niño\t,0012; 'x' \\,1000.50",
@@ -1839,7 +1842,7 @@ test "payments go by recipient, whatever the order of a payslip's transfers" {
     (luz, ben) = (ana.add_recipient("Luz"), ana.add_recipient("Ben"))
     for id in [ben, luz] { _ = ana.allot(id, `"amount":1`, 1, "2026-09") }
     _ = agency.adjust(ana, "2026-09", "extra_pay", 2)
-    expect agency.close("2026-09").status() == 201
+    expect agency.close_at("2026-09", 50).status() == 201
 
     expect ids_in(agency.desk.get("/payments")) == [2, 1]
     expect agency.file(make_run(agency.desk).int_at("id")).body
@@ -2292,7 +2295,7 @@ test "a line break that's already stored is still read and paid" {
     (ana, shown) = (agency.ana, json.quote(forged_name))
     _ = ana.allot(ana.store_recipient(forged_name, "BDO\n111"), `"percent":80`, 1, "2026-09")
     _ = agency.board(ana, 1500, "2026-09-01")
-    expect agency.close("2026-09").status() == 201
+    expect agency.close_at("2026-09", 50).status() == 201
     first = agency.file(make_run(agency.desk).int_at("id")).body
     expect ana.client.get("/recipients").json_at("items.0.name") == shown
     expect ana.pay("2026-09", ["transfers.0.recipient.name"]) == shown
@@ -2300,7 +2303,7 @@ test "a line break that's already stored is still read and paid" {
 
     expect add_return(agency.desk, 1, 1).status() == 204
     expect resend(ana.client, 1).status() == 204
-    expect agency.close("2026-10").status() == 201
+    expect agency.close_at("2026-10", 50).status() == 201
     lines = [1, 2].map(id => "{id},\"{forged_name}\",\"BDO\n111\",60000.00")
     expect agency.file(make_run(agency.desk).int_at("id")).body == file_of([lines[0], lines[1]])
     expect agency.file(1).body == first and first == file_of([lines[0]])
@@ -2532,7 +2535,7 @@ fn Agency.leave_payments_returned(self, name: Str) {
     @ana.allot_once("{name}'s {relative}", `"percent":50`, 1, month)
   }
 
-  expect @close(month).status() == 201
+  expect @close_at(month, 50).status() == 201
 
   run_id = make_run(@desk).int_at("id")
   ids = ids_in(@ana.client.get("/payments"))
@@ -2664,7 +2667,7 @@ test "nothing that others are sent depends on a seafarer's pay or where it goes"
       () => agency.pay_ana("Jun", `"amount":25`, "deduction"),
     )
     for outsider in outsiders { _ = outsider.delete("/allotments/{added.int_at("id")}") }
-    _ = agency.close("2027-01")
+    _ = agency.close_at("2027-01", 50)
 
     payment_id = ana.client.get("/payments").int_at("items.0.id")
     _ = add_return(agency.desk, make_run(agency.desk).int_at("id"), payment_id)
