@@ -133,3 +133,48 @@ test "extra pay that offsets an earlier deduction for its month is restored pay"
     expect ana.lines("2026-11") == "Luz 160.00 for 2026-09, Ben 1200.00"
   })
 }
+
+test "extra pay that offsets a correction on the same payslip restores nothing" {
+  with_agency(agency => {
+    ana = agency.ana
+    agency.move_joining(agency.pay_september(), "2026-09-21")
+    _ = agency.adjust_september("2026-10", "extra_pay", 1000)
+    expect agency.close("2026-10").status() == 201
+    expect ana.pay("2026-10", ["net", "remainder"]) == "1500.00 300.00"
+    expect ana.restored("2026-10") is none
+    expect ana.lines("2026-10") == "Ben 1200.00"
+  })
+}
+
+test "a deduction of more than its month earned is restored in full" {
+  with_agency(agency => {
+    (ana, _) = (agency.ana, agency.pay_september())
+    _ = agency.adjust_september("2026-10", "deduction", 2000)
+    expect agency.close("2026-10").status() == 201
+    expect ana.pay("2026-10", ["net", "owed"]) == "0.00 500.00"
+
+    _ = agency.adjust_september("2026-11", "extra_pay", 2100)
+    expect agency.close("2026-11").status() == 201
+    expect ana.pay("2026-11", ["net", "remainder"]) == "3100.00 1820.00"
+    expect ana.restored("2026-11") == for_september(2000)
+    expect ana.lines("2026-11") == "Luz 80.00 for 2026-09, Ben 1200.00"
+  })
+}
+
+test "an estimate restores nothing that an earlier open month has yet to take back" {
+  with_agency(agency => {
+    (ana, _) = (agency.ana, agency.pay_september())
+    _ = agency.adjust_september("2026-10", "deduction", 300)
+    _ = agency.adjust_september("2026-11", "extra_pay", 500)
+    expect ana.pay("2026-11", ["net", "remainder"]) == "2000.00 400.00"
+    expect ana.restored("2026-11") is none
+    expect ana.lines("2026-11") == "Luz 400.00 for 2026-09, Ben 1200.00"
+
+    for closing in ["2026-10", "2026-11"] {
+      expect agency.close(closing).status() == 201
+      expect ana.pay("2026-11", ["net", "remainder"]) == "2000.00 640.00"
+      expect ana.restored("2026-11") == for_september(300)
+      expect ana.lines("2026-11") == "Luz 160.00 for 2026-09, Ben 1200.00"
+    }
+  })
+}

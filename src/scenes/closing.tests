@@ -84,6 +84,24 @@ test "what the wages can't cover is taken from the next month's" {
   })
 }
 
+test "a carried debt can't be removed, but extra pay offsets it" {
+  with_agency(agency => {
+    (ana, _) = (agency.ana, agency.pay_september())
+    expect agency.adjust(ana, "2026-10", "deduction", 2000).status() == 201
+    expect agency.close("2026-10").status() == 201
+
+    listed = agency.desk.get("/adjustments")
+    expect listed.json_at("items.1.amount") == "-500.00"
+    reply = agency.desk.delete("/adjustments/{listed.int_at("items.1.id")}")
+    expect (reply.status(), reply.text_at("code")) == (409, "automatic")
+
+    expect agency.adjust(ana, "2026-11", "extra_pay", 500).status() == 201
+    expect agency.close("2026-11").status() == 201
+    expect ana.pay("2026-11", ["net", "remainder"]) == "1500.00 300.00"
+    expect ana.lines("2026-11") == "Ben 1200.00"
+  })
+}
+
 test "no instruction, rate or adjustment reaches into a closed month" {
   with_agency(agency => {
     ana = agency.ana

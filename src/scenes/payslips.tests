@@ -53,6 +53,24 @@ test "an allotment that makes no sense is refused" {
   })
 }
 
+test "a seafarer can have 100 allotments, besides those that ended in a closed month" {
+  with_agency(agency => {
+    (ana, _) = (agency.ana, agency.pay_september())
+    luz = ana.client.get("/recipients").int_at("items.0.id")
+    for _ in 0..99 {
+      expect ana.allot(luz, `"amount":1,"last_month":"2026-10"`, 2, "2026-10").status() == 201
+    }
+
+    until_november = `"amount":1,"last_month":"2026-11"`
+    reply = ana.allot(luz, until_november, 2, "2026-11")
+    expect (reply.status(), reply.text_at("code")) == (409, "too_many")
+
+    expect agency.close("2026-10").json_at("remainder") == "201.00"
+    expect ana.transfers("2026-10") == "Ben 1200.00 67200.00, Luz 99.00 5544.00"
+    expect ana.allot(luz, until_november, 2, "2026-11").status() == 201
+  })
+}
+
 // ## Rates and adjustments
 
 test "the pay desk enters, replaces and removes a day's rate" {
