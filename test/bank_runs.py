@@ -1,8 +1,6 @@
 #!/usr/bin/env python3
 """Closes a month with 25,000 payments to the longest names, and asks for four runs at once, across two
 copies of the server. Then refuses the second run four times at once, and sends it again."""
-import os
-import subprocess
 import time
 from concurrent.futures import ThreadPoolExecutor
 from decimal import Decimal
@@ -12,18 +10,10 @@ import harness
 CREW, RELATIVES = 5000, 5
 
 with harness.server() as admin, harness.server(1) as second:
-    desk, captain = admin.add_account("pay_desk"), admin.add_account("captain")
-    ship = desk.add("/ships", name="Luzon Star", captain_id=captain.id)
-    subprocess.run(["psql", "-q", "-v", "ON_ERROR_STOP=1", os.environ["DATABASE_URL"]], check=True, text=True, input=f"""
-        insert into account (id, name, role) select 1000 + n, 'Crew', 'seafarer' from generate_series(1, {CREW}) n;
-        insert into contract (seafarer_id, ship_id, rank, monthly_wage, signed_on, joined_on)
-          select id, {ship}, 'Oiler', id, '2024-01-01', '2024-01-01' from account where id > 1000;
-        insert into recipient (seafarer_id, name, bank_account)
-          select id, repeat(chr(128674), 99) || '"', repeat(chr(128674), 100)
-          from account, generate_series(1, {RELATIVES}) where id > 1000 order by id desc;
-        insert into allotment (seafarer_id, recipient_id, percent, priority, first_month)
-          select seafarer_id, id, 13.37, 1, '2024-01' from recipient order by id desc;
-        analyze account, contract, recipient, allotment""")
+    desk, captain, ship = harness.open_agency(admin)
+    ending_in_a_quote = f"left({harness.LONGEST_TEXT}, 99) || chr(34)"
+    harness.load_crew(ship, CREW, wage="id", relatives=RELATIVES, name=ending_in_a_quote, bank_account=harness.LONGEST_TEXT,
+                      percent=13.37, order="desc")
     desk.call("PUT", "/rates/2024-01-31", php_per_usd=Decimal("56.1234"))
     month = desk.call("POST", "/months/2024-01/close")
 

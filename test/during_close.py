@@ -1,7 +1,8 @@
 #!/usr/bin/env python3
 """Holds a close or a run up just before it ends, and sees what becomes of the writes that arrive meanwhile."""
 import harness
-from holding import begin, by_hand, held
+from harness import by_hand
+from holding import begin, held
 
 
 def closing(month):

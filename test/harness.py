@@ -1,4 +1,4 @@
-"""Starts the built server for the scripts in this folder, and calls it."""
+"""Starts the built server for a script, and calls it and its database."""
 import contextlib
 import csv
 import http.client
@@ -9,6 +9,8 @@ import subprocess
 from decimal import Decimal
 
 ADMIN_TOKEN = "the-admin-token-for-scripts"
+PSQL = ["psql", "-qAt", "-v", "ON_ERROR_STOP=1", os.environ["DATABASE_URL"]]
+LONGEST_TEXT = "repeat(chr(128674), 100)"  # SQL for 100 characters of four bytes each.
 
 
 @contextlib.contextmanager
@@ -61,3 +63,35 @@ class Client:
         while page.get("next"):
             page = self.call("GET", f"{path}?after={page['next']}")
             yield from page["items"]
+
+
+def open_agency(admin):
+    """Returns a pay desk, a captain and the id of that captain's ship."""
+    desk, captain = admin.add_account("pay_desk"), admin.add_account("captain")
+    return desk, captain, desk.add("/ships", name="Luzon Star", captain_id=captain.id)
+
+
+def by_hand(statement):
+    """Sends a statement as another program would, and returns its rows or its error."""
+    return subprocess.run([*PSQL, "-c", statement], stdout=subprocess.PIPE, stderr=subprocess.STDOUT, text=True).stdout
+
+
+def load_crew(ship, size, *, wage, relatives, name, bank_account, amount="null", percent="null", priority=1,
+              since="2024-01", has_joined=True, order="asc"):
+    """Adds seafarers with ids from 1001, who each have a contract, and an allotment to each of their relatives.
+
+    `wage`, `relatives`, `name` and `bank_account` are SQL, which can use the seafarer's `id`. An `order` of "desc"
+    adds the relatives and their allotments backward, so that payments aren't in order just by chance.
+    """
+    joined_on = f"'{since}-01'" if has_joined else "null"
+    error = by_hand(f"""
+        insert into account (id, name, role) select 1000 + n, 'Crew', 'seafarer' from generate_series(1, {size}) n;
+        insert into contract (seafarer_id, ship_id, rank, monthly_wage, signed_on, joined_on)
+          select id, {ship}, 'Oiler', {wage}, '{since}-01', {joined_on} from account where id > 1000 order by id;
+        insert into recipient (seafarer_id, name, bank_account)
+          select id, {name}, {bank_account} from account, generate_series(1, {relatives})
+          where id > 1000 order by id {order};
+        insert into allotment (seafarer_id, recipient_id, amount, percent, priority, first_month)
+          select seafarer_id, id, {amount}, {percent}, {priority}, '{since}' from recipient order by id {order};
+        analyze account, contract, recipient, allotment""")
+    assert not error, error

@@ -1,17 +1,12 @@
 """Holds requests up in the database, for the scripts in this folder."""
 import contextlib
-import os
 import subprocess
 import time
 from concurrent.futures import ThreadPoolExecutor
 
-PSQL = ["psql", "-qAt", "-v", "ON_ERROR_STOP=1", os.environ["DATABASE_URL"]]
+from harness import PSQL, by_hand
+
 pool = ThreadPoolExecutor(100)
-
-
-def by_hand(statement):
-    """Sends a statement as another program would, and returns its rows or its error."""
-    return subprocess.run([*PSQL, "-c", statement], stdout=subprocess.PIPE, stderr=subprocess.STDOUT, text=True).stdout
 
 
 def count_waiting():

@@ -1,8 +1,6 @@
 #!/usr/bin/env python3
 """Closes a month for 20,000 seafarers on two copies of the server at once, while instructions come
 in. The first 200 have the most allotments that are allowed, to recipients with the longest names."""
-import os
-import subprocess
 import time
 from concurrent.futures import ThreadPoolExecutor
 from decimal import Decimal
@@ -20,18 +18,9 @@ def timed(what, call):
 
 
 def fill_tables(ship):
-    subprocess.run(["psql", "-q", "-v", "ON_ERROR_STOP=1", os.environ["DATABASE_URL"]], check=True, text=True, input=f"""
-        insert into account (id, name, role) select 1000 + n, 'Crew', 'seafarer' from generate_series(1, {CREW}) n;
-        insert into contract (seafarer_id, ship_id, rank, monthly_wage, signed_on, joined_on)
-          select id, {ship}, 'Oiler', 1000000, '2024-01-01', '2024-01-01' from account where id > 1000;
-        insert into recipient (seafarer_id, name, bank_account)
-          select id, repeat(letter, 100), repeat(letter, 100) from account,
-            lateral (select case when id <= 1200 then chr(128674) else 'x' end as letter) text,
-            generate_series(1, case when id <= 1200 then 100 else 3 end)
-          where id > 1000;
-        insert into allotment (seafarer_id, recipient_id, amount, priority, first_month)
-          select seafarer_id, id, 1000000, 99, '2024-01' from recipient;
-        analyze account, contract, recipient, allotment""")
+    text = f"case when id <= 1200 then {harness.LONGEST_TEXT} else repeat('x', 100) end"
+    relatives = "case when id <= 1200 then 100 else 3 end"
+    harness.load_crew(ship, CREW, wage=1_000_000, relatives=relatives, name=text, bank_account=text, amount=1_000_000, priority=99)
 
 
 def keep_instructing(seafarer):
@@ -47,8 +36,7 @@ def keep_instructing(seafarer):
 
 
 with harness.server() as admin, harness.server(1) as second:
-    desk, captain = admin.add_account("pay_desk"), admin.add_account("captain")
-    ship = desk.add("/ships", name="Luzon Star", captain_id=captain.id)
+    desk, captain, ship = harness.open_agency(admin)
     racers = [copy.add_account("seafarer") for copy in (admin, second) for _ in range(4)]
     for racer in racers:
         desk.add("/adjustments", seafarer_id=racer.id, month="2024-01", kind="extra_pay", amount=500, note="Bonus")

@@ -2,26 +2,14 @@
 """Pays more back pay than a request's memory could hold at once: 12 years of it to 100 seafarers,
 who each have the most allotments that are allowed. The next month needs those payslips again.
 Then all those years are taken back, and restored."""
-import os
-import subprocess
-
 import harness
 
 CREW, MONTHS, ALLOTMENTS = 100, 144, 100
 
 with harness.server() as admin:
-    desk, captain = admin.add_account("pay_desk"), admin.add_account("captain")
-    ship = desk.add("/ships", name="Luzon Star", captain_id=captain.id)
-    subprocess.run(["psql", "-q", "-v", "ON_ERROR_STOP=1", os.environ["DATABASE_URL"]], check=True, text=True, input=f"""
-        insert into account (id, name, role) select 1000 + n, 'Crew', 'seafarer' from generate_series(1, {CREW}) n;
-        insert into contract (id, seafarer_id, ship_id, rank, monthly_wage, signed_on)
-          select id - 1000, id, {ship}, 'Oiler', 3100, '2000-01-01' from account where id > 1000;
-        insert into recipient (seafarer_id, name, bank_account)
-          select id, repeat(chr(128674), 100), repeat(chr(128674), 100)
-          from account, generate_series(1, {ALLOTMENTS}) where id > 1000;
-        insert into allotment (seafarer_id, recipient_id, percent, priority, first_month)
-          select seafarer_id, id, 1, 99, '2000-01' from recipient;
-        analyze account, contract, recipient, allotment""")
+    desk, captain, ship = harness.open_agency(admin)
+    harness.load_crew(ship, CREW, wage=3100, relatives=ALLOTMENTS, name=harness.LONGEST_TEXT, bank_account=harness.LONGEST_TEXT,
+                      percent=1, priority=99, since="2000-01", has_joined=False)
     for month in ("2023-12", "2024-01", "2024-02", "2024-03", "2024-04"):
         desk.call("PUT", f"/rates/{month}-01", php_per_usd=50)
 

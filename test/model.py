@@ -378,8 +378,7 @@ class Bank:
 
 
 with harness.server() as admin:
-    desk, captain = admin.add_account("pay_desk"), admin.add_account("captain")
-    ship = desk.add("/ships", name="Luzon Star", captain_id=captain.id)
+    desk, captain, ship = harness.open_agency(admin)
     crew = [Seafarer(admin.add_account("seafarer")) for _ in range(40)]
     closed, bank = {}, Bank()
     for month in MONTHS:

@@ -1,7 +1,8 @@
 #!/usr/bin/env python3
 """Holds a close up, and checks what has to go ahead meanwhile, whatever else is waiting for it."""
 import harness
-from holding import begin, by_hand, crowd, held, locked, pool
+from harness import by_hand
+from holding import begin, crowd, held, locked, pool
 
 MONTHS = (f"{year}-{month:02}" for year in range(2010, 2026) for month in range(1, 13))
 RECIPIENT = {"name": "Mia", "bank_account": "1"}
@@ -250,8 +251,7 @@ def check_earlier_crowd():
 
 
 with harness.server() as admin, harness.server(1) as second:
-    desk, captain = admin.add_account("pay_desk"), admin.add_account("captain")
-    ship = desk.add("/ships", name="Luzon Star", captain_id=captain.id)
+    desk, captain, ship = harness.open_agency(admin)
     check_every_crowd()
     check_earlier_crowd()
     check_run_during_close()
