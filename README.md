@@ -293,7 +293,7 @@ test/model.py compares two years of random payroll and payments with an independ
 test/large.py closes a month for 20,000 seafarers, which takes a few seconds. A full run takes one or
 two, as does its refusal, and its file a tenth. test/bank_runs.py races four runs, and then four
 refusals, on two copies of the server.
-test/past_a_close.py holds a close up, with each kind of write waiting for it.
+test/replacing_tokens.py holds a close up, with each kind of write waiting for it.
 test/large_back_pay.py closes a month with 1.4 million lines of back pay, and slow/largest_close.py
 one with two million payments, which takes a minute and a half of the five that a close may have.
 

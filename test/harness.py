@@ -54,7 +54,10 @@ class Client:
         return self.call("POST", path, **body)["id"]
 
     def add_account(self, role):
-        account_id = self.add("/accounts", name=role, role=role)
+        return self.issue_token(self.add("/accounts", name=role, role=role))
+
+    def issue_token(self, account_id):
+        """Ends any token that the account has, and returns a client with its new one."""
         return Client(self.port, self.call("POST", f"/accounts/{account_id}/token")["token"], account_id)
 
     def items(self, path):

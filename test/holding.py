@@ -1,11 +1,13 @@
-"""Holds requests up in the database, for the scripts in this folder."""
+"""Holds requests up in the database, so that a script can see what waits for them and what goes ahead."""
 import contextlib
 import subprocess
 import time
 from concurrent.futures import ThreadPoolExecutor
 
-from harness import PSQL, by_hand
+from harness import PSQL, by_hand, open_agency
 
+MONTHS = (f"{year}-{month:02}" for year in range(2010, 2026) for month in range(1, 13))
+RECIPIENT = {"name": "Mia", "bank_account": "1"}
 pool = ThreadPoolExecutor(100)
 
 
@@ -20,6 +22,11 @@ def begin(call, *arguments):
     while not future.done() and count_waiting() == waiting:
         time.sleep(0.01)
     return future
+
+
+def ahead(call, *arguments, **body):
+    """Returns the call's result. A write that waits for a close times out after 30 s, so this gives up sooner."""
+    return pool.submit(call, *arguments, **body).result(timeout=20)
 
 
 def crowd(requests):
@@ -49,3 +56,30 @@ def held(client, path, table):
         yield
         assert not post.done()
     post.result()
+
+
+def closing(clerk, month=None):
+    """Runs its block when a close has stored every payslip, and has yet to end. It's of the next month by default."""
+    month = month or next(MONTHS)
+    clerk.call("PUT", f"/rates/{month}-01", php_per_usd=56)
+    return held(clerk, f"/months/{month}/close", "closed_month")
+
+
+def allot_to_luz(ana, month):
+    """Gives the seafarer's first recipient 80%, for that month alone."""
+    luz = next(ana.items("/recipients"))["id"]
+    ana.add("/allotments", recipient_id=luz, percent=80, priority=1, first_month=month, last_month=month)
+
+
+def pay_luz(admin, month=None):
+    """Closes a month in which Luz has 80% of a new seafarer's $1,500. Returns that seafarer, and the payment's id."""
+    month = month or next(MONTHS)
+    desk, captain, ship = open_agency(admin)
+    ana = admin.add_account("seafarer")
+    contract = desk.add("/contracts", seafarer_id=ana.id, ship_id=ship, rank="Oiler", monthly_wage=1500, signed_on=f"{month}-01")
+    captain.call("PUT", f"/contracts/{contract}/joining", on=f"{month}-01")
+    ana.add("/recipients", name="Luz", bank_account="BDO 111")
+    allot_to_luz(ana, month)
+    desk.call("PUT", f"/rates/{month}-01", php_per_usd=56)
+    desk.call("POST", f"/months/{month}/close")
+    return ana, next(ana.items("/payments"))["id"]
