@@ -32,15 +32,19 @@ class Client:
     def __init__(self, port, token, account_id):
         self.port, self.token, self.id = port, token, account_id
 
-    def send(self, method, path, body=None, key=None):
-        """Returns the status and the body, or a CSV file's rows. A Decimal is sent and read as a JSON number."""
+    def exchange(self, method, path, body=None, key=None):
+        """Returns the response, with its status and headers, and the bytes of its body."""
         headers = {"Authorization": f"Bearer {self.token}", "Content-Type": "application/json"}
         if key:
             headers["Idempotency-Key"] = key
         with contextlib.closing(http.client.HTTPConnection("127.0.0.1", self.port, timeout=300)) as connection:
             connection.request(method, path, None if body is None else json.dumps(body, default=float), headers)
             reply = connection.getresponse()
-            text = reply.read()
+            return reply, reply.read()
+
+    def send(self, method, path, body=None, key=None):
+        """Returns the status and the body, or a CSV file's rows. A Decimal is sent and read as a JSON number."""
+        reply, text = self.exchange(method, path, body, key)
         if reply.headers.get_content_type() == "text/csv":
             return reply.status, list(csv.DictReader(io.StringIO(text.decode(), newline=""), strict=True))
         return reply.status, json.loads(text, parse_float=Decimal) if text else None

@@ -143,6 +143,17 @@ def check_busy_thief():
     assert sum(each.result() for each in floods) == saved_by_then == int(by_hand(count))
 
 
+def check_deadlock():
+    """Two admins who replace each other's tokens at once deadlock, and are answered as if one had come first."""
+    a, b = admin.add_account("admin"), admin.add_account("admin")
+    with locked("account"):
+        # Each has a write under way, so both replacements are in line before either can go on.
+        writes = [begin(each.send, "POST", "/accounts", {"name": "Mia", "role": "captain"}) for each in (a, b)]
+        replacements = [begin(by.send, "POST", f"/accounts/{other.id}/token") for by, other in [(a, b), (b, a)]]
+    assert [write.result()[0] for write in writes] == [201, 201]
+    assert sorted(each.result()[0] for each in replacements) == [201, 401]
+
+
 with harness.server() as admin:
     desk, captain, ship = harness.open_agency(admin)
     check_stolen_token()
@@ -151,3 +162,4 @@ with harness.server() as admin:
     check_closer_token()
     check_writes_under_way()
     check_busy_thief()
+    check_deadlock()

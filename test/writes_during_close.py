@@ -1,8 +1,10 @@
 #!/usr/bin/env python3
 """Writes that pay depends on wait for a close, whether they come from a caller or from another program."""
+import json
+
 import harness
 from harness import by_hand
-from holding import begin, closing
+from holding import RECIPIENT, ahead, begin, closing, pay_luz
 
 
 def check_extra_pay_by_hand():
@@ -40,9 +42,27 @@ def check_each_write_by_hand():
         assert rule in errors[statement].result(), (rule, errors[statement].result())
     for statement in accepted:
         assert errors[statement].result() == "", errors[statement].result()
+    desk.call("POST", "/months/2024-04/close")
+
+
+def check_eight_can_wait():
+    """Just eight writes wait for a close, and are saved when it ends. A ninth is refused, and a read goes ahead."""
+    ana, _ = pay_luz(admin, "2026-09")
+    ben = ana.add("/recipients", name="Ben", bank_account="BPI 222")
+    ana.add("/allotments", recipient_id=ben, percent=80, priority=1, first_month="2026-10")
+    with closing(desk, "2026-10"):
+        writes = [begin(ana.send, "POST", "/recipients", RECIPIENT) for _ in range(8)]
+        ninth, body = ahead(ana.exchange, "POST", "/recipients", RECIPIENT)
+        assert (ninth.status, json.loads(body)["code"], ninth.headers["Retry-After"]) == (503, "closing", "5")
+        page = ahead(ana.call, "GET", "/months/2026-10/payslips")
+        assert (page["is_final"], [slip["net"] for slip in page["items"]]) == (False, [1500])
+        assert not any(write.done() for write in writes)
+    assert [write.result()[0] for write in writes] == [201] * 8
+    assert len(list(ana.items("/recipients"))) == 10
 
 
 with harness.server() as admin:
     desk = admin.add_account("pay_desk")
     check_extra_pay_by_hand()
     check_each_write_by_hand()
+    check_eight_can_wait()
