@@ -9,7 +9,8 @@ Meanwhile payments are sent, returned and resent at random, and runs are refused
 import calendar
 import math
 import random
-from collections import Counter, defaultdict
+from collections import Counter, defaultdict, namedtuple
+from dataclasses import dataclass
 from datetime import date, timedelta
 from decimal import Decimal
 from fractions import Fraction
@@ -38,17 +39,26 @@ def divide(net, asks):
     """Takes (priority, cents) for each allotment, and returns the cents that each is paid."""
     paid = [0] * len(asks)
     for priority in sorted({priority for priority, _ in asks}):
-        tier = {i: cents for i, (own, cents) in enumerate(asks) if own == priority and cents}
+        tier = {i: cents for i, (its, cents) in enumerate(asks) if its == priority and cents}
         available = min(net - sum(paid), sum(tier.values()))
         exact = {i: Fraction(available * cents, sum(tier.values())) for i, cents in tier.items()}
         spare = available - sum(map(math.floor, exact.values()))
         for place, i in enumerate(sorted(tier, key=lambda i: (-(exact[i] % 1), i))):
             paid[i] = math.floor(exact[i]) + (place < spare)
-        seen["shrunk together"] += len(tier) > 1 and 0 < available < sum(tier.values())
     return paid
 
 
+def highest(worths):
+    """Takes what the months were worth at several closes, and returns the most that each was."""
+    most = Counter()
+    for worth in worths:
+        most |= worth
+    return most
+
+
 class Seafarer:
+    """Enters things at random, and keeps what was entered. It knows nothing of how wages are divided."""
+
     def __init__(self, client):
         self.client = client
         named = [{"name": f"Relative {i} of {client.id}", "bank_account": f"{client.id}-{i}"} for i in range(3)]
@@ -58,15 +68,8 @@ class Seafarer:
         self.extra_pay = Counter()
         self.deducted = Counter()
         self.late = defaultdict(Counter)  # By paying month, what the pay desk has entered for each closed month.
-        self.late_paid = Counter()  # All of that which payslips have had, for each closed month.
-        self.paid = 0
-        self.owed = 0
-        self.taken_back = Counter()  # Each month's debts so far.
-        self.given_back = Counter()
         self.settled = Counter()  # Each month's wages, as they were known at the last close.
-        self.most_earned = Counter()  # The most that they've been at any close, counting what names the month.
-        self.divided = Counter()  # All that each month's allotments have divided.
-        self.sent = Counter()  # What each (allotment, month) has been paid.
+        self.worths = [Counter()]  # For each close, each month's wages by then, counting what names the month.
         self.voyages = []
         self.next_event = date(2023, 1, 1) + timedelta(rng.randrange(60))
 
@@ -149,87 +152,26 @@ class Seafarer:
 
         return nearest(Fraction(sum(map(wage_on, days_of(month))), len(days_of(month))))
 
-    def allot(self, month, cents):
-        """Divides more of a month's money, and returns (allotment, recipient, asked, paid) for each line."""
-        self.divided[month] += cents
-        allotments = self.in_force(month)
-        asks = [
-            (each.get("amount") or nearest(Fraction(self.divided[month] * each["percent"], 10_000))) - self.sent[each["id"], month]
-            for each in allotments
-        ]
-        shares = divide(cents, [(each["priority"], asked) for each, asked in zip(allotments, asks)])
-        for each, paid in zip(allotments, shares):
-            self.sent[each["id"], month] += paid
-        return [(each["id"], each["recipient_id"], asked, paid) for each, asked, paid in zip(allotments, asks, shares)]
+    def brought(self, month):
+        """The cents that a month brings by itself, with the adjustments that name no other."""
+        return self.earned(month) + self.extra_pay[month] - self.deducted[month]
 
-    def check(self, month, rate, slip):
-        earnings = Counter({each: self.earned(each) for each in MONTHS if each <= month})
-        corrections = {each: earnings[each] - self.settled[each] + self.late[month][each] for each in MONTHS if each < month}
-        self.settled = earnings
-        self.late_paid.update(self.late[month])
-        self.most_earned |= earnings + self.late_paid
+    def record_close(self, month):
+        closed = [each for each in MONTHS if each <= month]
+        self.settled = Counter({each: self.earned(each) for each in closed})
+        self.worths.append(Counter({each: self.settled[each] + sum(self.late[paying][each] for paying in closed) for each in closed}))
 
-        # Whatever was confirmed when, they're due all that they've ever earned and not been paid.
-        due = earnings.total() + self.extra_pay.total() - self.deducted.total() + self.late_paid.total() - self.paid
-        if slip is None:
-            assert due == 0, (month, due)
-            return
+    # These say what must never happen, whatever the rules for dividing are. So they don't use a Ledger.
 
-        net = max(due, 0)
-        self.paid += net
-        debts = -Counter(corrections)
-        restored = Counter(corrections) & (self.taken_back - self.given_back)
-        self.taken_back += debts
-        self.given_back += restored
-        shown = [{"for_month": each, "amount": hundredths(cents)} for each, cents in sorted(restored.items())]
-        assert slip.get("restored") == (shown or None), (shown, slip)
+    def check_nothing_is_redirected(self, slip):
+        """No allotment gets more than the latest payslip holds for the months in which it was in force.
 
-        rest, lines = net, []
-        for earlier, correction in corrections.items():
-            back_pay = correction - restored[earlier]
-            set_aside = min(back_pay, rest)
-            if set_aside > 0:
-                seen["back pay"] += 1
-                seen["back pay cut short"] += set_aside < back_pay
-                lines += [(earlier, *line) for line in self.allot(earlier, set_aside)]
-                rest -= set_aside
-
-        # Restored pay goes to the debts first. Deductions and the rest of them take the month's own wages.
-        debt = self.owed + sum(debts.values())
-        debt_left = max(debt - sum(restored.values()), 0)
-        self.check_nothing_is_redirected(month, corrections, debt - debt_left, slip)
-        own = max(earnings[month] + self.extra_pay[month] - self.deducted[month] - debt_left, 0)
-        lines += [(None, *line) for line in self.allot(month, own)]
-        self.owed = net - due
-        seen["restored pay kept"] += own < rest
-        seen["restored pay beside a debt"] += debt_left < debt
-        seen["restored pay beside back pay"] += bool(restored) and rest < net
-        seen["back pay beside a debt"] += rest < net and min(corrections.values()) < 0
-
-        dollars = Counter()
-        for _, _, recipient, _, cents in lines:
-            dollars[recipient] += cents
-        pesos = {who: nearest(cents * Fraction(rate)) for who, cents in dollars.items() if cents}
-
-        expected = [self.earned(month), net, net - due, net - sum(dollars.values()), sum(pesos.values())]
-        assert [slip[field] * 100 for field in ("earned", "net", "owed", "remainder", "family_php")] == expected, slip
-        assert lines == [
-            (line.get("for_month"), line["allotment_id"], line["recipient_id"], line["asked"] * 100, line["paid"] * 100)
-            for line in slip["allotments"]
-        ], (lines, slip)
-        assert {each["recipient"]["id"]: each["php"] * 100 for each in slip["transfers"]} == pesos, slip
-        for recipient in (each["recipient"] for each in slip["transfers"]):
-            assert recipient == {"id": recipient["id"], **self.recipients[recipient["id"]]}, slip
-        priorities = {each["id"]: each["priority"] for each in self.allotments}
-        assert all(line["priority"] == priorities[line["allotment_id"]] for line in slip["allotments"]), slip
-        seen.update(each["kind"] for each in slip["adjustments"])
-
-    # These say what must never happen, whatever the rules for dividing are.
-
-    def check_nothing_is_redirected(self, month, corrections, debt_paid_off, slip):
-        """No allotment gets more than the payslip holds for the months in which it was in force."""
-        money = {each: cents for each, cents in corrections.items() if cents > 0}
-        money[month] = max(slip["net"] * 100 - sum(money.values()) + debt_paid_off, 0)
+        It holds only as much for a closed month as that has risen above its highest. The paying month has no
+        more than it brought, or than those leave of the net wages.
+        """
+        month, risen = slip["month"], self.worths[-1] - highest(self.worths[:-1])
+        money = {each: cents for each, cents in risen.items() if each < month}
+        money[month] = max(min(self.brought(month), slip["net"] * 100 - sum(money.values())), 0)
         for allotment in self.allotments:
             paid = sum(line["paid"] * 100 for line in slip["allotments"] if line["allotment_id"] == allotment["id"])
             most = sum(cents for each, cents in money.items() if allotment in self.in_force(each))
@@ -256,11 +198,132 @@ class Seafarer:
                 month = line.get("for_month", slip["month"])
                 by_month[month] += line["paid"] * 100
                 by_allotment[line["allotment_id"], month] += line["paid"] * 100
-        worth = self.most_earned + self.extra_pay
+        worth = highest(self.worths) + self.extra_pay
         for (allotment, month), paid in by_allotment.items():
             most = nearest(Fraction(worth[month] * percents.get(allotment, 10_000), 10_000))
             assert paid <= most, f"allotment {allotment} got {paid:.0f} cents for {month}, and its share is {most}"
         assert all(paid <= worth[month] for month, paid in by_month.items()), (by_month, worth)
+
+
+Line = namedtuple("Line", "month allotment recipient priority asked paid")
+
+
+@dataclass
+class Payslip:
+    """What the model expects, in cents. Each Counter is by month, and has no zeros."""
+
+    month: str
+    earned: int
+    net: int
+    owed: int
+    carried_over: int
+    taken_back: Counter
+    restored: Counter
+    back_pay: Counter
+    portions: dict  # What each month's allotments divide, with the paying month last.
+    lines: list
+
+
+class Ledger:
+    """The model of one seafarer's pay. It works out each payslip from what was entered, and from its earlier ones."""
+
+    def __init__(self, seafarer):
+        self.seafarer = seafarer
+        self.net_so_far = 0
+        self.owed = 0
+        self.outstanding = Counter()  # What's been taken back of each month, and not given back.
+        self.divided = Counter()  # All that each month's allotments have divided.
+        self.paid = Counter()  # What each (allotment, month) has been paid.
+
+    def work_out(self, month):
+        seafarer = self.seafarer
+        *_, before, now = seafarer.worths
+
+        # Whatever was confirmed when, they're due all that they've ever earned and not been paid.
+        due = now.total() + seafarer.extra_pay.total() - seafarer.deducted.total() - self.net_so_far
+        net = max(due, 0)
+        backdated = Counter({each: now[each] - before[each] for each in MONTHS if each < month})
+        taken_back, restored = -backdated, backdated & self.outstanding
+        back_pay = backdated - restored
+
+        portions = {}
+        for closed, cents in sorted(back_pay.items()):
+            if set_aside := min(cents, net - sum(portions.values())):
+                portions[closed] = set_aside
+
+        # Restored pay goes to the debts first. Deductions and the rest of them take the paying month's wages.
+        debt_left = max(self.owed + taken_back.total() - restored.total(), 0)
+        portions[month] = max(seafarer.brought(month) - debt_left, 0)
+
+        lines = [line for each, cents in portions.items() for line in self.allot(each, cents)]
+        return Payslip(month, seafarer.earned(month), net, net - due, self.owed, taken_back, restored, back_pay, portions, lines)
+
+    def allot(self, month, cents):
+        """Returns the lines that divide more of a month's money."""
+        total, allotments = self.divided[month] + cents, self.seafarer.in_force(month)
+        asks = [
+            (each["priority"], (each.get("amount") or nearest(Fraction(total * each["percent"], 10_000))) - self.paid[each["id"], month])
+            for each in allotments
+        ]
+        return [Line(month, each["id"], each["recipient_id"], *ask, paid) for each, ask, paid in zip(allotments, asks, divide(cents, asks))]
+
+    def record(self, expected):
+        self.net_so_far += expected.net
+        self.owed = expected.owed
+        self.outstanding = self.outstanding + expected.taken_back - expected.restored
+        self.divided.update(expected.portions)
+        for line in expected.lines:
+            self.paid[line.allotment, line.month] += line.paid
+
+
+def compare(seafarer, expected, rate, slip):
+    dollars = Counter()
+    for line in expected.lines:
+        dollars[line.recipient] += line.paid
+    pesos = {who: nearest(cents * Fraction(rate)) for who, cents in dollars.items() if cents}
+
+    totals = [expected.earned, expected.net, expected.owed, expected.net - dollars.total(), sum(pesos.values())]
+    assert [slip[field] * 100 for field in ("earned", "net", "owed", "remainder", "family_php")] == totals, (expected, slip)
+    restored = [{"for_month": each, "amount": hundredths(cents)} for each, cents in sorted(expected.restored.items())]
+    assert slip.get("restored") == (restored or None), (expected, slip)
+    assert [
+        Line(line.get("for_month"), line["allotment_id"], line["recipient_id"], line["priority"], line["asked"] * 100, line["paid"] * 100)
+        for line in slip["allotments"]
+    ] == [line._replace(month=None) if line.month == expected.month else line for line in expected.lines], (expected, slip)
+    assert {each["recipient"]["id"]: each["php"] * 100 for each in slip["transfers"]} == pesos, (expected, slip)
+    for recipient in (each["recipient"] for each in slip["transfers"]):
+        assert recipient == {"id": recipient["id"], **seafarer.recipients[recipient["id"]]}, slip
+
+
+def count_cases(expected, slip):
+    """Counts what the payslip tried, so that the end can check that the draws reached every case."""
+    set_aside = {each: cents for each, cents in expected.portions.items() if each != expected.month}
+    seen["back pay"] += len(set_aside)
+    seen["back pay cut short"] += sum(cents < expected.back_pay[each] for each, cents in set_aside.items())
+    seen["back pay beside a debt"] += bool(set_aside and expected.taken_back)
+    seen["restored pay kept"] += sum(expected.portions.values()) < expected.net
+    seen["restored pay beside a debt"] += bool(expected.restored and (expected.carried_over or expected.taken_back))
+    seen["restored pay beside back pay"] += bool(expected.restored and set_aside)
+    seen.update(each["kind"] for each in slip["adjustments"])
+
+    tiers = defaultdict(list)
+    for line in expected.lines:
+        if line.asked:
+            tiers[line.month, line.priority].append(line)
+    for tier in tiers.values():
+        seen["shrunk together"] += len(tier) > 1 and 0 < sum(line.paid for line in tier) < sum(line.asked for line in tier)
+
+
+def check_payslip(ledger, month, rate, slip):
+    expected = ledger.work_out(month)
+    if slip is None:
+        assert expected.net == expected.owed == 0, expected
+        return
+
+    ledger.seafarer.check_nothing_is_redirected(slip)
+    compare(ledger.seafarer, expected, rate, slip)
+    count_cases(expected, slip)
+    ledger.record(expected)
 
 
 class Bank:
@@ -380,6 +443,7 @@ class Bank:
 with harness.server() as admin:
     desk, captain, ship = harness.open_agency(admin)
     crew = [Seafarer(admin.add_account("seafarer")) for _ in range(40)]
+    ledgers = [Ledger(seafarer) for seafarer in crew]
     closed, bank = {}, Bank()
     for month in MONTHS:
         for seafarer in crew:
@@ -401,8 +465,9 @@ with harness.server() as admin:
 
         closed[month] = list(desk.items(f"/months/{month}/payslips"))
         slips = {slip["seafarer_id"]: slip for slip in closed[month]}
-        for seafarer in crew:
-            seafarer.check(month, rates[max(rates)], slips.get(seafarer.client.id))
+        for seafarer, ledger in zip(crew, ledgers):
+            seafarer.record_close(month)
+            check_payslip(ledger, month, rates[max(rates)], slips.get(seafarer.client.id))
             seafarer.check_nothing_is_sent_twice([slip for each in closed.values() for slip in each])
         for field in ("net", "remainder", "family_php"):
             assert totals[field] == sum(slip[field] for slip in closed[month])
