@@ -16,7 +16,7 @@ pub fn add_routes(edit router: http.Router<access.Login>) {
   router.change("POST /payments/:id/resend", resend)
 }
 
-// ## What every change keeps
+// ## Changing a payment
 
 // A payment that's sent is out in its last run and no other. Any other payment is out in none.
 spec fn is_accounted_for(payment: Payment) -> Bool {
@@ -40,12 +40,35 @@ spec fn is_safe_change(before: Payment, after: Payment) -> Bool {
     }
 }
 
+// Finds one of `rows`, changes it and saves its own row. Returns it as it was, and as it is now.
+fn revise(
+  edit tx: Tx,
+  rows: sql.Writable<Payments, Everyone>,
+  id: Int,
+  change: fn(edit Payment) fails error.Error,
+) -> (Payment, Payment) {
+  claim before Tx.save<Payments, Everyone, Payment>(_, _, was, now) {
+    payments.find(_, _, id) returned was and is_safe_change(was, now)
+  }
+
+  before = payments.find(edit tx, rows.read_only(), id)
+  var after = copy before
+  change(edit after)
+  tx.save(rows, before, after)
+  (before, after)
+}
+
 // ## Returning
 
 data NewReturn is Json { payment_id: Int, reason: Name }
 
 fn add_return(desk: PayDesk, edit tx: Tx, id: Int, new: NewReturn) {
-  revise(desk, edit tx, new.payment_id, payment => mark_returned(edit payment, id, new.reason))
+  revise_with_reasons(
+    desk,
+    edit tx,
+    new.payment_id,
+    payment => mark_returned(edit payment, id, new.reason),
+  )
 }
 
 fn mark_returned(edit payment: Payment, run_id: Int, reason: Text) {
@@ -73,7 +96,7 @@ fn mark_returned(edit payment: Payment, run_id: Int, reason: Text) {
 }
 
 fn withdraw_return(desk: PayDesk, edit tx: Tx, id: Int, payment_id: Int) {
-  revise(desk, edit tx, payment_id, payment => undo_return(edit payment, id))
+  revise_with_reasons(desk, edit tx, payment_id, payment => undo_return(edit payment, id))
 }
 
 fn undo_return(edit payment: Payment, run_id: Int) {
@@ -98,19 +121,17 @@ fn undo_return(edit payment: Payment, run_id: Int) {
   payment.bank_account = payment.sendings[at].bank_account
 }
 
-// Edits one payment, and saves it along with its sendings' reasons.
-fn revise(desk: PayDesk, edit tx: Tx, id: Int, change: fn(edit Payment) fails error.Error) {
-  claim before Tx.save<Payments, Everyone, Payment>(_, _, was, now) {
-    payments.find(_, _, id) returned was and is_safe_change(was, now)
-  }
+// Revises a payment, and saves its sendings' reasons too, which only the pay desk may write.
+fn revise_with_reasons(
+  desk: PayDesk,
+  edit tx: Tx,
+  id: Int,
+  change: fn(edit Payment) fails error.Error,
+) {
+  claim never uses Tx.save except [revise]
 
   locked = access.lock_bank(desk.login, edit tx)
-  rows = access.payments_to_send(desk, locked)
-  before = payments.find(edit tx, rows.read_only(), id)
-  var after = copy before
-  change(edit after)
-
-  tx.save(rows, before, after)
+  (before, after) = revise(edit tx, access.payments_to_send(desk, locked), id, change)
   for at, sending in after.sendings {
     if sending == before.sendings[at] { continue }
     tx.must_change("""
@@ -132,9 +153,7 @@ fn resend(
   raw: http.Later<json.Doc>,
   body: http.Later<Resend>,
 ) {
-  claim before Tx.save<Payments, Everyone, Payment>(_, _, was, now) {
-    payments.find(_, _, id) returned was and is_safe_change(was, now)
-  }
+  claim never uses Tx.save except [revise]
 
   if not caller.is_seafarer and raw.read().at("bank_account").has_value() {
     fail error.forbidden("Only the seafarer can give another account.")
@@ -142,10 +161,7 @@ fn resend(
 
   given = body.read().bank_account
   rows = access.payments_to_resend(caller, access.lock_bank(caller.login, edit tx))
-  before = payments.find(edit tx, rows.read_only(), id)
-  var after = copy before
-  make_due(edit after, caller, given)
-  tx.save(rows, before, after)
+  _ = revise(edit tx, rows, id, payment => make_due(edit payment, caller, given))
 }
 
 fn make_due(edit payment: Payment, caller: Resender, bank_account: BankText?) {
