@@ -7,6 +7,7 @@ limits src/main.stet
 
   // One file says which rows a statement can reach. Plain SQL can reach any (stet doc POSTGRES).
   only src/access may use server/tables
+  only src/callers may use src/access.token_owner, src/access.account_with_token
   only src/books may use src/access.books_row
   only src/service may use src/access.whole_service, src/adjustments.add_corrections
   only src/adjustments may use src/access.corrections_for
@@ -15,4 +16,4 @@ limits src/main.stet
   nobody may use db.unchecked
 
   // So that each route takes one of its callers, which check the role and hold a writer's token.
-  only src/access may use server/http.SignedIn.admit
+  only src/callers may use server/http.SignedIn.admit

@@ -1,71 +1,21 @@
-// Who is calling, and which rows they may reach. A statement takes each table from one of these
-// functions, so a handler can't forget whose rows it's working on.
+// Which rows each role may reach. A statement takes each table from one of these functions, so a
+// handler can't forget whose rows it's working on.
 
 import error
 import json { Json }
-import keys
 import sql { Row }
-import server/auth
 import server/db { Tx }
-import server/http { SignedIn }
-import server/rate
 import server/row
 import server/tables
-import server/verbs { NoDatabase }
 import ./books { Books }
+import ./callers { Admin, Login, Officer, PayDesk, Resender, Seafarer, Viewer }
 import ./turns
-
-// ## Callers
 
 // No role includes another. In particular the pay desk can't issue tokens, so it can't act as a
 // seafarer or a captain.
 pub type Role = seafarer | captain | pay_desk | admin
 pub Role is Json
 pub Role is Row
-
-// The first migration adds this account.
-pub const admin_id = 1
-
-data TokenOwner is Row { id: Int, role: Role }
-
-// An account, and the stored token that it signed in with. ADMIN_TOKEN isn't stored.
-pub type Login { account_id: Int, token_hash: [u8; 32]? }
-
-// The admin's token is a setting. Every other is stored, as its hash.
-pub fn sign_in(request: http.SignInRequest, admin_token: keys.Key) -> auth.SignIn<Login> {
-  proof = auth.verify_key("ADMIN_TOKEN", request.bearer(), admin_token) catch e {
-    return auth.key_unavailable(e)
-  }
-
-  if proof is not none {
-    return auth.by_proof_lookup_with_id(
-      proof,
-      _ => :found(Login { account_id: admin_id, token_hash: none }, Int(Role.admin)),
-      login => "{login.account_id}",
-    )
-  }
-
-  auth.by_hash_with_id(
-    request.bearer(),
-    hash => {
-      owner = Accounts.whole().find_by_token<TokenOwner>("token_hash", hash) else return :unknown
-      :found(Login { account_id: owner.id, token_hash: hash }, Int(owner.role))
-    },
-    login => "{login.account_id}",
-  )
-}
-
-// Fails with 403 if the caller's role isn't one of `allowed`, and with 401 if their token has ended
-// since they signed in. It may still end later, until the write has called `hold_token`.
-fn admit_to_write(caller: SignedIn<Login>, edit tx: Tx, allowed: [Role]) -> Login {
-  if not allowed.any(role => Int(role) == caller.role) { fail error.forbidden() }
-  if caller.id.token_hash is some(hash) {
-    _ = tx.one<Int>("select id from {Accounts.rows()} where token_hash = {hash}")
-      else fail token_ended()
-  }
-
-  caller.id
-}
 
 // Nothing can be written without one of these, or a `Books` or a `BankLock`, which each take one.
 pub check HeldToken {}
@@ -78,100 +28,10 @@ pub check HeldToken {}
 pub fn hold_token(login: Login, edit tx: Tx) -> HeldToken {
   hash = login.token_hash else return HeldToken {}
   turns.share_token(edit tx, login.account_id)
-  _ = tx.one<Int>("select id from {Accounts.rows()} where token_hash = {hash} for share")
-    else fail token_ended()
+  _ = tx.one<Int>("select id from {account_with_token(hash)} for share")
+    else fail callers.token_ended()
   HeldToken {}
 }
-
-fn token_ended() -> error.Error { error.new(401, code: "token_ended") }
-
-// Any write can store an idempotency key for a day, so callers outside the agency's office have a
-// limit. The burst lets a captain change the whole crew of the largest ship.
-const crew_writes = rate.Rate { name: "crew_writes", n: 1000, per: 1h, burst: 5000 }
-
-fn limit_crew_writes(caller: SignedIn<Login>) {
-  if Role.all[caller.role] is :seafarer | :captain {
-    rate.enforce(crew_writes, "{caller.id.account_id}")
-  }
-}
-
-fn refused_roles(allowed: [Role]) -> List<Str> {
-  Role.all.filter(role => not allowed.has(role)).map(role => role.name)
-}
-
-pub check Admin { pub id: Int, pub login: Login }
-
-pub Admin is verbs.Caller<Login> {
-  checks = refused_roles([:admin])
-  fn admit(take by: SignedIn<Login>, _given: (), edit tx: Tx) -> Admin {
-    Admin { id: by.id.account_id, login: admit_to_write(by, edit tx, [:admin]) }
-  }
-}
-
-pub check PayDesk { pub id: Int, pub login: Login }
-
-pub PayDesk is verbs.Caller<Login> {
-  checks = refused_roles([:pay_desk])
-  fn admit(take by: SignedIn<Login>, _given: (), edit tx: Tx) -> PayDesk {
-    PayDesk { id: by.id.account_id, login: admit_to_write(by, edit tx, [:pay_desk]) }
-  }
-}
-
-pub check Seafarer { pub id: Int, pub login: Login }
-
-pub Seafarer is verbs.Caller<Login> {
-  checks = refused_roles([:seafarer])
-  fn enter(by: SignedIn<Login>, _request: http.Request) { limit_crew_writes(by) }
-  fn admit(take by: SignedIn<Login>, _given: (), edit tx: Tx) -> Seafarer {
-    Seafarer { id: by.id.account_id, login: admit_to_write(by, edit tx, [:seafarer]) }
-  }
-}
-
-// A captain, or someone at the pay desk.
-pub check Officer { pub id: Int, pub login: Login, pub is_captain: Bool }
-
-pub Officer is verbs.Caller<Login> {
-  checks = refused_roles([:captain, :pay_desk])
-  fn enter(by: SignedIn<Login>, _request: http.Request) { limit_crew_writes(by) }
-  fn admit(take by: SignedIn<Login>, _given: (), edit tx: Tx) -> Officer {
-    Officer {
-      id: by.id.account_id,
-      login: admit_to_write(by, edit tx, [:captain, :pay_desk]),
-      is_captain: by.role == Int(Role.captain),
-    }
-  }
-}
-
-pub fn PayDesk.as_officer(self) -> Officer { Officer { id: @id, login: @login, is_captain: false } }
-
-// A seafarer, or someone at the pay desk.
-pub check Resender { pub id: Int, pub login: Login, pub is_seafarer: Bool }
-
-pub Resender is verbs.Caller<Login> {
-  checks = refused_roles([:seafarer, :pay_desk])
-  fn enter(by: SignedIn<Login>, _request: http.Request) { limit_crew_writes(by) }
-  fn admit(take by: SignedIn<Login>, _given: (), edit tx: Tx) -> Resender {
-    Resender {
-      id: by.id.account_id,
-      login: admit_to_write(by, edit tx, [:seafarer, :pay_desk]),
-      is_seafarer: by.role == Int(Role.seafarer),
-    }
-  }
-}
-
-// Anyone who's signed in, on a route that only reads. Each `visible_` function says what their role
-// may see of a table.
-pub check Viewer { pub id: Int, pub role: Role }
-
-pub Viewer is verbs.Caller<Login> {
-  checks = []
-  may_write = false
-  fn admit(take by: SignedIn<Login>, _given: (), edit _tx: NoDatabase) -> Viewer {
-    Viewer { id: by.id.account_id, role: Role.all[by.role] }
-  }
-}
-
-pub fn PayDesk.as_viewer(self) -> Viewer { Viewer { id: @id, role: :pay_desk } }
 
 // ## Accounts
 
@@ -180,6 +40,19 @@ pub type Accounts {}
 Accounts is tables.Shared {
   name = "account"
   fixed = ["role"]
+}
+
+data TokenOwner is Row { id: Int, role: Role }
+
+// Returns the id and the role of the account that has this token.
+pub fn token_owner(hash: [u8; 32]) -> (Int, Role)? {
+  owner = try Accounts.whole().find_by_token<TokenOwner>("token_hash", hash)
+  (owner.id, owner.role)
+}
+
+// It has no row once that token is replaced. It's writable only so that it can be locked.
+pub fn account_with_token(hash: [u8; 32]) -> sql.Writable<Accounts, sql.Everyone> {
+  Accounts.rows().where("token_hash = {hash}")
 }
 
 pub fn accounts_to_manage(_admin: Admin, _: HeldToken) -> sql.Writable<Accounts, sql.Everyone> {

@@ -7,11 +7,12 @@ import server/db { Page, Tx }
 import server/http { Created }
 import server/row
 import server/verbs { Verbs }
-import ./access { Admin, PayDesk, Role, Viewer }
+import ./access { Role }
+import ./callers { Admin, PayDesk, Viewer }
 import ./fields { Added, Name, Paging }
 import ./turns
 
-pub fn add_routes(edit router: http.Router<access.Login>) {
+pub fn add_routes(edit router: http.Router<callers.Login>) {
   router.read("GET /accounts", list_accounts)
   router.change("POST /accounts", add_account)
 
@@ -36,7 +37,7 @@ fn add_account(admin: Admin, edit tx: Tx, new: NewAccount) -> Created<Added> {
 
 // The account's last token stops working.
 fn replace_token(admin: Admin, edit tx: Tx, id: Int) -> http.Response {
-  if id == access.admin_id {
+  if id == callers.admin_id {
     fail error.conflict("Change ADMIN_TOKEN to replace this account's token.", code: "admin_token")
   }
 

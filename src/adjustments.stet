@@ -7,16 +7,17 @@ import server/db { Page, Tx }
 import server/http { Created }
 import server/row
 import server/verbs { Verbs }
-import ./access { Adjustments, PayDesk, Viewer }
+import ./access { Adjustments }
 import ./accounts
 import ./books { Books }
+import ./callers { PayDesk, Viewer }
 import ./contracts { Contract }
 import ./fields { Added, Month, Name, OfSeafarer, Paging }
 import ./money { Amount, Usd }
 import ./payslip { AdjustmentKind, Payslip }
 import ./wages { Difference }
 
-pub fn add_routes(edit router: http.Router<access.Login>) {
+pub fn add_routes(edit router: http.Router<callers.Login>) {
   router.read("GET /adjustments", list_adjustments)
   router.change("POST /adjustments", add_adjustment)
   router.change("DELETE /adjustments/:id", remove_adjustment)

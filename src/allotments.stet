@@ -7,13 +7,14 @@ import server/db { Page, Tx }
 import server/http { Created }
 import server/row
 import server/verbs { Verbs }
-import ./access { Seafarer, Viewer }
+import ./access
 import ./books { Books }
+import ./callers { Seafarer, Viewer }
 import ./division { Priority }
 import ./fields { Added, Month, OfSeafarer, Paging }
 import ./money { Amount, Percent }
 
-pub fn add_routes(edit router: http.Router<access.Login>) {
+pub fn add_routes(edit router: http.Router<callers.Login>) {
   router.read("GET /allotments", list_allotments)
   router.change("POST /allotments", add_allotment)
   router.change("PUT /allotments/:id/end", end_allotment)

@@ -8,11 +8,12 @@ import server/db { Page, Tx }
 import server/http { Created }
 import server/row
 import server/verbs { Verbs }
-import ./access { PayDesk, Viewer }
+import ./access
+import ./callers { PayDesk, Viewer }
 import ./fields { Name, Paging }
 import ./money { Php, Usd }
 
-pub fn add_routes(edit router: http.Router<access.Login>) {
+pub fn add_routes(edit router: http.Router<callers.Login>) {
   router.read("GET /bank-runs", list_runs)
 
   // A full run takes a few seconds, and may have to wait for others.

@@ -4,7 +4,8 @@ import sql { Row }
 import time { Date, YearMonth }
 import server/db { Tx }
 import server/row
-import ./access { Login, PayDesk }
+import ./access
+import ./callers { Login, PayDesk }
 import ./fields
 import ./turns
 

@@ -8,14 +8,15 @@ import server/db { Page, Tx }
 import server/http { Created }
 import server/row
 import server/verbs { Verbs }
-import ./access { Contracts, PayDesk, Viewer }
+import ./access { Contracts }
 import ./accounts
 import ./books
+import ./callers { PayDesk, Viewer }
 import ./fields { Added, Day, Name, Paging }
 import ./money { Amount }
 import ./wages { Terms }
 
-pub fn add_routes(edit router: http.Router<access.Login>) {
+pub fn add_routes(edit router: http.Router<callers.Login>) {
   router.query("GET /contracts", list_contracts)
   router.query("GET /contracts/:id", show_contract)
   router.change("POST /contracts", add_contract)

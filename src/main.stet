@@ -13,6 +13,7 @@ import ./accounts
 import ./adjustments
 import ./allotments
 import ./bank_runs
+import ./callers
 import ./career
 import ./contracts
 import ./database
@@ -42,7 +43,7 @@ claim never uses adjustments.carry_over except [months.store]
 claim never uses adjustments.add_corrections except [service.settle]
 claim never uses service.settle except [service.revise, service.remove_contract]
 
-fn add_routes(edit router: http.Router<access.Login>) {
+fn add_routes(edit router: http.Router<callers.Login>) {
   accounts.add_routes(edit router)
   ships.add_routes(edit router)
   contracts.add_routes(edit router)
@@ -84,7 +85,7 @@ fn main() {
         host,
         port,
         http_config,
-        request => access.sign_in(request, admin_token),
+        request => callers.sign_in(request, admin_token),
         http.json_errors,
         add_routes,
       )

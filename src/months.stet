@@ -7,9 +7,10 @@ import time { YearMonth }
 import server/db { Page, Tx }
 import server/http { Created }
 import server/verbs { Verbs }
-import ./access { PayDesk, Viewer }
+import ./access
 import ./adjustments
 import ./books { Books }
+import ./callers { PayDesk, Viewer }
 import ./fields { Month, OfSeafarer, Paging }
 import ./money { Php, Rate, Usd }
 import ./payments
@@ -17,7 +18,7 @@ import ./payroll { Payee }
 import ./payslip { Payslip }
 import ./rates
 
-pub fn add_routes(edit router: http.Router<access.Login>) {
+pub fn add_routes(edit router: http.Router<callers.Login>) {
   router.read("GET /months", list_closed_months)
 
   // The largest page of estimates takes half of the usual CPU limit, which is too close.

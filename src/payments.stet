@@ -6,13 +6,14 @@ import time { YearMonth }
 import server/db { Page, Tx }
 import server/http
 import server/verbs { Verbs }
-import ./access { PayDesk, Payments, Viewer }
+import ./access { Payments }
 import ./books { Books }
+import ./callers { PayDesk, Viewer }
 import ./fields { Month, Paging }
 import ./money { Php, Usd }
 import ./payslip { Payslip }
 
-pub fn add_routes(edit router: http.Router<access.Login>) {
+pub fn add_routes(edit router: http.Router<callers.Login>) {
   router.query("GET /payments", list_payments)
 }
 

@@ -3,7 +3,8 @@ import json { AsText }
 import sql { Row }
 import time { YearMonth }
 import server/db { Tx }
-import ./access { Viewer }
+import ./access
+import ./callers { Viewer }
 import ./contracts
 import ./division { Priority }
 import ./money { Amount, Percent, Rate }

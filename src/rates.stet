@@ -6,12 +6,13 @@ import time { Date, YearMonth }
 import server/db { Page, Tx }
 import server/http
 import server/verbs { Verbs }
-import ./access { PayDesk, Viewer }
+import ./access
 import ./books
+import ./callers { PayDesk, Viewer }
 import ./fields { Day, Paging }
 import ./money { Rate }
 
-pub fn add_routes(edit router: http.Router<access.Login>) {
+pub fn add_routes(edit router: http.Router<callers.Login>) {
   router.read("GET /rates", list_rates)
   router.change("PUT /rates/:day", set_rate)
   router.change("DELETE /rates/:day", remove_rate)

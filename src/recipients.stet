@@ -7,11 +7,12 @@ import server/db { Page, Tx }
 import server/http { Created }
 import server/row
 import server/verbs { Verbs }
-import ./access { Seafarer, Viewer }
+import ./access
 import ./books
+import ./callers { Seafarer, Viewer }
 import ./fields { Added, BankText, OfSeafarer, Paging }
 
-pub fn add_routes(edit router: http.Router<access.Login>) {
+pub fn add_routes(edit router: http.Router<callers.Login>) {
   router.read("GET /recipients", list_recipients)
   router.change("POST /recipients", add_recipient)
 }

@@ -6,11 +6,12 @@ import sql { Everyone }
 import server/db { Tx }
 import server/http
 import server/verbs { Verbs }
-import ./access { PayDesk, Payments, Resender }
+import ./access { Payments }
+import ./callers { PayDesk, Resender }
 import ./fields { BankText, Name }
 import ./payments { Payment }
 
-pub fn add_routes(edit router: http.Router<access.Login>) {
+pub fn add_routes(edit router: http.Router<callers.Login>) {
   router.change("POST /bank-runs/:id/returns", add_return)
   router.change("DELETE /bank-runs/:id/returns/:payment_id", withdraw_return)
   router.change("POST /payments/:id/resend", resend)

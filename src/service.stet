@@ -7,14 +7,15 @@ import time { Date }
 import server/db { Tx }
 import server/http
 import server/verbs { Verbs }
-import ./access { Officer, PayDesk }
+import ./access
 import ./adjustments
 import ./books { Books }
+import ./callers { Officer, PayDesk }
 import ./contracts { Contract }
 import ./fields { Day }
 import ./wages
 
-pub fn add_routes(edit router: http.Router<access.Login>) {
+pub fn add_routes(edit router: http.Router<callers.Login>) {
   router.change("PUT /contracts/:id/joining", confirm_joining)
   router.change("PUT /contracts/:id/departure", confirm_departure)
   router.change("PUT /contracts/:id/promotions/:promotion_id/start", confirm_promotion)

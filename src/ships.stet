@@ -5,11 +5,12 @@ import server/db { Page, Tx }
 import server/http { Created }
 import server/row
 import server/verbs { Verbs }
-import ./access { PayDesk, Viewer }
+import ./access
 import ./accounts
+import ./callers { PayDesk, Viewer }
 import ./fields { Added, Name, Paging }
 
-pub fn add_routes(edit router: http.Router<access.Login>) {
+pub fn add_routes(edit router: http.Router<callers.Login>) {
   router.read("GET /ships", list_ships)
   router.change("POST /ships", add_ship)
   router.change("PUT /ships/:id/captain", change_captain)
