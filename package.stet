@@ -7,8 +7,10 @@ limits src/main.stet
 
   // One file says which rows a statement can reach. Plain SQL can reach any (stet doc POSTGRES).
   only src/access may use server/tables
-  only src/callers may use src/access.token_owner, src/access.account_with_token
-  only src/books may use src/access.books_row
+  only src/callers may use src/access.token_owner
+  only src/callers, src/locks may use src/access.account_with_token
+  only src/books, src/locks may use src/access.books_row
+  only src/locks may use src/access.bank_lock_row
   only src/service may use src/access.whole_service, src/adjustments.add_corrections
   only src/adjustments may use src/access.corrections_for
   only src/months may use src/access.payslips_to_store, src/books.Books.close_through

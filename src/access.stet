@@ -4,34 +4,16 @@
 import error
 import json { Json }
 import sql { Row }
-import server/db { Tx }
-import server/row
 import server/tables
 import ./books { Books }
-import ./callers { Admin, Login, Officer, PayDesk, Resender, Seafarer, Viewer }
-import ./turns
+import ./callers { Admin, Officer, PayDesk, Resender, Seafarer, Viewer }
+import ./locks { BankLock, HeldToken }
 
 // No role includes another. In particular the pay desk can't issue tokens, so it can't act as a
 // seafarer or a captain.
 pub type Role = seafarer | captain | pay_desk | admin
 pub Role is Json
 pub Role is Row
-
-// Nothing can be written without one of these, or a `Books` or a `BankLock`, which each take one.
-pub check HeldToken {}
-
-// Keeps the caller's token from being replaced until this write is over, or fails with 401 if it
-// has been. Don't wait for a close after this, or replacing the token would wait too.
-//
-// The row's lock is what makes that safe, whichever program replaces the token. But alone it would
-// let a stream of overlapping writes put the replacement off for ever.
-pub fn hold_token(login: Login, edit tx: Tx) -> HeldToken {
-  hash = login.token_hash else return HeldToken {}
-  turns.share_token(edit tx, login.account_id)
-  _ = tx.one<Int>("select id from {account_with_token(hash)} for share")
-    else fail callers.token_ended()
-  HeldToken {}
-}
 
 // ## Accounts
 
@@ -90,7 +72,7 @@ pub fn visible_ships(viewer: Viewer) -> sql.Rows<Ships> {
 pub type BooksRow {}
 BooksRow is tables.Shared { name = "books" }
 
-// package.stet lets only books.stet call this.
+// package.stet lets only books.stet and locks.stet call this.
 pub fn books_row() -> sql.Writable<BooksRow, sql.Everyone> { BooksRow.rows() }
 
 // ## Contracts
@@ -250,19 +232,11 @@ pub fn visible_payslips(viewer: Viewer) -> sql.Rows<Payslips> {
 
 // ## Payments
 
-type BankLockRow {}
+pub type BankLockRow {}
 BankLockRow is tables.Shared { name = "bank_lock" }
 
-// Whatever changes a payment needs one of these, so runs, refusals, returns and resends take turns.
-// A close only adds payments, so it doesn't wait for them.
-pub check BankLock {}
-
-// Call this before reading any payment that the write depends on.
-pub fn lock_bank(login: Login, edit tx: Tx) -> BankLock {
-  _ = hold_token(login, edit tx)
-  _ = row.required(tx.one<Int>("select id from {BankLockRow.rows()} for update"))
-  BankLock {}
-}
+// package.stet lets only locks.stet call this.
+pub fn bank_lock_row() -> sql.Writable<BankLockRow, sql.Everyone> { BankLockRow.rows() }
 
 pub type Payments {}
 

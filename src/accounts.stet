@@ -10,7 +10,7 @@ import server/verbs { Verbs }
 import ./access { Role }
 import ./callers { Admin, PayDesk, Viewer }
 import ./fields { Added, Name, Paging }
-import ./turns
+import ./locks
 
 pub fn add_routes(edit router: http.Router<callers.Login>) {
   router.read("GET /accounts", list_accounts)
@@ -29,7 +29,7 @@ fn list_accounts(viewer: Viewer, paging: Paging) -> Page<Account> {
 data NewAccount is Json { name: Name, role: Role }
 
 fn add_account(admin: Admin, edit tx: Tx, new: NewAccount) -> Created<Added> {
-  accounts = access.accounts_to_manage(admin, access.hold_token(admin.login, edit tx))
+  accounts = access.accounts_to_manage(admin, locks.hold_token(admin.login, edit tx))
   Created(row.required(tx.execute_one<Added>("""
     insert into {accounts} (name, role) values ({new.name}, {new.role}) returning id
     """)))
@@ -41,9 +41,7 @@ fn replace_token(admin: Admin, edit tx: Tx, id: Int) -> http.Response {
     fail error.conflict("Change ADMIN_TOKEN to replace this account's token.", code: "admin_token")
   }
 
-  // This waits for a close if that account asked for it, so the admin's own token is held after.
-  turns.lock_token(edit tx, id)
-  accounts = access.accounts_to_manage(admin, access.hold_token(admin.login, edit tx))
+  accounts = access.accounts_to_manage(admin, locks.lock_to_replace_token(admin.login, edit tx, id))
   token = auth.new_token()
   tx.must_change("update {accounts} set token_hash = {token.hash} where id = {id}")
   http.json_with_token(201, "token", token)

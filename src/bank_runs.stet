@@ -11,6 +11,7 @@ import server/verbs { Verbs }
 import ./access
 import ./callers { PayDesk, Viewer }
 import ./fields { Name, Paging }
+import ./locks
 import ./money { Php, Usd }
 
 pub fn add_routes(edit router: http.Router<callers.Login>) {
@@ -47,7 +48,7 @@ data Due is Row { id: Int, bank_account: Text, usd: Usd, php: Php }
 data NewSending is Row { run_id: Int, payment_id: Int, bank_account: Text }
 
 fn make_run(desk: PayDesk, edit tx: Tx) -> Created<BankRun> {
-  locked = access.lock_bank(desk.login, edit tx)
+  locked = locks.lock_bank(desk.login, edit tx)
   payments = access.payments_to_send(desk, locked)
   due = tx.all<Due>("""
     select * from {payments} where status = 'due'
@@ -82,7 +83,7 @@ data MadeDue is Json { payments: Int, usd: Usd, php: Php }
 
 fn refuse_run(desk: PayDesk, edit tx: Tx, id: Int, refusal: Refusal) -> MadeDue {
   // Its writes need the lock, so a mistyped id changes nothing unless that run has the same total.
-  claim before access.lock_bank(_, _) {
+  claim before locks.lock_bank(_, _) {
     any find_run(_, _, found_id) returned run { found_id == id and run.php == refusal.php }
   }
 
@@ -93,7 +94,7 @@ fn refuse_run(desk: PayDesk, edit tx: Tx, id: Int, refusal: Refusal) -> MadeDue 
 
   // This goes by the sending and not by the payment's status. A payment that came back from this
   // run may be `sent` in a later one, and would be paid twice if it became due.
-  locked = access.lock_bank(desk.login, edit tx)
+  locked = locks.lock_bank(desk.login, edit tx)
   ids = tx.execute_all<Int>("""
     update {access.sendings_to_record(desk, locked)} set reason = {refusal.reason}
     where run_id = {run.id} and reason is null returning payment_id

@@ -7,7 +7,7 @@ import server/row
 import ./access
 import ./callers { Login, PayDesk }
 import ./fields
-import ./turns
+import ./locks
 
 // Only this file makes one, and access.stet asks for it before it lets anything be written that pay
 // depends on. So those writes take turns, and what one has checked is still true when it commits.
@@ -17,21 +17,12 @@ data Stored is Row { closed_through: YearMonth? }
 
 // Call this before reading anything that the write depends on.
 pub fn lock(login: Login, edit tx: Tx) -> Books {
-  turns.wait_for_close(edit tx)
-  lock_row(login, edit tx)
+  Books { closed_through: locks.lock_books(login, edit tx) }
 }
 
 // The same, for the close itself.
 pub fn lock_to_close(desk: PayDesk, edit tx: Tx) -> Books {
-  turns.begin_close(edit tx, desk.id)
-  lock_row(desk.login, edit tx)
-}
-
-fn lock_row(login: Login, edit tx: Tx) -> Books {
-  _ = access.hold_token(login, edit tx)
-  stored =
-    row.required(tx.one<Stored>("select closed_through from {access.books_row()} for update"))
-  Books { closed_through: stored.closed_through }
+  Books { closed_through: locks.lock_books_to_close(desk.login, edit tx) }
 }
 
 // For a request that only reads.

@@ -43,7 +43,7 @@ pub fn sign_in(request: http.SignInRequest, admin_token: keys.Key) -> auth.SignI
 // ## Letting a write in
 
 // Fails with 403 if the caller's role isn't one of `allowed`, and with 401 if their token has ended
-// since they signed in. It may still end later, until the write has called `hold_token`.
+// since they signed in. It may still end later, until the write holds it (locks.stet).
 fn admit_to_write(caller: SignedIn<Login>, edit tx: Tx, allowed: [Role]) -> Login {
   if not allowed.any(role => Int(role) == caller.role) { fail error.forbidden() }
   if caller.id.token_hash is some(hash) {

@@ -9,6 +9,7 @@ import server/verbs { Verbs }
 import ./access { Payments }
 import ./callers { PayDesk, Resender }
 import ./fields { BankText, Name }
+import ./locks
 import ./payments { Payment }
 
 pub fn add_routes(edit router: http.Router<callers.Login>) {
@@ -131,7 +132,7 @@ fn revise_with_reasons(
 ) {
   claim never uses Tx.save except [revise]
 
-  locked = access.lock_bank(desk.login, edit tx)
+  locked = locks.lock_bank(desk.login, edit tx)
   (before, after) = revise(edit tx, access.payments_to_send(desk, locked), id, change)
   for at, sending in after.sendings {
     if sending == before.sendings[at] { continue }
@@ -161,7 +162,7 @@ fn resend(
   }
 
   given = body.read().bank_account
-  rows = access.payments_to_resend(caller, access.lock_bank(caller.login, edit tx))
+  rows = access.payments_to_resend(caller, locks.lock_bank(caller.login, edit tx))
   _ = revise(edit tx, rows, id, payment => make_due(edit payment, caller, given))
 }
 

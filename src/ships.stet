@@ -9,6 +9,7 @@ import ./access
 import ./accounts
 import ./callers { PayDesk, Viewer }
 import ./fields { Added, Name, Paging }
+import ./locks
 
 pub fn add_routes(edit router: http.Router<callers.Login>) {
   router.read("GET /ships", list_ships)
@@ -25,7 +26,7 @@ fn list_ships(viewer: Viewer, paging: Paging) -> Page<Ship> {
 data NewShip is Json { name: Name, captain_id: Int }
 
 fn add_ship(desk: PayDesk, edit tx: Tx, new: NewShip) -> Created<Added> {
-  ships = access.ships_to_manage(desk, access.hold_token(desk.login, edit tx))
+  ships = access.ships_to_manage(desk, locks.hold_token(desk.login, edit tx))
   accounts.check_role(desk, edit tx, "captain_id", new.captain_id, :captain)
   Created(row.required(tx.execute_one<Added>("""
     insert into {ships} (name, captain_id) values ({new.name}, {new.captain_id}) returning id
@@ -35,7 +36,7 @@ fn add_ship(desk: PayDesk, edit tx: Tx, new: NewShip) -> Created<Added> {
 data NewCaptain is Json { captain_id: Int }
 
 fn change_captain(desk: PayDesk, edit tx: Tx, id: Int, new: NewCaptain) {
-  ships = access.ships_to_manage(desk, access.hold_token(desk.login, edit tx))
+  ships = access.ships_to_manage(desk, locks.hold_token(desk.login, edit tx))
   accounts.check_role(desk, edit tx, "captain_id", new.captain_id, :captain)
   tx.must_change("update {ships} set captain_id = {new.captain_id} where id = {id}")
 }
