@@ -5,6 +5,7 @@ import time { YearMonth }
 import ./adjustments { Automatic }
 import ./books
 import ./contracts
+import ./filling
 import ./money { Rate, Usd }
 import ./payslip { Adjustment, Allotment, Facts, Payslip }
 import ./portions
@@ -40,13 +41,13 @@ pub type Career {
 
   // However often a month is corrected, relatives get no more for it than it was ever worth.
   claim every month: YearMonth {
-    @slips.sum(slip => payslip.paid_for(slip.allotments, slip.month, month))
+    @slips.sum(slip => filling.paid_for(slip.allotments, slip.month, month))
       <= greatest_worth(@slips, month)
   }
 
   // Nor is its total any more, which is what a percent is taken of.
   claim every month: YearMonth {
-    @slips.sum(slip => payslip.divisible(slip, month)) <= greatest_worth(@slips, month)
+    @slips.sum(slip => portions.divisible(slip, month)) <= greatest_worth(@slips, month)
   }
 
   // What would be restored is just how far a month's wages are below their highest.
@@ -135,11 +136,11 @@ pub fn Career.close(edit self, allotments: [Allotment], rate: Rate) {
   // With what it has had before, a percent gets no more than its share of a month's greatest worth.
   claim @slips.last() is some(latest) and every allotment in allotments {
     every month: YearMonth {
-      payslip.is_within_percent(
+      filling.is_within_percent(
         allotment,
         greatest_worth(@slips, month),
-        payslip.sent_by(old @slips, allotment.id, month),
-        payslip.sent(latest.allotments, latest.month, allotment.id, month),
+        filling.sent_by(old @slips, allotment.id, month),
+        filling.sent(latest.allotments, latest.month, allotment.id, month),
       )
     }
   }
@@ -160,7 +161,7 @@ pub fn Career.close(edit self, allotments: [Allotment], rate: Rate) {
   next = books.month_after(@first_open)
   @waiting = debts
   prove every month: YearMonth {
-    @slips.sum(each => payslip.divisible(each, month)) + payslip.divisible(slip, month)
+    @slips.sum(each => portions.divisible(each, month)) + portions.divisible(slip, month)
         <= greatest_worth(@slips + [slip], month)
       and restores_to_highest(@slips + [slip], month)
       and if month >= next { portions.outstanding(@slips + [slip], month) == 0 }

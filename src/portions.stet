@@ -67,6 +67,12 @@ pub spec fn own_at_most(net: Int, adjustments: [Adjustment]) -> Int {
   max(min(net - all_corrected(adjustments) + carried_debt(adjustments), net), 0)
 }
 
+// The most cents that a payslip adds to `month`'s total.
+pub spec fn divisible(slip: Payslip, month: YearMonth) -> Int {
+  back_pay_for(slip.adjustments, slip.restored, month)
+    + if month == slip.month { own_at_most(slip.net.units, slip.adjustments) } else { 0 }
+}
+
 pub spec fn is_oldest_first(portions: [Portion]) -> Bool {
   every i in 0..portions.size {
     every j in 0..i { portions[j].month < portions[i].month }
@@ -262,6 +268,21 @@ pub fn split(
   }
 
   portions + [Portion { month, amount: max(rest - after_debts(adjustments, restored), 0) }]
+}
+
+// Returns what these payslips divided.
+pub fn of_payslips(slips: [Payslip]) -> List<Portion> {
+  claim every month: YearMonth {
+    cents_for(result, month) == slips.sum(
+      slip => cents_for(split(slip.net, slip.month, slip.adjustments, slip.restored), month)
+    )
+  }
+
+  claim every month: YearMonth {
+    cents_for(result, month) <= slips.sum(slip => divisible(slip, month))
+  }
+
+  slips.flat_map(slip => split(slip.net, slip.month, slip.adjustments, slip.restored))
 }
 
 // Back pay and restored pay, less the months that are debts, cover all the corrections.

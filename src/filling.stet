@@ -1,0 +1,336 @@
+// Fills a seafarer's allotments out of each month's portion of a payslip.
+import time { YearMonth }
+import ./division { Request }
+import ./money { Dollars, is_nearest }
+import ./payslip { Allotment, Facts, Line, Payslip }
+import ./portions { Portion }
+
+// The cents that these lines of `paying`'s payslip pay out of `month`'s money.
+pub spec fn paid_for(lines: [Line], paying: YearMonth, month: YearMonth) -> Int {
+  lines.sum(line => if (line.for_month else paying) == month { line.paid.units } else { 0 })
+}
+
+// The same, for one allotment.
+pub spec fn sent(lines: [Line], paying: YearMonth, allotment_id: Int, month: YearMonth) -> Int {
+  lines.sum(line => if line.allotment_id == allotment_id and (line.for_month else paying) == month {
+    line.paid.units
+  } else {
+    0
+  })
+}
+
+pub spec fn sent_by(slips: [Payslip], allotment_id: Int, month: YearMonth) -> Int {
+  slips.sum(slip => sent(slip.allotments, slip.month, allotment_id, month))
+}
+
+// Whether a fixed allotment has room for `cents` more of `month`'s money.
+pub spec fn is_within_amount(
+  allotment: Allotment,
+  month: YearMonth,
+  earlier: [Payslip],
+  cents: Int,
+) -> Bool {
+  :fixed(amount) = allotment.share else return true
+  cents == 0 or sent_by(earlier, allotment.id, month) + cents <= amount.units
+}
+
+// Whether a percent that has `had` some cents of a month's `total` has room for `cents` more.
+pub spec fn is_within_percent(allotment: Allotment, total: Int, had: Int, cents: Int) -> Bool {
+  :percent(percent) = allotment.share else return true
+  cents == 0 or (had + cents) * 10_000 <= total * percent.units + 5000
+}
+
+pub spec fn keeps_priorities(lines: [Line]) -> Bool {
+  every ahead in lines {
+    every behind in lines {
+      if ahead.for_month == behind.for_month
+          and ahead.priority < behind.priority
+          and behind.paid > 0 {
+        ahead.paid == ahead.asked
+      }
+    }
+  }
+}
+
+pub spec fn has_own_line(lines: [Line], allotment: Allotment) -> Bool {
+  any line in lines {
+    line.allotment_id == allotment.id
+      and line.priority == allotment.priority
+      and line.for_month is none
+  }
+}
+
+pub spec fn has_distinct_ids(allotments: [Allotment]) -> Bool {
+  every i in 0..allotments.size {
+    every j in 0..i { allotments[j].id != allotments[i].id }
+  }
+}
+
+// Divides each month's portion of `net` under the allotments that were in force in that month.
+pub fn fill_all(facts: Facts, month: YearMonth, net: Dollars, restored: [Portion]) -> List<Line> {
+  claim result == portions.split(net, month, facts.adjustments, restored)
+    .flat_map(portion => fill_portion(facts, month, portion, portions.of_payslips(facts.earlier)))
+  claim every line in result { 0 <= line.paid <= line.asked }
+  claim result.sum(line => line.paid.units) <= net.units
+  claim if portions.correct_earlier_months(facts.adjustments, month) { keeps_priorities(result) }
+  claim every allotment in facts.allotments {
+    if allotment.is_in_force(month) { has_own_line(result, allotment) }
+  }
+
+  // An instruction has lines only for its own months, and those pay out no other month's money.
+  claim every line in result {
+    any allotment in facts.allotments {
+      allotment.id == line.allotment_id
+        and allotment.recipient.id == line.recipient_id
+        and allotment.first_month <= (line.for_month else month)
+        and if allotment.last_month is some(last) { (line.for_month else month) <= last }
+    }
+  }
+
+  claim every own: YearMonth {
+    paid_for(result, month, own)
+      <= portions.cents_for(portions.split(net, month, facts.adjustments, restored), own)
+  }
+
+  // With what earlier payslips paid, a fixed allotment gets no more than its amount for one month.
+  claim if has_distinct_ids(facts.allotments)
+      and portions.correct_earlier_months(facts.adjustments, month) {
+    every allotment in facts.allotments {
+      every own: YearMonth {
+        is_within_amount(allotment, own, facts.earlier, sent(result, month, allotment.id, own))
+      }
+    }
+  }
+
+  claim if has_distinct_ids(facts.allotments)
+      and portions.correct_earlier_months(facts.adjustments, month) {
+    every allotment in facts.allotments {
+      every own: YearMonth {
+        is_within_percent(
+          allotment,
+          portions.cents_for(portions.of_payslips(facts.earlier), own)
+            + portions.cents_for(portions.split(net, month, facts.adjustments, restored), own),
+          sent_by(facts.earlier, allotment.id, own),
+          sent(result, month, allotment.id, own),
+        )
+      }
+    }
+  }
+
+  divided = portions.of_payslips(facts.earlier)
+  parts = portions.split(net, month, facts.adjustments, restored)
+
+  var lines = List<Line>()
+  for at, portion in parts {
+    invariant lines == parts[..at].flat_map(part => fill_portion(facts, month, part, divided))
+    invariant lines.sum(line => line.paid.units) <= parts[..at].sum(part => part.amount.units)
+    invariant every own: YearMonth {
+      paid_for(lines, month, own) <= portions.cents_for(parts[..at], own)
+    }
+
+    invariant if portions.is_oldest_first(parts) {
+      keeps_priorities(lines) and every line in lines {
+        at > 0 and (line.for_month else month) <= parts[at - 1].month
+      }
+    }
+
+    invariant if has_distinct_ids(facts.allotments) and portions.is_oldest_first(parts) {
+      every allotment in facts.allotments {
+        every own: YearMonth {
+          is_within_amount(allotment, own, facts.earlier, sent(lines, month, allotment.id, own))
+            and if at == 0 or parts[at - 1].month < own {
+              sent(lines, month, allotment.id, own) == 0
+            }
+        }
+      }
+    }
+
+    invariant if has_distinct_ids(facts.allotments) and portions.is_oldest_first(parts) {
+      every allotment in facts.allotments {
+        every own: YearMonth {
+          is_within_percent(
+            allotment,
+            portions.cents_for(divided, own) + portions.cents_for(parts[..at], own),
+            sent_by(facts.earlier, allotment.id, own),
+            sent(lines, month, allotment.id, own),
+          )
+        }
+      }
+    }
+
+    lines.append(fill_portion(facts, month, portion, divided))
+  }
+
+  lines
+}
+
+// `divided` has the portions of the earlier payslips.
+fn fill_portion(
+  facts: Facts,
+  paying: YearMonth,
+  portion: Portion,
+  divided: [Portion],
+) -> List<Line> {
+  claim result == fill(
+    portion.amount,
+    facts.allotments.filter(allotment => allotment.is_in_force(portion.month)),
+    past_of(facts.earlier, divided, portion.month),
+    if portion.month == paying { none } else { some(portion.month) },
+  )
+
+  claim every line in result {
+    0 <= line.paid <= line.asked and (line.for_month else paying) == portion.month
+  }
+
+  claim keeps_priorities(result)
+  claim every allotment in facts.allotments {
+    if portion.month == paying and allotment.is_in_force(paying) { has_own_line(result, allotment) }
+  }
+
+  claim result.sum(line => line.paid.units) <= portion.amount.units
+  claim every line in result {
+    any allotment in facts.allotments {
+      allotment.id == line.allotment_id
+        and allotment.recipient.id == line.recipient_id
+        and allotment.is_in_force(portion.month)
+    }
+  }
+
+  claim every own: YearMonth {
+    paid_for(result, paying, own) <= if own == portion.month { portion.amount.units } else { 0 }
+  }
+
+  claim every own: YearMonth {
+    every id: Int {
+      if own != portion.month { sent(result, paying, id, own) == 0 }
+    }
+  }
+
+  claim if has_distinct_ids(facts.allotments) {
+    every allotment in facts.allotments {
+      is_within_amount(
+        allotment,
+        portion.month,
+        facts.earlier,
+        sent(result, paying, allotment.id, portion.month),
+      )
+    }
+  }
+
+  claim if has_distinct_ids(facts.allotments) {
+    every allotment in facts.allotments {
+      is_within_percent(
+        allotment,
+        portions.cents_for(divided, portion.month) + portion.amount.units,
+        sent_by(facts.earlier, allotment.id, portion.month),
+        sent(result, paying, allotment.id, portion.month),
+      )
+    }
+  }
+
+  past = past_of(facts.earlier, divided, portion.month)
+  in_force = facts.allotments.filter(allotment => allotment.is_in_force(portion.month))
+  for_month = if portion.month == paying { none } else { some(portion.month) }
+  prove if has_distinct_ids(facts.allotments) { has_distinct_ids(in_force) }
+  lines = fill(portion.amount, in_force, past, for_month)
+  prove every id: Int {
+    sent(lines, paying, id, portion.month) == paid_under(lines, id)
+  }
+
+  prove if has_distinct_ids(facts.allotments) {
+    every allotment in facts.allotments {
+      if not allotment.is_in_force(portion.month) { paid_under(lines, allotment.id) == 0 }
+    }
+  }
+
+  lines
+}
+
+// How much of one month's money earlier payslips have divided, and the lines that did it.
+data Past { divided: Dollars, lines: List<Line> }
+
+fn past_of(slips: [Payslip], divided: [Portion], month: YearMonth) -> Past {
+  claim result.divided.units == portions.cents_for(divided, month)
+  claim every id: Int { paid_under(result.lines, id) == sent_by(slips, id, month) }
+
+  Past {
+    divided: portions.amount_for(divided, month),
+    lines: slips.flat_map(
+      slip => slip.allotments.filter(line => (line.for_month else slip.month) == month)
+    ),
+  }
+}
+
+spec fn paid_under(lines: [Line], allotment_id: Int) -> Int {
+  lines.sum(line => if line.allotment_id == allotment_id { line.paid.units } else { 0 })
+}
+
+// It asks for its share of the month's total, less what it has had of that. A percent is of the
+// whole total, and not of what higher priorities leave.
+fn request_of(allotment: Allotment, amount: Dollars, past: Past) -> Request {
+  spec had = paid_under(past.lines, allotment.id)
+  claim result.priority == allotment.priority
+  claim match allotment.share {
+    :fixed(fixed) => result.amount.units + had == fixed.units
+    :percent(percent) => is_nearest(
+      result.amount.units + had,
+      (past.divided.units + amount.units) * percent.units,
+      10_000,
+    )
+  }
+
+  share: Dollars = match allotment.share {
+    :fixed(fixed) => fixed
+    :percent(percent) => money.percent_of(past.divided + amount, percent)
+  }
+
+  // A month's total only grows, so its share is never less than this.
+  paid = past.lines.sum(line => if line.allotment_id == allotment.id { line.paid } else { 0 })
+  Request { priority: allotment.priority, amount: share - paid }
+}
+
+fn fill(amount: Dollars, allotments: [Allotment], past: Past, for_month: YearMonth?) -> List<Line> {
+  spec asked = allotments.map(allotment => request_of(allotment, amount, past))
+  claim result.size == allotments.size
+  claim every i in 0..result.size {
+    result[i].allotment_id == allotments[i].id
+      and result[i].recipient_id == allotments[i].recipient.id
+      and result[i].priority == allotments[i].priority
+      and result[i].for_month == for_month
+      and result[i].asked == asked[i].amount
+      and result[i].paid == division.divide(amount, asked)[i]
+  }
+
+  claim every line in result { 0 <= line.paid <= line.asked }
+  claim keeps_priorities(result)
+  claim result.sum(line => line.paid.units) <= amount.units
+  claim if has_distinct_ids(allotments) {
+    every allotment in allotments {
+      if allotment.share is :fixed(fixed) {
+        paid_under(result, allotment.id) + paid_under(past.lines, allotment.id) <= fixed.units
+      }
+    }
+  }
+
+  claim if has_distinct_ids(allotments) {
+    every allotment in allotments {
+      is_within_percent(
+        allotment,
+        past.divided.units + amount.units,
+        paid_under(past.lines, allotment.id),
+        paid_under(result, allotment.id),
+      )
+    }
+  }
+
+  requests = allotments.map(allotment => request_of(allotment, amount, past))
+  paid = division.divide(amount, requests)
+  List.filled_by(allotments.size, i => Line {
+    allotment_id: allotments[i].id,
+    recipient_id: allotments[i].recipient.id,
+    priority: requests[i].priority,
+    asked: requests[i].amount,
+    paid: paid[i],
+    for_month,
+  })
+}
