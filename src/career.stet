@@ -21,7 +21,7 @@ pub type Career {
   // Whatever was confirmed, corrected or removed, and whenever, a closed month is credited with
   // just what the service as it now stands earns in it, and what the pay desk has entered for it.
   claim every month: YearMonth {
-    @slips.sum(slip => credited(slip, month)) + portions.corrected(@waiting, month)
+    @slips.sum(slip => credited(slip, month)) + portions.backdated_to(@waiting, month)
       == @slips.sum(slip => entered_for(slip.adjustments, month))
         + entered_for(@waiting, month)
         + if month < @first_open { wages.earned(@service, month).units } else { 0 }
@@ -30,7 +30,7 @@ pub type Career {
   // An open month has been credited nothing.
   claim every month: YearMonth {
     if month >= @first_open {
-      @slips.sum(slip => credited(slip, month)) == 0 and portions.corrected(@waiting, month) == 0
+      @slips.sum(slip => credited(slip, month)) == 0 and portions.backdated_to(@waiting, month) == 0
     }
   }
 
@@ -41,7 +41,7 @@ pub type Career {
 
   // However often a month is corrected, relatives get no more for it than it was ever worth.
   claim every month: YearMonth {
-    @slips.sum(slip => filling.paid_for(slip.allotments, slip.month, month))
+    @slips.sum(slip => filling.paid_for_month(slip.allotments, slip.month, month))
       <= greatest_worth(@slips, month)
   }
 
@@ -58,7 +58,7 @@ pub type Career {
 
 // The cents of `month`'s wages that a payslip has, as earnings or as adjustments that name it.
 spec fn credited(slip: Payslip, month: YearMonth) -> Int {
-  portions.corrected(slip.adjustments, month)
+  portions.backdated_to(slip.adjustments, month)
     + if slip.month == month { slip.earned.units } else { 0 }
 }
 
@@ -82,10 +82,14 @@ spec fn restores_to_highest(slips: [Payslip], month: YearMonth) -> Bool {
     == most_credited(slips, month) - slips.sum(slip => credited(slip, month))
 }
 
-// A month's highest wages, and its extra pay. It doesn't depend on how any payslip was divided.
+// A month's highest wages, and what was added to it as the paying month. It doesn't depend on how
+// any payslip was divided.
 spec fn greatest_worth(slips: [Payslip], month: YearMonth) -> Int {
-  most_credited(slips, month)
-    + slips.sum(slip => if slip.month == month { portions.extra_pay(slip.adjustments) } else { 0 })
+  most_credited(slips, month) + slips.sum(slip => if slip.month == month {
+    portions.added_to_paying_month(slip.adjustments)
+  } else {
+    0
+  })
 }
 
 spec fn carried(entries: [Adjustment]) -> Int {
@@ -116,7 +120,7 @@ pub fn Career.revise(edit self, changed: contracts.Contract, take service: List<
   differences = wages.differences(@service, service, books.month_before(@first_open))
   corrections = as_stored(adjustments.corrections_of(changed, differences, @first_open))
   prove every month: YearMonth {
-    portions.corrected(corrections, month) == wages.change_to(differences, month)
+    portions.backdated_to(corrections, month) == wages.change_to(differences, month)
   }
 
   prove carried(corrections) == 0
@@ -139,8 +143,8 @@ pub fn Career.close(edit self, allotments: [Allotment], rate: Rate) {
       filling.is_within_percent(
         allotment,
         greatest_worth(@slips, month),
-        filling.sent_by(old @slips, allotment.id, month),
-        filling.sent(latest.allotments, latest.month, allotment.id, month),
+        filling.ever_paid_to_allotment_for_month(old @slips, allotment.id, month),
+        filling.paid_to_allotment_for_month(latest.allotments, latest.month, allotment.id, month),
       )
     }
   }
@@ -156,7 +160,7 @@ pub fn Career.close(edit self, allotments: [Allotment], rate: Rate) {
   slip = payslip.work_out(facts, @first_open, rate)
   debts = as_stored(adjustments.debts_of([slip]))
   prove carried(debts) == -slip.owed.units
-  prove every month: YearMonth { portions.corrected(debts, month) == 0 }
+  prove every month: YearMonth { portions.backdated_to(debts, month) == 0 }
   prove carried(@waiting) + not_carried(@waiting) == @waiting.sum(entry => entry.amount.units)
   next = books.month_after(@first_open)
   @waiting = debts
@@ -177,18 +181,18 @@ proof fn one_more_close(slips: [Payslip], slip: Payslip, month: YearMonth) {
   require restores_to_highest(slips, month)
   require if slip.month == month {
     portions.outstanding(slips, month) == 0
-      and portions.corrected(slip.adjustments, month) == 0
+      and portions.backdated_to(slip.adjustments, month) == 0
       and slip.earned >= 0
   }
 
   claim portions.outstanding(slips + [slip], month)
-    == max(portions.outstanding(slips, month) - portions.corrected(slip.adjustments, month), 0)
+    == max(portions.outstanding(slips, month) - portions.backdated_to(slip.adjustments, month), 0)
   claim restores_to_highest(slips + [slip], month)
   claim greatest_worth(slips + [slip], month)
     == greatest_worth(slips, month)
-      + max(portions.corrected(slip.adjustments, month) - portions.outstanding(slips, month), 0)
+      + max(portions.backdated_to(slip.adjustments, month) - portions.outstanding(slips, month), 0)
       + if slip.month == month {
-        slip.earned.units + portions.extra_pay(slip.adjustments)
+        slip.earned.units + portions.added_to_paying_month(slip.adjustments)
       } else {
         0
       }

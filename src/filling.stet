@@ -6,12 +6,17 @@ import ./payslip { Allotment, Facts, Line, Payslip }
 import ./portions { Portion }
 
 // The cents that these lines of `paying`'s payslip pay out of `month`'s money.
-pub spec fn paid_for(lines: [Line], paying: YearMonth, month: YearMonth) -> Int {
+pub spec fn paid_for_month(lines: [Line], paying: YearMonth, month: YearMonth) -> Int {
   lines.sum(line => if (line.for_month else paying) == month { line.paid.units } else { 0 })
 }
 
 // The same, for one allotment.
-pub spec fn sent(lines: [Line], paying: YearMonth, allotment_id: Int, month: YearMonth) -> Int {
+pub spec fn paid_to_allotment_for_month(
+  lines: [Line],
+  paying: YearMonth,
+  allotment_id: Int,
+  month: YearMonth,
+) -> Int {
   lines.sum(line => if line.allotment_id == allotment_id and (line.for_month else paying) == month {
     line.paid.units
   } else {
@@ -19,8 +24,12 @@ pub spec fn sent(lines: [Line], paying: YearMonth, allotment_id: Int, month: Yea
   })
 }
 
-pub spec fn sent_by(slips: [Payslip], allotment_id: Int, month: YearMonth) -> Int {
-  slips.sum(slip => sent(slip.allotments, slip.month, allotment_id, month))
+pub spec fn ever_paid_to_allotment_for_month(
+  slips: [Payslip],
+  allotment_id: Int,
+  month: YearMonth,
+) -> Int {
+  slips.sum(slip => paid_to_allotment_for_month(slip.allotments, slip.month, allotment_id, month))
 }
 
 // Whether a fixed allotment has room for `cents` more of `month`'s money.
@@ -31,7 +40,8 @@ pub spec fn is_within_amount(
   cents: Int,
 ) -> Bool {
   :fixed(amount) = allotment.share else return true
-  cents == 0 or sent_by(earlier, allotment.id, month) + cents <= amount.units
+  cents == 0
+    or ever_paid_to_allotment_for_month(earlier, allotment.id, month) + cents <= amount.units
 }
 
 // Whether a percent that has `had` some cents of a month's `total` has room for `cents` more.
@@ -52,7 +62,7 @@ pub spec fn keeps_priorities(lines: [Line]) -> Bool {
   }
 }
 
-pub spec fn has_own_line(lines: [Line], allotment: Allotment) -> Bool {
+pub spec fn has_line_for_paying_month(lines: [Line], allotment: Allotment) -> Bool {
   any line in lines {
     line.allotment_id == allotment.id
       and line.priority == allotment.priority
@@ -67,79 +77,95 @@ pub spec fn has_distinct_ids(allotments: [Allotment]) -> Bool {
 }
 
 // Divides each month's portion of `net` under the allotments that were in force in that month.
-pub fn fill_all(facts: Facts, month: YearMonth, net: Dollars, restored: [Portion]) -> List<Line> {
-  claim result == portions.split(net, month, facts.adjustments, restored)
-    .flat_map(portion => fill_portion(facts, month, portion, portions.of_payslips(facts.earlier)))
+pub fn fill_every_month(
+  facts: Facts,
+  paying: YearMonth,
+  net: Dollars,
+  restored: [Portion],
+) -> List<Line> {
+  claim result == portions.split(net, paying, facts.adjustments, restored).flat_map(
+    portion => fill_one_month(facts, paying, portion, portions.of_payslips(facts.earlier))
+  )
   claim every line in result { 0 <= line.paid <= line.asked }
   claim result.sum(line => line.paid.units) <= net.units
-  claim if portions.correct_earlier_months(facts.adjustments, month) { keeps_priorities(result) }
+  claim if portions.name_earlier_months(facts.adjustments, paying) { keeps_priorities(result) }
   claim every allotment in facts.allotments {
-    if allotment.is_in_force(month) { has_own_line(result, allotment) }
+    if allotment.is_in_force(paying) { has_line_for_paying_month(result, allotment) }
   }
 
-  // An instruction has lines only for its own months, and those pay out no other month's money.
+  // An instruction has lines only for months in which it's in force.
   claim every line in result {
     any allotment in facts.allotments {
       allotment.id == line.allotment_id
         and allotment.recipient.id == line.recipient_id
-        and allotment.first_month <= (line.for_month else month)
-        and if allotment.last_month is some(last) { (line.for_month else month) <= last }
+        and allotment.first_month <= (line.for_month else paying)
+        and if allotment.last_month is some(last) { (line.for_month else paying) <= last }
     }
   }
 
-  claim every own: YearMonth {
-    paid_for(result, month, own)
-      <= portions.cents_for(portions.split(net, month, facts.adjustments, restored), own)
+  claim every month: YearMonth {
+    paid_for_month(result, paying, month)
+      <= portions.cents_for(portions.split(net, paying, facts.adjustments, restored), month)
   }
 
   // With what earlier payslips paid, a fixed allotment gets no more than its amount for one month.
   claim if has_distinct_ids(facts.allotments)
-      and portions.correct_earlier_months(facts.adjustments, month) {
+      and portions.name_earlier_months(facts.adjustments, paying) {
     every allotment in facts.allotments {
-      every own: YearMonth {
-        is_within_amount(allotment, own, facts.earlier, sent(result, month, allotment.id, own))
+      every month: YearMonth {
+        is_within_amount(
+          allotment,
+          month,
+          facts.earlier,
+          paid_to_allotment_for_month(result, paying, allotment.id, month),
+        )
       }
     }
   }
 
   claim if has_distinct_ids(facts.allotments)
-      and portions.correct_earlier_months(facts.adjustments, month) {
+      and portions.name_earlier_months(facts.adjustments, paying) {
     every allotment in facts.allotments {
-      every own: YearMonth {
+      every month: YearMonth {
         is_within_percent(
           allotment,
-          portions.cents_for(portions.of_payslips(facts.earlier), own)
-            + portions.cents_for(portions.split(net, month, facts.adjustments, restored), own),
-          sent_by(facts.earlier, allotment.id, own),
-          sent(result, month, allotment.id, own),
+          portions.cents_for(portions.of_payslips(facts.earlier), month)
+            + portions.cents_for(portions.split(net, paying, facts.adjustments, restored), month),
+          ever_paid_to_allotment_for_month(facts.earlier, allotment.id, month),
+          paid_to_allotment_for_month(result, paying, allotment.id, month),
         )
       }
     }
   }
 
   divided = portions.of_payslips(facts.earlier)
-  parts = portions.split(net, month, facts.adjustments, restored)
+  parts = portions.split(net, paying, facts.adjustments, restored)
 
   var lines = List<Line>()
   for at, portion in parts {
-    invariant lines == parts[..at].flat_map(part => fill_portion(facts, month, part, divided))
+    invariant lines == parts[..at].flat_map(part => fill_one_month(facts, paying, part, divided))
     invariant lines.sum(line => line.paid.units) <= parts[..at].sum(part => part.amount.units)
-    invariant every own: YearMonth {
-      paid_for(lines, month, own) <= portions.cents_for(parts[..at], own)
+    invariant every month: YearMonth {
+      paid_for_month(lines, paying, month) <= portions.cents_for(parts[..at], month)
     }
 
     invariant if portions.is_oldest_first(parts) {
       keeps_priorities(lines) and every line in lines {
-        at > 0 and (line.for_month else month) <= parts[at - 1].month
+        at > 0 and (line.for_month else paying) <= parts[at - 1].month
       }
     }
 
     invariant if has_distinct_ids(facts.allotments) and portions.is_oldest_first(parts) {
       every allotment in facts.allotments {
-        every own: YearMonth {
-          is_within_amount(allotment, own, facts.earlier, sent(lines, month, allotment.id, own))
-            and if at == 0 or parts[at - 1].month < own {
-              sent(lines, month, allotment.id, own) == 0
+        every month: YearMonth {
+          is_within_amount(
+            allotment,
+            month,
+            facts.earlier,
+            paid_to_allotment_for_month(lines, paying, allotment.id, month),
+          )
+            and if at == 0 or parts[at - 1].month < month {
+              paid_to_allotment_for_month(lines, paying, allotment.id, month) == 0
             }
         }
       }
@@ -147,31 +173,31 @@ pub fn fill_all(facts: Facts, month: YearMonth, net: Dollars, restored: [Portion
 
     invariant if has_distinct_ids(facts.allotments) and portions.is_oldest_first(parts) {
       every allotment in facts.allotments {
-        every own: YearMonth {
+        every month: YearMonth {
           is_within_percent(
             allotment,
-            portions.cents_for(divided, own) + portions.cents_for(parts[..at], own),
-            sent_by(facts.earlier, allotment.id, own),
-            sent(lines, month, allotment.id, own),
+            portions.cents_for(divided, month) + portions.cents_for(parts[..at], month),
+            ever_paid_to_allotment_for_month(facts.earlier, allotment.id, month),
+            paid_to_allotment_for_month(lines, paying, allotment.id, month),
           )
         }
       }
     }
 
-    lines.append(fill_portion(facts, month, portion, divided))
+    lines.append(fill_one_month(facts, paying, portion, divided))
   }
 
   lines
 }
 
 // `divided` has the portions of the earlier payslips.
-fn fill_portion(
+fn fill_one_month(
   facts: Facts,
   paying: YearMonth,
   portion: Portion,
   divided: [Portion],
 ) -> List<Line> {
-  claim result == fill(
+  claim result == divide_among(
     portion.amount,
     facts.allotments.filter(allotment => allotment.is_in_force(portion.month)),
     past_of(facts.earlier, divided, portion.month),
@@ -184,7 +210,9 @@ fn fill_portion(
 
   claim keeps_priorities(result)
   claim every allotment in facts.allotments {
-    if portion.month == paying and allotment.is_in_force(paying) { has_own_line(result, allotment) }
+    if portion.month == paying and allotment.is_in_force(paying) {
+      has_line_for_paying_month(result, allotment)
+    }
   }
 
   claim result.sum(line => line.paid.units) <= portion.amount.units
@@ -196,13 +224,14 @@ fn fill_portion(
     }
   }
 
-  claim every own: YearMonth {
-    paid_for(result, paying, own) <= if own == portion.month { portion.amount.units } else { 0 }
+  claim every month: YearMonth {
+    paid_for_month(result, paying, month)
+      <= if month == portion.month { portion.amount.units } else { 0 }
   }
 
-  claim every own: YearMonth {
+  claim every month: YearMonth {
     every id: Int {
-      if own != portion.month { sent(result, paying, id, own) == 0 }
+      if month != portion.month { paid_to_allotment_for_month(result, paying, id, month) == 0 }
     }
   }
 
@@ -212,7 +241,7 @@ fn fill_portion(
         allotment,
         portion.month,
         facts.earlier,
-        sent(result, paying, allotment.id, portion.month),
+        paid_to_allotment_for_month(result, paying, allotment.id, portion.month),
       )
     }
   }
@@ -222,8 +251,8 @@ fn fill_portion(
       is_within_percent(
         allotment,
         portions.cents_for(divided, portion.month) + portion.amount.units,
-        sent_by(facts.earlier, allotment.id, portion.month),
-        sent(result, paying, allotment.id, portion.month),
+        ever_paid_to_allotment_for_month(facts.earlier, allotment.id, portion.month),
+        paid_to_allotment_for_month(result, paying, allotment.id, portion.month),
       )
     }
   }
@@ -232,14 +261,14 @@ fn fill_portion(
   in_force = facts.allotments.filter(allotment => allotment.is_in_force(portion.month))
   for_month = if portion.month == paying { none } else { some(portion.month) }
   prove if has_distinct_ids(facts.allotments) { has_distinct_ids(in_force) }
-  lines = fill(portion.amount, in_force, past, for_month)
+  lines = divide_among(portion.amount, in_force, past, for_month)
   prove every id: Int {
-    sent(lines, paying, id, portion.month) == paid_under(lines, id)
+    paid_to_allotment_for_month(lines, paying, id, portion.month) == paid_to_allotment(lines, id)
   }
 
   prove if has_distinct_ids(facts.allotments) {
     every allotment in facts.allotments {
-      if not allotment.is_in_force(portion.month) { paid_under(lines, allotment.id) == 0 }
+      if not allotment.is_in_force(portion.month) { paid_to_allotment(lines, allotment.id) == 0 }
     }
   }
 
@@ -251,7 +280,9 @@ data Past { divided: Dollars, lines: List<Line> }
 
 fn past_of(slips: [Payslip], divided: [Portion], month: YearMonth) -> Past {
   claim result.divided.units == portions.cents_for(divided, month)
-  claim every id: Int { paid_under(result.lines, id) == sent_by(slips, id, month) }
+  claim every id: Int {
+    paid_to_allotment(result.lines, id) == ever_paid_to_allotment_for_month(slips, id, month)
+  }
 
   Past {
     divided: portions.amount_for(divided, month),
@@ -261,14 +292,14 @@ fn past_of(slips: [Payslip], divided: [Portion], month: YearMonth) -> Past {
   }
 }
 
-spec fn paid_under(lines: [Line], allotment_id: Int) -> Int {
+spec fn paid_to_allotment(lines: [Line], allotment_id: Int) -> Int {
   lines.sum(line => if line.allotment_id == allotment_id { line.paid.units } else { 0 })
 }
 
 // It asks for its share of the month's total, less what it has had of that. A percent is of the
 // whole total, and not of what higher priorities leave.
 fn request_of(allotment: Allotment, amount: Dollars, past: Past) -> Request {
-  spec had = paid_under(past.lines, allotment.id)
+  spec had = paid_to_allotment(past.lines, allotment.id)
   claim result.priority == allotment.priority
   claim match allotment.share {
     :fixed(fixed) => result.amount.units + had == fixed.units
@@ -289,7 +320,12 @@ fn request_of(allotment: Allotment, amount: Dollars, past: Past) -> Request {
   Request { priority: allotment.priority, amount: share - paid }
 }
 
-fn fill(amount: Dollars, allotments: [Allotment], past: Past, for_month: YearMonth?) -> List<Line> {
+fn divide_among(
+  amount: Dollars,
+  allotments: [Allotment],
+  past: Past,
+  for_month: YearMonth?,
+) -> List<Line> {
   spec asked = allotments.map(allotment => request_of(allotment, amount, past))
   claim result.size == allotments.size
   claim every i in 0..result.size {
@@ -307,7 +343,8 @@ fn fill(amount: Dollars, allotments: [Allotment], past: Past, for_month: YearMon
   claim if has_distinct_ids(allotments) {
     every allotment in allotments {
       if allotment.share is :fixed(fixed) {
-        paid_under(result, allotment.id) + paid_under(past.lines, allotment.id) <= fixed.units
+        paid_to_allotment(result, allotment.id) + paid_to_allotment(past.lines, allotment.id)
+          <= fixed.units
       }
     }
   }
@@ -317,8 +354,8 @@ fn fill(amount: Dollars, allotments: [Allotment], past: Past, for_month: YearMon
       is_within_percent(
         allotment,
         past.divided.units + amount.units,
-        paid_under(past.lines, allotment.id),
-        paid_under(result, allotment.id),
+        paid_to_allotment(past.lines, allotment.id),
+        paid_to_allotment(result, allotment.id),
       )
     }
   }

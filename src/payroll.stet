@@ -41,7 +41,7 @@ data Weight is Row { seafarer_id: Int, lines: Int }
 
 // Splits `everyone` into runs that fit in memory. Back pay adds a line for each of its months and
 // allotments, and needs earlier payslips that may have had back pay too. So whoever has a
-// correction in `month` is weighed by all of their corrected months so far.
+// backdated adjustment in `month` is weighed by all the months that theirs have named so far.
 pub fn batches(
   viewer: Viewer,
   edit tx: Tx,
@@ -189,7 +189,7 @@ pub fn work_out(
 }
 
 spec fn is_by_seafarer(facts: Map<Int, Facts>) -> Bool {
-  every id, own in facts { own.seafarer_id == id }
+  every id, entry in facts { entry.seafarer_id == id }
 }
 
 data SeafarerMonth is Row { seafarer_id: Int, month: YearMonth }
@@ -199,8 +199,8 @@ fn as_rows(pairs: [SeafarerMonth]) -> sql.Rows<SeafarerMonth> {
   "select * from unnest({ids}::bigint[], {months}::text[]) pair (seafarer_id, month)"
 }
 
-// Returns the payslips of those closed months, and any since then that had a correction for one,
-// oldest first.
+// Returns the payslips of those closed months, and any since then with an adjustment backdated to
+// one, oldest first.
 fn earlier_payslips(viewer: Viewer, edit tx: Tx, closed: [SeafarerMonth]) -> List<Payslip> {
   if closed.is_empty() { return [] }
 

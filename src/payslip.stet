@@ -17,9 +17,9 @@ pub type AdjustmentKind = extra_pay | deduction | correction | carried_over
 pub AdjustmentKind is Json
 pub AdjustmentKind is Row
 
-// A negative amount is taken from the wages. A correction names the closed month that it's for,
-// unless it was stored before corrections did. Extra pay or a deduction may name one too, and is
-// then divided as one of that month's corrections.
+// A negative amount is taken from the wages. An adjustment that names a closed month as `for_month`
+// is backdated, and counts as that month's money. Extra pay and deductions may be backdated, and
+// every correction is, unless an older build stored it.
 pub data Adjustment {
   id: Int,
   kind: AdjustmentKind,
@@ -53,8 +53,8 @@ pub fn Allotment.is_in_force(self, month: YearMonth) -> Bool {
 }
 
 // All that one seafarer's month depends on. The allotments are those in force in it or in a month
-// whose wages it increases. `earlier` has the stored payslip of each such month, and any that
-// corrected one. Both are oldest first.
+// whose wages it increases. `earlier` has the stored payslip of each such month, and any with an
+// adjustment backdated to one. Both are oldest first.
 pub data Facts {
   seafarer_id: Int,
   contracts: List<Contract> = [],
@@ -80,8 +80,8 @@ pub Line is Json
 pub data Transfer { recipient: Recipient, usd: Usd, php: Php }
 pub Transfer is Json
 
-// `owed` is what the wages couldn't cover. `restored` is what its corrections give back of wages
-// that earlier payslips took. Amounts are in dollars, unless they're named php.
+// `owed` is what the wages couldn't cover. `restored` is what this payslip gives back of wages
+// that earlier ones took. Amounts are in dollars, unless they're named php.
 pub type Payslip {
   pub readonly seafarer_id: Int,
   pub readonly month: YearMonth,
@@ -107,79 +107,86 @@ pub Payslip is Json {
   omits_defaults = true
 }
 
-pub fn work_out(facts: Facts, month: YearMonth, rate: Rate) -> Payslip {
+pub fn work_out(facts: Facts, paying: YearMonth, rate: Rate) -> Payslip {
   // The tables' key and constraint make these true, and the limit on a fixed allotment needs them.
   require every i in 1..facts.allotments.size {
     facts.allotments[i - 1].id < facts.allotments[i].id
   }
 
   require every adjustment in facts.adjustments {
-    if adjustment.for_month is some(closed) { closed < month }
+    if adjustment.for_month is some(closed) { closed < paying }
   }
 
-  // What's still to be given back depends on the order of the corrections.
+  // What's still to be given back depends on the order of the earlier payslips.
   require every i in 1..facts.earlier.size { facts.earlier[i - 1].month < facts.earlier[i].month }
 
-  claim result.seafarer_id == facts.seafarer_id and result.month == month
-  claim result.service == wages.stretches(facts.contracts, month)
-  claim result.earned == wages.earned(facts.contracts, month)
+  claim result.seafarer_id == facts.seafarer_id and result.month == paying
+  claim result.service == wages.stretches(facts.contracts, paying)
+  claim result.earned == wages.earned(facts.contracts, paying)
   claim result.adjustments == facts.adjustments
   claim result.restored == portions.restored_pay(facts.adjustments, facts.earlier)
   claim result.net.units - result.owed.units
     == result.earned.units + facts.adjustments.sum(adjustment => adjustment.amount.units)
   claim result.net >= 0 and result.owed >= 0 and (result.net == 0 or result.owed == 0)
-  claim result.allotments == filling.fill_all(facts, month, result.net, result.restored)
+  claim result.allotments == filling.fill_every_month(facts, paying, result.net, result.restored)
   claim result.transfers == pesos.to_transfers(facts.allotments, result.allotments, rate)
   claim result.php_per_usd == rate
 
   // With what earlier payslips paid, a fixed allotment gets no more than its amount for one month.
   claim every allotment in facts.allotments {
-    every own: YearMonth {
+    every month: YearMonth {
       filling.is_within_amount(
         allotment,
-        own,
+        month,
         facts.earlier,
-        filling.sent(result.allotments, month, allotment.id, own),
+        filling.paid_to_allotment_for_month(result.allotments, paying, allotment.id, month),
       )
     }
   }
 
   // Nor does a percent get more than its share of all that the month has divided, to the cent.
   claim every allotment in facts.allotments {
-    every own: YearMonth {
+    every month: YearMonth {
       filling.is_within_percent(
         allotment,
-        portions.cents_for(portions.of_payslips(facts.earlier), own) + portions.cents_for(
-          portions.split(result.net, month, facts.adjustments, result.restored),
-          own,
+        portions.cents_for(portions.of_payslips(facts.earlier), month) + portions.cents_for(
+          portions.split(result.net, paying, facts.adjustments, result.restored),
+          month,
         ),
-        filling.sent_by(facts.earlier, allotment.id, own),
-        filling.sent(result.allotments, month, allotment.id, own),
+        filling.ever_paid_to_allotment_for_month(facts.earlier, allotment.id, month),
+        filling.paid_to_allotment_for_month(result.allotments, paying, allotment.id, month),
       )
     }
   }
 
-  // Restored pay is never divided, as its own month's money or as the paying month's.
-  claim every own: YearMonth {
-    filling.paid_for(result.allotments, month, own) <= portions.divisible(result, own)
+  // Restored pay is never divided, as a closed month's money or as the paying month's.
+  claim every month: YearMonth {
+    filling.paid_for_month(result.allotments, paying, month) <= portions.divisible(result, month)
   }
 
-  claim every own: YearMonth {
-    portions.divisible(result, own)
+  claim every month: YearMonth {
+    portions.divisible(result, month)
       <= max(
-        portions.corrected(facts.adjustments, own) - portions.outstanding(facts.earlier, own),
+        portions.backdated_to(facts.adjustments, month)
+          - portions.outstanding(facts.earlier, month),
         0,
-      ) + if own == month { result.earned.units + portions.extra_pay(facts.adjustments) } else { 0 }
+      )
+        + if month == paying {
+          result.earned.units + portions.added_to_paying_month(facts.adjustments)
+        } else {
+          0
+        }
   }
 
   // Nor does it raise the total that a percent is taken of.
   claim every allotment in facts.allotments {
-    every own: YearMonth {
+    every month: YearMonth {
       filling.is_within_percent(
         allotment,
-        facts.earlier.sum(slip => portions.divisible(slip, own)) + portions.divisible(result, own),
-        filling.sent_by(facts.earlier, allotment.id, own),
-        filling.sent(result.allotments, month, allotment.id, own),
+        facts.earlier.sum(slip => portions.divisible(slip, month))
+          + portions.divisible(result, month),
+        filling.ever_paid_to_allotment_for_month(facts.earlier, allotment.id, month),
+        filling.paid_to_allotment_for_month(result.allotments, paying, allotment.id, month),
       )
     }
   }
@@ -188,22 +195,24 @@ pub fn work_out(facts: Facts, month: YearMonth, rate: Rate) -> Payslip {
   claim every line in result.allotments { 0 <= line.paid <= line.asked }
   claim filling.keeps_priorities(result.allotments)
 
-  // No instruction is passed over in a month of its own.
+  // No instruction that's in force in the paying month is passed over.
   claim every allotment in facts.allotments {
-    if allotment.is_in_force(month) { filling.has_own_line(result.allotments, allotment) }
+    if allotment.is_in_force(paying) {
+      filling.has_line_for_paying_month(result.allotments, allotment)
+    }
   }
 
   prove filling.has_distinct_ids(facts.allotments)
-  earned = wages.earned(facts.contracts, month)
+  earned = wages.earned(facts.contracts, paying)
   balance = earned + facts.adjustments.sum(adjustment => adjustment.amount)
   net: Dollars = max(balance, 0)
   restored = portions.restored_pay(facts.adjustments, facts.earlier)
-  lines = filling.fill_all(facts, month, net, restored)
+  lines = filling.fill_every_month(facts, paying, net, restored)
   transfers = pesos.to_transfers(facts.allotments, lines, rate)
   Payslip {
     seafarer_id: facts.seafarer_id,
-    month,
-    service: wages.stretches(facts.contracts, month),
+    month: paying,
+    service: wages.stretches(facts.contracts, paying),
     earned,
     adjustments: facts.adjustments,
     restored,

@@ -2,7 +2,7 @@
 import ./money { Dollars, Rate, is_nearest }
 import ./payslip { Allotment, Line, Recipient, Transfer }
 
-spec fn paid_to(lines: [Line], recipient_id: Int) -> Int {
+spec fn paid_to_recipient(lines: [Line], recipient_id: Int) -> Int {
   lines.sum(line => if line.recipient_id == recipient_id { line.paid.units } else { 0 })
 }
 
@@ -10,7 +10,10 @@ spec fn paid_to(lines: [Line], recipient_id: Int) -> Int {
 pub fn to_transfers(allotments: [Allotment], lines: [Line], rate: Rate) -> List<Transfer> {
   require every line in lines { line.paid >= 0 }
   claim result.sum(transfer => transfer.usd.units) == lines.sum(line => line.paid.units)
-  claim every transfer in result { transfer.usd.units == paid_to(lines, transfer.recipient.id) }
+  claim every transfer in result {
+    transfer.usd.units == paid_to_recipient(lines, transfer.recipient.id)
+  }
+
   claim every transfer in result {
     is_nearest(transfer.php.units, transfer.usd.units * rate.units, 10_000)
   }

@@ -1,5 +1,7 @@
-// Splits a payslip's net wages by the month whose money they are. Here a month's corrections are
-// all the adjustments that name it, including extra pay and deductions.
+// Splits a payslip's net wages by the month whose money they are.
+//
+// The paying month is the payslip's. An adjustment is backdated if it names a closed month as its
+// `for_month`, whether it's a correction, extra pay or a deduction.
 import json { Json }
 import time { YearMonth }
 import ./money { Dollars, Usd }
@@ -8,8 +10,8 @@ import ./payslip { Adjustment, Payslip }
 pub data Portion { month: YearMonth, amount: Dollars }
 pub Portion is Json { month as "for_month" }
 
-// The cents that one month's corrections add up to.
-pub spec fn corrected(adjustments: [Adjustment], month: YearMonth) -> Int {
+// The cents that one month's backdated adjustments add up to.
+pub spec fn backdated_to(adjustments: [Adjustment], month: YearMonth) -> Int {
   adjustments.sum(adjustment => if adjustment.for_month == month {
     adjustment.amount.units
   } else {
@@ -17,8 +19,8 @@ pub spec fn corrected(adjustments: [Adjustment], month: YearMonth) -> Int {
   })
 }
 
-// The cents that are added to the paying month's own wages.
-pub spec fn extra_pay(adjustments: [Adjustment]) -> Int {
+// The cents of the positive adjustments that aren't backdated.
+pub spec fn added_to_paying_month(adjustments: [Adjustment]) -> Int {
   adjustments.sum(adjustment => if adjustment.for_month is none {
     max(adjustment.amount.units, 0)
   } else {
@@ -31,9 +33,9 @@ pub spec fn cents_for(portions: [Portion], month: YearMonth) -> Int {
   portions.sum(portion => if portion.month == month { portion.amount.units } else { 0 })
 }
 
-// The cents by which one month's corrections exceed its restored pay.
+// The cents by which one month's backdated total exceeds its restored pay.
 pub spec fn back_pay_for(adjustments: [Adjustment], restored: [Portion], month: YearMonth) -> Int {
-  max(corrected(adjustments, month) - cents_for(restored, month), 0)
+  max(backdated_to(adjustments, month) - cents_for(restored, month), 0)
 }
 
 // The cents of `month`'s wages that these payslips have taken back, and not given back since.
@@ -41,10 +43,10 @@ pub spec fn outstanding(slips: [Payslip], month: YearMonth) -> Int {
   claim result >= 0
 
   last = slips.last() else return 0
-  max(outstanding(slips[..slips.size - 1], month) - corrected(last.adjustments, month), 0)
+  max(outstanding(slips[..slips.size - 1], month) - backdated_to(last.adjustments, month), 0)
 }
 
-spec fn all_corrected(adjustments: [Adjustment]) -> Int {
+spec fn all_backdated(adjustments: [Adjustment]) -> Int {
   adjustments.sum(adjustment => if adjustment.for_month is none {
     0
   } else {
@@ -62,15 +64,15 @@ spec fn carried_debt(adjustments: [Adjustment]) -> Int {
   )
 }
 
-// A bound on the paying month's own cents in `net`, which holds whatever the corrections are.
-pub spec fn own_at_most(net: Int, adjustments: [Adjustment]) -> Int {
-  max(min(net - all_corrected(adjustments) + carried_debt(adjustments), net), 0)
+// A bound on the paying month's cents in `net`, which holds whatever is backdated.
+pub spec fn most_for_paying_month(net: Int, adjustments: [Adjustment]) -> Int {
+  max(min(net - all_backdated(adjustments) + carried_debt(adjustments), net), 0)
 }
 
 // The most cents that a payslip adds to `month`'s total.
 pub spec fn divisible(slip: Payslip, month: YearMonth) -> Int {
   back_pay_for(slip.adjustments, slip.restored, month)
-    + if month == slip.month { own_at_most(slip.net.units, slip.adjustments) } else { 0 }
+    + if month == slip.month { most_for_paying_month(slip.net.units, slip.adjustments) } else { 0 }
 }
 
 pub spec fn is_oldest_first(portions: [Portion]) -> Bool {
@@ -86,14 +88,14 @@ spec fn is_ascending(months: [YearMonth]) -> Bool {
 }
 
 // A constraint in the database keeps this true of each month's adjustments.
-pub spec fn correct_earlier_months(adjustments: [Adjustment], month: YearMonth) -> Bool {
+pub spec fn name_earlier_months(adjustments: [Adjustment], paying: YearMonth) -> Bool {
   every adjustment in adjustments {
-    if adjustment.for_month is some(closed) { closed < month }
+    if adjustment.for_month is some(closed) { closed < paying }
   }
 }
 
-// Returns each month that has a correction, oldest first.
-fn corrected_months(adjustments: [Adjustment]) -> List<YearMonth> {
+// Returns each month that an adjustment is backdated to, oldest first.
+fn backdated_months(adjustments: [Adjustment]) -> List<YearMonth> {
   claim is_ascending(result)
   claim every month in result {
     any adjustment in adjustments { adjustment.for_month == month }
@@ -108,8 +110,8 @@ fn corrected_months(adjustments: [Adjustment]) -> List<YearMonth> {
   months
 }
 
-fn correction_to(adjustments: [Adjustment], month: YearMonth) -> Usd {
-  claim result.units == corrected(adjustments, month)
+fn backdated_amount(adjustments: [Adjustment], month: YearMonth) -> Usd {
+  claim result.units == backdated_to(adjustments, month)
 
   adjustments.sum(adjustment => if adjustment.for_month == month { adjustment.amount } else { 0 })
 }
@@ -120,7 +122,7 @@ pub fn amount_for(portions: [Portion], month: YearMonth) -> Dollars {
   portions.sum(portion => if portion.month == month { Usd(portion.amount) } else { 0 })
 }
 
-// Returns each month whose corrections add up to more than its restored pay, oldest first.
+// Returns each month whose backdated total is more than its restored pay, oldest first.
 fn back_pay(adjustments: [Adjustment], restored: [Portion]) -> List<Portion> {
   claim is_oldest_first(result)
   claim every due in result {
@@ -136,9 +138,9 @@ fn back_pay(adjustments: [Adjustment], restored: [Portion]) -> List<Portion> {
   }
 
   claim result.sum(due => due.amount.units)
-    == corrected_months(adjustments).sum(month => back_pay_for(adjustments, restored, month))
+    == backdated_months(adjustments).sum(month => back_pay_for(adjustments, restored, month))
 
-  months = corrected_months(adjustments)
+  months = backdated_months(adjustments)
   var found = List<Portion>()
   for at, month in months {
     invariant every due in found { at > 0 and due.month <= months[at - 1] }
@@ -149,24 +151,24 @@ fn back_pay(adjustments: [Adjustment], restored: [Portion]) -> List<Portion> {
         == if months[..at].has(other) { back_pay_for(adjustments, restored, other) } else { 0 }
     }
 
-    amount = correction_to(adjustments, month) - amount_for(restored, month)
+    amount = backdated_amount(adjustments, month) - amount_for(restored, month)
     if amount > 0 { found.push(Portion { month, amount }) }
   }
 
   found
 }
 
-// Returns each month whose corrections add up to more than nothing, oldest first.
+// Returns each month whose backdated total is positive, oldest first.
 pub fn increases(adjustments: [Adjustment]) -> List<Portion> { back_pay(adjustments, []) }
 
 // What these payslips, oldest first, have taken back of `month`'s wages and not given back. It goes
-// by their corrections, since a payslip can be older than the field `restored`.
+// by their adjustments, since a payslip can be older than the field `restored`.
 fn taken_back(slips: [Payslip], month: YearMonth) -> Dollars {
   claim result.units == outstanding(slips, month)
 
   var taken: Dollars = 0
   for slip in slips {
-    taken = max(taken - correction_to(slip.adjustments, month), 0)
+    taken = max(taken - backdated_amount(slip.adjustments, month), 0)
   }
 
   taken
@@ -176,7 +178,8 @@ fn taken_back(slips: [Payslip], month: YearMonth) -> Dollars {
 pub fn restored_pay(adjustments: [Adjustment], earlier: [Payslip]) -> List<Portion> {
   claim is_oldest_first(result) and every portion in result { portion.amount > 0 }
   claim every month: YearMonth {
-    cents_for(result, month) == corrected(adjustments, month).clamp(0, outstanding(earlier, month))
+    cents_for(result, month)
+      == backdated_to(adjustments, month).clamp(0, outstanding(earlier, month))
   }
 
   raised = increases(adjustments)
@@ -195,10 +198,10 @@ pub fn restored_pay(adjustments: [Adjustment], earlier: [Payslip]) -> List<Porti
 }
 
 // What's left of the restored pay once it has paid off what's carried over, and each month whose
-// corrections add up to less than nothing.
+// backdated total is negative.
 fn after_debts(adjustments: [Adjustment], restored: [Portion]) -> Dollars {
   spec debts = carried_debt(adjustments)
-    + corrected_months(adjustments).sum(month => max(-corrected(adjustments, month), 0))
+    + backdated_months(adjustments).sum(month => max(-backdated_to(adjustments, month), 0))
   claim result.units == max(restored.sum(portion => portion.amount.units) - debts, 0)
 
   if restored.is_empty() { return 0 }
@@ -211,18 +214,19 @@ fn after_debts(adjustments: [Adjustment], restored: [Portion]) -> Dollars {
     }
   )
 
-  overpaid = corrected_months(adjustments).sum(month => max(-correction_to(adjustments, month), 0))
+  overpaid =
+    backdated_months(adjustments).sum(month => max(-backdated_amount(adjustments, month), 0))
   max(restored.sum(portion => Usd(portion.amount)) - carried - overpaid, 0)
 }
 
 // Returns the parts of `net` that allotments divide. Back pay is set aside as far as `net` goes,
 // and then the restored pay that debts leave, which is the seafarer's and in no portion. The last
-// portion is the rest, which is `month`'s own.
+// portion is the rest, which is the paying month's.
 //
 // A stored payslip is split again to learn what it divided, so its answer must never change.
 pub fn split(
   net: Dollars,
-  month: YearMonth,
+  paying: YearMonth,
   adjustments: [Adjustment],
   restored: [Portion],
 ) -> List<Portion> {
@@ -230,7 +234,7 @@ pub fn split(
   spec left = max(net.units - owing.sum(due => due.amount.units), 0)
   spec kept = min(after_debts(adjustments, restored).units, left)
   claim result.sum(portion => portion.amount.units) + kept == net.units
-  claim if correct_earlier_months(adjustments, month) { is_oldest_first(result) }
+  claim if name_earlier_months(adjustments, paying) { is_oldest_first(result) }
   claim 1 <= result.size <= owing.size + 1
   claim every i in 0..result.size - 1 {
     result[i].month == owing[i].month
@@ -239,22 +243,22 @@ pub fn split(
   }
 
   // No back pay or restored pay is left in the paying month's portion.
-  claim result[result.size - 1].month == month
+  claim result[result.size - 1].month == paying
   claim result[result.size - 1].amount.units == left - kept
 
-  claim every own: YearMonth {
-    cents_for(result, own)
-      <= back_pay_for(adjustments, restored, own)
-        + if own == month { own_at_most(net.units, adjustments) } else { 0 }
+  claim every month: YearMonth {
+    cents_for(result, month)
+      <= back_pay_for(adjustments, restored, month)
+        + if month == paying { most_for_paying_month(net.units, adjustments) } else { 0 }
   }
 
-  proof corrections_add_up(adjustments, restored, corrected_months(adjustments))
+  proof backdated_adds_up(adjustments, restored, backdated_months(adjustments))
   var portions = List<Portion>(), rest = net
   for at, due in back_pay(adjustments, restored) {
     invariant portions.size == at
     invariant rest.units == max(net.units - owing[..at].sum(done => done.amount.units), 0)
     invariant portions.sum(portion => portion.amount.units) + rest.units == net.units
-    invariant every own: YearMonth { cents_for(portions, own) <= cents_for(owing[..at], own) }
+    invariant every month: YearMonth { cents_for(portions, month) <= cents_for(owing[..at], month) }
     invariant every i in 0..at {
       portions[i].month == owing[i].month
         and portions[i].amount.units
@@ -267,7 +271,7 @@ pub fn split(
     rest -= amount
   }
 
-  portions + [Portion { month, amount: max(rest - after_debts(adjustments, restored), 0) }]
+  portions + [Portion { month: paying, amount: max(rest - after_debts(adjustments, restored), 0) }]
 }
 
 // Returns what these payslips divided.
@@ -285,8 +289,8 @@ pub fn of_payslips(slips: [Payslip]) -> List<Portion> {
   slips.flat_map(slip => split(slip.net, slip.month, slip.adjustments, slip.restored))
 }
 
-// Back pay and restored pay, less the months that are debts, cover all the corrections.
-proof fn corrections_add_up(adjustments: [Adjustment], restored: [Portion], months: [YearMonth]) {
+// Back pay and restored pay, less the months that are debts, cover all that's backdated.
+proof fn backdated_adds_up(adjustments: [Adjustment], restored: [Portion], months: [YearMonth]) {
   require is_ascending(months)
   require every adjustment in adjustments {
     if adjustment.for_month is some(month) { months.has(month) }
@@ -294,15 +298,15 @@ proof fn corrections_add_up(adjustments: [Adjustment], restored: [Portion], mont
 
   claim months.sum(month => back_pay_for(adjustments, restored, month))
       + restored.sum(portion => portion.amount.units)
-      - months.sum(month => max(-corrected(adjustments, month), 0))
-    >= all_corrected(adjustments)
+      - months.sum(month => max(-backdated_to(adjustments, month), 0))
+    >= all_backdated(adjustments)
 
   no_month_counts_twice(months, restored)
   sum_by_rows_or_columns(
     months,
     adjustments,
     (month, adjustment) => if adjustment.for_month == month { adjustment.amount.units } else { 0 },
-    month => corrected(adjustments, month),
+    month => backdated_to(adjustments, month),
     adjustment => if adjustment.for_month is none { 0 } else { adjustment.amount.units },
   )
 }
