@@ -137,10 +137,10 @@ pub fn Career.adjust(edit self, amount: Usd, for_month: YearMonth? = none) {
 }
 
 pub fn Career.close(edit self, allotments: [Allotment], rate: Rate) {
-  // With what it has had before, a percent gets no more than its share of a month's greatest worth.
+  // With what it has had before, nobody gets more than their share of a month's greatest worth.
   claim @slips.last() is some(latest) and every allotment in allotments {
     every month: YearMonth {
-      filling.is_within_percent(
+      filling.is_within_share(
         allotment,
         greatest_worth(@slips, month),
         filling.ever_paid_to_allotment_for_month(old @slips, allotment.id, month),

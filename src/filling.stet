@@ -32,22 +32,34 @@ pub spec fn ever_paid_to_allotment_for_month(
   slips.sum(slip => paid_to_allotment_for_month(slip.allotments, slip.month, allotment_id, month))
 }
 
-// Whether a fixed allotment has room for `cents` more of `month`'s money.
-pub spec fn is_within_amount(
-  allotment: Allotment,
-  month: YearMonth,
-  earlier: [Payslip],
-  cents: Int,
-) -> Bool {
-  :fixed(amount) = allotment.share else return true
-  cents == 0
-    or ever_paid_to_allotment_for_month(earlier, allotment.id, month) + cents <= amount.units
+// Whether an allotment that has `had` some cents of a month's `total` has room for `cents` more. A
+// percent's share is to the nearest cent.
+pub spec fn is_within_share(allotment: Allotment, total: Int, had: Int, cents: Int) -> Bool {
+  if cents == 0 { return true }
+
+  match allotment.share {
+    :fixed(amount) => had + cents <= amount.units
+    :percent(percent) => (had + cents) * 10_000 <= total * percent.units + 5000
+  }
 }
 
-// Whether a percent that has `had` some cents of a month's `total` has room for `cents` more.
-pub spec fn is_within_percent(allotment: Allotment, total: Int, had: Int, cents: Int) -> Bool {
-  :percent(percent) = allotment.share else return true
-  cents == 0 or (had + cents) * 10_000 <= total * percent.units + 5000
+// Whether every allotment has room for what these lines pay it out of `month`'s `total`, on top of
+// what the earlier payslips paid.
+pub spec fn keeps_shares(
+  lines: [Line],
+  facts: Facts,
+  paying: YearMonth,
+  month: YearMonth,
+  total: Int,
+) -> Bool {
+  every allotment in facts.allotments {
+    is_within_share(
+      allotment,
+      total,
+      ever_paid_to_allotment_for_month(facts.earlier, allotment.id, month),
+      paid_to_allotment_for_month(lines, paying, allotment.id, month),
+    )
+  }
 }
 
 pub spec fn keeps_priorities(lines: [Line]) -> Bool {
@@ -108,33 +120,12 @@ pub fn fill_every_month(
       <= portions.cents_for(portions.split(net, paying, facts.adjustments, restored), month)
   }
 
-  // With what earlier payslips paid, a fixed allotment gets no more than its amount for one month.
   claim if has_distinct_ids(facts.allotments)
       and portions.name_earlier_months(facts.adjustments, paying) {
-    every allotment in facts.allotments {
-      every month: YearMonth {
-        is_within_amount(
-          allotment,
-          month,
-          facts.earlier,
-          paid_to_allotment_for_month(result, paying, allotment.id, month),
-        )
-      }
-    }
-  }
-
-  claim if has_distinct_ids(facts.allotments)
-      and portions.name_earlier_months(facts.adjustments, paying) {
-    every allotment in facts.allotments {
-      every month: YearMonth {
-        is_within_percent(
-          allotment,
-          portions.cents_for(portions.of_payslips(facts.earlier), month)
-            + portions.cents_for(portions.split(net, paying, facts.adjustments, restored), month),
-          ever_paid_to_allotment_for_month(facts.earlier, allotment.id, month),
-          paid_to_allotment_for_month(result, paying, allotment.id, month),
-        )
-      }
+    every month: YearMonth {
+      total = portions.cents_for(portions.of_payslips(facts.earlier), month)
+        + portions.cents_for(portions.split(net, paying, facts.adjustments, restored), month)
+      keeps_shares(result, facts, paying, month, total)
     }
   }
 
@@ -156,30 +147,18 @@ pub fn fill_every_month(
     }
 
     invariant if has_distinct_ids(facts.allotments) and portions.is_oldest_first(parts) {
-      every allotment in facts.allotments {
-        every month: YearMonth {
-          is_within_amount(
-            allotment,
-            month,
-            facts.earlier,
-            paid_to_allotment_for_month(lines, paying, allotment.id, month),
-          )
-            and if at == 0 or parts[at - 1].month < month {
-              paid_to_allotment_for_month(lines, paying, allotment.id, month) == 0
-            }
-        }
+      every month: YearMonth {
+        total = portions.cents_for(divided, month) + portions.cents_for(parts[..at], month)
+        keeps_shares(lines, facts, paying, month, total)
       }
     }
 
-    invariant if has_distinct_ids(facts.allotments) and portions.is_oldest_first(parts) {
+    invariant if portions.is_oldest_first(parts) {
       every allotment in facts.allotments {
         every month: YearMonth {
-          is_within_percent(
-            allotment,
-            portions.cents_for(divided, month) + portions.cents_for(parts[..at], month),
-            ever_paid_to_allotment_for_month(facts.earlier, allotment.id, month),
-            paid_to_allotment_for_month(lines, paying, allotment.id, month),
-          )
+          if at == 0 or parts[at - 1].month < month {
+            paid_to_allotment_for_month(lines, paying, allotment.id, month) == 0
+          }
         }
       }
     }
@@ -236,25 +215,8 @@ fn fill_one_month(
   }
 
   claim if has_distinct_ids(facts.allotments) {
-    every allotment in facts.allotments {
-      is_within_amount(
-        allotment,
-        portion.month,
-        facts.earlier,
-        paid_to_allotment_for_month(result, paying, allotment.id, portion.month),
-      )
-    }
-  }
-
-  claim if has_distinct_ids(facts.allotments) {
-    every allotment in facts.allotments {
-      is_within_percent(
-        allotment,
-        portions.cents_for(divided, portion.month) + portion.amount.units,
-        ever_paid_to_allotment_for_month(facts.earlier, allotment.id, portion.month),
-        paid_to_allotment_for_month(result, paying, allotment.id, portion.month),
-      )
-    }
+    total = portions.cents_for(divided, portion.month) + portion.amount.units
+    keeps_shares(result, facts, paying, portion.month, total)
   }
 
   past = past_of(facts.earlier, divided, portion.month)
@@ -351,7 +313,7 @@ fn divide_among(
 
   claim if has_distinct_ids(allotments) {
     every allotment in allotments {
-      is_within_percent(
+      is_within_share(
         allotment,
         past.divided.units + amount.units,
         paid_to_allotment(past.lines, allotment.id),

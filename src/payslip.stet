@@ -108,14 +108,12 @@ pub Payslip is Json {
 }
 
 pub fn work_out(facts: Facts, paying: YearMonth, rate: Rate) -> Payslip {
-  // The tables' key and constraint make these true, and the limit on a fixed allotment needs them.
+  // The tables' key and constraint make these true, and the limit on each share needs them.
   require every i in 1..facts.allotments.size {
     facts.allotments[i - 1].id < facts.allotments[i].id
   }
 
-  require every adjustment in facts.adjustments {
-    if adjustment.for_month is some(closed) { closed < paying }
-  }
+  require portions.name_earlier_months(facts.adjustments, paying)
 
   // What's still to be given back depends on the order of the earlier payslips.
   require every i in 1..facts.earlier.size { facts.earlier[i - 1].month < facts.earlier[i].month }
@@ -132,31 +130,15 @@ pub fn work_out(facts: Facts, paying: YearMonth, rate: Rate) -> Payslip {
   claim result.transfers == pesos.to_transfers(facts.allotments, result.allotments, rate)
   claim result.php_per_usd == rate
 
-  // With what earlier payslips paid, a fixed allotment gets no more than its amount for one month.
-  claim every allotment in facts.allotments {
-    every month: YearMonth {
-      filling.is_within_amount(
-        allotment,
-        month,
-        facts.earlier,
-        filling.paid_to_allotment_for_month(result.allotments, paying, allotment.id, month),
-      )
-    }
-  }
-
-  // Nor does a percent get more than its share of all that the month has divided, to the cent.
-  claim every allotment in facts.allotments {
-    every month: YearMonth {
-      filling.is_within_percent(
-        allotment,
-        portions.cents_for(portions.of_payslips(facts.earlier), month) + portions.cents_for(
-          portions.split(result.net, paying, facts.adjustments, result.restored),
-          month,
-        ),
-        filling.ever_paid_to_allotment_for_month(facts.earlier, allotment.id, month),
-        filling.paid_to_allotment_for_month(result.allotments, paying, allotment.id, month),
-      )
-    }
+  // With what earlier payslips paid, no allotment gets more than its share of all that a month has
+  // divided. That total is no more than what's divisible, so restored pay doesn't raise it.
+  claim every month: YearMonth {
+    divided = portions.split(result.net, paying, facts.adjustments, result.restored)
+    total = portions.cents_for(portions.of_payslips(facts.earlier), month)
+      + portions.cents_for(divided, month)
+    most =
+      facts.earlier.sum(slip => portions.divisible(slip, month)) + portions.divisible(result, month)
+    filling.keeps_shares(result.allotments, facts, paying, month, total) and total <= most
   }
 
   // Restored pay is never divided, as a closed month's money or as the paying month's.
@@ -176,19 +158,6 @@ pub fn work_out(facts: Facts, paying: YearMonth, rate: Rate) -> Payslip {
         } else {
           0
         }
-  }
-
-  // Nor does it raise the total that a percent is taken of.
-  claim every allotment in facts.allotments {
-    every month: YearMonth {
-      filling.is_within_percent(
-        allotment,
-        facts.earlier.sum(slip => portions.divisible(slip, month))
-          + portions.divisible(result, month),
-        filling.ever_paid_to_allotment_for_month(facts.earlier, allotment.id, month),
-        filling.paid_to_allotment_for_month(result.allotments, paying, allotment.id, month),
-      )
-    }
   }
 
   // Nobody is overpaid or charged, or paid out of a month while someone ahead of them is short.

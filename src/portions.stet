@@ -87,11 +87,9 @@ spec fn is_ascending(months: [YearMonth]) -> Bool {
   }
 }
 
-// A constraint in the database keeps this true of each month's adjustments.
-pub spec fn name_earlier_months(adjustments: [Adjustment], paying: YearMonth) -> Bool {
-  every adjustment in adjustments {
-    if adjustment.for_month is some(closed) { closed < paying }
-  }
+// A constraint in the database keeps this true, and `payslip.work_out` checks it on every call.
+pub fn name_earlier_months(adjustments: [Adjustment], paying: YearMonth) -> Bool {
+  adjustments.all(adjustment => not (adjustment.for_month is some(named) and named >= paying))
 }
 
 // Returns each month that an adjustment is backdated to, oldest first.
