@@ -5,89 +5,6 @@ import ./money { Dollars, is_nearest }
 import ./payslip { Allotment, Facts, Line, Payslip }
 import ./portions { Portion }
 
-// The cents that these lines of `paying`'s payslip pay out of `month`'s money.
-pub spec fn paid_for_month(lines: [Line], paying: YearMonth, month: YearMonth) -> Int {
-  lines.sum(line => if (line.for_month else paying) == month { line.paid.units } else { 0 })
-}
-
-// The same, for one allotment.
-pub spec fn paid_to_allotment_for_month(
-  lines: [Line],
-  paying: YearMonth,
-  allotment_id: Int,
-  month: YearMonth,
-) -> Int {
-  lines.sum(line => if line.allotment_id == allotment_id and (line.for_month else paying) == month {
-    line.paid.units
-  } else {
-    0
-  })
-}
-
-pub spec fn ever_paid_to_allotment_for_month(
-  slips: [Payslip],
-  allotment_id: Int,
-  month: YearMonth,
-) -> Int {
-  slips.sum(slip => paid_to_allotment_for_month(slip.allotments, slip.month, allotment_id, month))
-}
-
-// Whether an allotment that has `had` some cents of a month's `total` has room for `cents` more. A
-// percent's share is to the nearest cent.
-pub spec fn is_within_share(allotment: Allotment, total: Int, had: Int, cents: Int) -> Bool {
-  if cents == 0 { return true }
-
-  match allotment.share {
-    :fixed(amount) => had + cents <= amount.units
-    :percent(percent) => (had + cents) * 10_000 <= total * percent.units + 5000
-  }
-}
-
-// Whether every allotment has room for what these lines pay it out of `month`'s `total`, on top of
-// what the earlier payslips paid.
-pub spec fn keeps_shares(
-  lines: [Line],
-  facts: Facts,
-  paying: YearMonth,
-  month: YearMonth,
-  total: Int,
-) -> Bool {
-  every allotment in facts.allotments {
-    is_within_share(
-      allotment,
-      total,
-      ever_paid_to_allotment_for_month(facts.earlier, allotment.id, month),
-      paid_to_allotment_for_month(lines, paying, allotment.id, month),
-    )
-  }
-}
-
-pub spec fn keeps_priorities(lines: [Line]) -> Bool {
-  every ahead in lines {
-    every behind in lines {
-      if ahead.for_month == behind.for_month
-          and ahead.priority < behind.priority
-          and behind.paid > 0 {
-        ahead.paid == ahead.asked
-      }
-    }
-  }
-}
-
-pub spec fn has_line_for_paying_month(lines: [Line], allotment: Allotment) -> Bool {
-  any line in lines {
-    line.allotment_id == allotment.id
-      and line.priority == allotment.priority
-      and line.for_month is none
-  }
-}
-
-pub spec fn has_distinct_ids(allotments: [Allotment]) -> Bool {
-  every i in 0..allotments.size {
-    every j in 0..i { allotments[j].id != allotments[i].id }
-  }
-}
-
 // Divides each month's portion of `net` under the allotments that were in force in that month.
 pub fn fill_every_month(
   facts: Facts,
@@ -169,7 +86,7 @@ pub fn fill_every_month(
   lines
 }
 
-// `divided` has the portions of the earlier payslips.
+// Does that for one portion. `divided` has the portions of the earlier payslips.
 fn fill_one_month(
   facts: Facts,
   paying: YearMonth,
@@ -254,34 +171,7 @@ fn past_of(slips: [Payslip], divided: [Portion], month: YearMonth) -> Past {
   }
 }
 
-spec fn paid_to_allotment(lines: [Line], allotment_id: Int) -> Int {
-  lines.sum(line => if line.allotment_id == allotment_id { line.paid.units } else { 0 })
-}
-
-// It asks for its share of the month's total, less what it has had of that. A percent is of the
-// whole total, and not of what higher priorities leave.
-fn request_of(allotment: Allotment, amount: Dollars, past: Past) -> Request {
-  spec had = paid_to_allotment(past.lines, allotment.id)
-  claim result.priority == allotment.priority
-  claim match allotment.share {
-    :fixed(fixed) => result.amount.units + had == fixed.units
-    :percent(percent) => is_nearest(
-      result.amount.units + had,
-      (past.divided.units + amount.units) * percent.units,
-      10_000,
-    )
-  }
-
-  share: Dollars = match allotment.share {
-    :fixed(fixed) => fixed
-    :percent(percent) => money.percent_of(past.divided + amount, percent)
-  }
-
-  // A month's total only grows, so its share is never less than this.
-  paid = past.lines.sum(line => if line.allotment_id == allotment.id { line.paid } else { 0 })
-  Request { priority: allotment.priority, amount: share - paid }
-}
-
+// Returns a line for each of these allotments, with what it asks and what it gets of `amount`.
 fn divide_among(
   amount: Dollars,
   allotments: [Allotment],
@@ -332,4 +222,119 @@ fn divide_among(
     paid: paid[i],
     for_month,
   })
+}
+
+// An allotment asks for its share of the month's total, less what it has had of that. A percent is
+// of the whole total, and not of what higher priorities leave.
+fn request_of(allotment: Allotment, amount: Dollars, past: Past) -> Request {
+  spec had = paid_to_allotment(past.lines, allotment.id)
+  claim result.priority == allotment.priority
+  claim match allotment.share {
+    :fixed(fixed) => result.amount.units + had == fixed.units
+    :percent(percent) => is_nearest(
+      result.amount.units + had,
+      (past.divided.units + amount.units) * percent.units,
+      10_000,
+    )
+  }
+
+  share: Dollars = match allotment.share {
+    :fixed(fixed) => fixed
+    :percent(percent) => money.percent_of(past.divided + amount, percent)
+  }
+
+  // A month's total only grows, so its share is never less than this.
+  paid = past.lines.sum(line => if line.allotment_id == allotment.id { line.paid } else { 0 })
+  Request { priority: allotment.priority, amount: share - paid }
+}
+
+// ## Terms for the claims
+
+// The cents that these lines of `paying`'s payslip pay out of `month`'s money.
+pub spec fn paid_for_month(lines: [Line], paying: YearMonth, month: YearMonth) -> Int {
+  lines.sum(line => if (line.for_month else paying) == month { line.paid.units } else { 0 })
+}
+
+// The cents that they pay one allotment, out of any month's money.
+spec fn paid_to_allotment(lines: [Line], allotment_id: Int) -> Int {
+  lines.sum(line => if line.allotment_id == allotment_id { line.paid.units } else { 0 })
+}
+
+// The cents that they pay one allotment out of one month's money.
+pub spec fn paid_to_allotment_for_month(
+  lines: [Line],
+  paying: YearMonth,
+  allotment_id: Int,
+  month: YearMonth,
+) -> Int {
+  lines.sum(line => if line.allotment_id == allotment_id and (line.for_month else paying) == month {
+    line.paid.units
+  } else {
+    0
+  })
+}
+
+// The same, over all of these payslips.
+pub spec fn ever_paid_to_allotment_for_month(
+  slips: [Payslip],
+  allotment_id: Int,
+  month: YearMonth,
+) -> Int {
+  slips.sum(slip => paid_to_allotment_for_month(slip.allotments, slip.month, allotment_id, month))
+}
+
+// Whether an allotment that has `had` some cents of a month's `total` has room for `cents` more. A
+// percent's share is to the nearest cent.
+pub spec fn is_within_share(allotment: Allotment, total: Int, had: Int, cents: Int) -> Bool {
+  if cents == 0 { return true }
+
+  match allotment.share {
+    :fixed(amount) => had + cents <= amount.units
+    :percent(percent) => (had + cents) * 10_000 <= total * percent.units + 5000
+  }
+}
+
+// Whether every allotment has room for what these lines pay it out of `month`'s `total`, on top of
+// what the earlier payslips paid.
+pub spec fn keeps_shares(
+  lines: [Line],
+  facts: Facts,
+  paying: YearMonth,
+  month: YearMonth,
+  total: Int,
+) -> Bool {
+  every allotment in facts.allotments {
+    is_within_share(
+      allotment,
+      total,
+      ever_paid_to_allotment_for_month(facts.earlier, allotment.id, month),
+      paid_to_allotment_for_month(lines, paying, allotment.id, month),
+    )
+  }
+}
+
+pub spec fn keeps_priorities(lines: [Line]) -> Bool {
+  every ahead in lines {
+    every behind in lines {
+      if ahead.for_month == behind.for_month
+          and ahead.priority < behind.priority
+          and behind.paid > 0 {
+        ahead.paid == ahead.asked
+      }
+    }
+  }
+}
+
+pub spec fn has_line_for_paying_month(lines: [Line], allotment: Allotment) -> Bool {
+  any line in lines {
+    line.allotment_id == allotment.id
+      and line.priority == allotment.priority
+      and line.for_month is none
+  }
+}
+
+pub spec fn has_distinct_ids(allotments: [Allotment]) -> Bool {
+  every i in 0..allotments.size {
+    every j in 0..i { allotments[j].id != allotments[i].id }
+  }
 }

@@ -1,4 +1,10 @@
-// Works out one seafarer's pay for one month, from their service to their family's pesos.
+// Works out one seafarer's pay for one month, from their service to their family's pesos. The
+// steps:
+//
+//   1. wages.stet says what the days aboard earn. With the adjustments, that's the net wages.
+//   2. portions.stet splits those by the month whose money they are.
+//   3. filling.stet fills each month's allotments from its portion, by division.stet's priorities.
+//   4. pesos.stet adds up and converts each recipient's dollars.
 import json { Json }
 import sql { Row }
 import time { YearMonth }
@@ -106,6 +112,8 @@ pub Payslip is Json {
   is_saved = true
   omits_defaults = true
 }
+
+// ## The calculation
 
 pub fn work_out(facts: Facts, paying: YearMonth, rate: Rate) -> Payslip {
   // The tables' key and constraint make these true, and the limit on each share needs them.

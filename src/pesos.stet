@@ -2,10 +2,6 @@
 import ./money { Dollars, Rate, is_nearest }
 import ./payslip { Allotment, Line, Recipient, Transfer }
 
-spec fn paid_to_recipient(lines: [Line], recipient_id: Int) -> Int {
-  lines.sum(line => if line.recipient_id == recipient_id { line.paid.units } else { 0 })
-}
-
 // A recipient's dollars are added up before they're converted, so their pesos are rounded once.
 pub fn to_transfers(allotments: [Allotment], lines: [Line], rate: Rate) -> List<Transfer> {
   require every line in lines { line.paid >= 0 }
@@ -53,4 +49,8 @@ pub fn to_transfers(allotments: [Allotment], lines: [Line], rate: Rate) -> List<
 
 fn transfer_of(recipient: Recipient, usd: Dollars, rate: Rate) -> Transfer {
   Transfer { recipient, usd, php: money.to_pesos(usd, rate) }
+}
+
+spec fn paid_to_recipient(lines: [Line], recipient_id: Int) -> Int {
+  lines.sum(line => if line.recipient_id == recipient_id { line.paid.units } else { 0 })
 }
