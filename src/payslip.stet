@@ -1,5 +1,4 @@
-// Works out one seafarer's pay for one month, from their service to their family's pesos. The
-// steps:
+// Works out one seafarer's pay for one month, from their service to their family's pesos:
 //
 //   1. wages.stet says what the days aboard earn. With the adjustments, that's the net wages.
 //   2. portions.stet splits those by the month whose money they are.
