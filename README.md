@@ -378,5 +378,5 @@ and another program needs the right to update that table.
 | test/large.py | A close for 20,000 seafarers, which takes a few seconds, and a full run, which takes one or two |
 | test/large_back_pay.py | A close with 1.4 million lines of back pay |
 
-Run `slow/run` by hand to close a month with two million payments. That takes about a minute and a half
+Run `slow/run` by hand to close a month with two million payments. The close takes about two minutes
 of the five that a close may have. AGENTS.md says where things are in the code.
